@@ -1,0 +1,28 @@
+// Who may call the service: marketers, and the campaign system that sends their campaigns.
+import settings
+import server/auth
+import server/config
+import server/http
+
+const marketer_role = 1
+const sender_role = 2
+
+pub type Tokens { marketers: config.Tokens, senders: config.Tokens }
+
+pub fn read_tokens() -> Tokens {
+  marketers = config.tokens_from_env("MARKETER_TOKENS")
+  senders = config.tokens_from_env("SENDER_TOKENS")
+  if senders.overlaps(marketers) or senders.names().any(name => marketers.has(name)) {
+    fail settings.invalid("SENDER_TOKENS", "shares a name or a token with MARKETER_TOKENS")
+  }
+
+  Tokens { marketers, senders }
+}
+
+pub fn Tokens.sign_in(self, request: http.SignInRequest) -> auth.SignIn<Text> {
+  if auth.verify_token(request.bearer(), @marketers) is some(verified) {
+    return auth.by_proof(verified, marketer_role)
+  }
+
+  auth.by_proof(auth.verify_token(request.bearer(), @senders), sender_role)
+}

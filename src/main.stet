@@ -1,0 +1,42 @@
+// A service that picks at most one campaign for each shopper. NOTES.md lists the rules that it has
+// to keep. routes/ has the handlers, access.stet says who may call them, and state.stet has the
+// data.
+
+import cores
+import settings
+import system
+import server/config
+import server/http
+import server/saved_state
+import ./access
+import ./routes/shoppers
+import ./state { database }
+
+fn add_routes(edit router: http.Router<Text>) {
+  shoppers.add_routes(edit router)
+  router.health("/healthz", () => true)
+}
+
+fn main() {
+  system.private_file_modes()  // so that this machine's other users can't read what it saves
+  host = settings.host("HOST") else "127.0.0.1"
+  port = settings.port("PORT") else 8080
+  tokens = access.read_tokens()
+  http_config = http.Config { max_body: 65_536 }
+
+  // Check the settings first, since opening the data may upgrade it, and that can't be undone.
+  http_config.validate(host)
+  with saved_state.Store = database.open() {
+    cores.each(config.core_count(port), _ => {
+      http.serve(
+        host,
+        port,
+        http_config,
+        request => tokens.sign_in(request),
+        http.coded_errors,
+        add_routes,
+        store: database.upkeep(),
+      )
+    })
+  }
+}
