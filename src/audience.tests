@@ -1,0 +1,54 @@
+import ./samples { history, hour }
+
+const boots: Attributes = Map.of_pairs([("category", "boots")])
+const two_views = Step { action: "view", attributes: boots, times: 2 }
+const cart = Step { action: "cart" }
+
+// The ids of the matching events, with a bar between steps, or else why there's no match.
+fn outcome(steps: [Step], words: Str, as_of: Moment = hour(100)) -> Text {
+  events = history(words)
+  match find(steps, events, as_of) {
+    :matched(trail) => {
+      found = matching_events(steps, events, trail)
+      found.map(step => step.map(event => "{event.id}").join(" ")).join(" | ")
+    }
+    :unmet(condition) => "unmet {condition}"
+  }
+}
+
+test "steps have to happen in order, and often enough" {
+  steps = [two_views, cart]
+  expect outcome(steps, "view/boots@1 search@2 view/boots@3 cart@4")
+    == "view/boots@1 view/boots@3 | cart@4"
+  expect outcome(steps, "view/boots@1 view/hats@2 cart@3") == "unmet 0"
+  expect outcome(steps, "view/boots@1 cart@2 view/boots@3") == "unmet 1"
+  expect outcome(steps, "") == "unmet 0"
+}
+
+test "the order is that of the times, and the latest match is shown" {
+  words = "cart@9 view/boots@7 cart@3 view/boots@2 view/boots@1"
+  expect outcome([two_views, cart], words) == "view/boots@2 view/boots@7 | cart@9"
+}
+
+test "events at the same time count for one step, but not for two" {
+  expect outcome([two_views], "view/boots@1 view/boots@1") == "view/boots@1 view/boots@1"
+  expect outcome([two_views, cart], "view/boots@1 view/boots@2 cart@2") == "unmet 1"
+  expect outcome([cart, cart], "cart@1") == "unmet 1"
+}
+
+test "an event in the future hasn't happened" {
+  expect outcome([cart], "cart@100") == "cart@100"
+  expect outcome([cart], each("cart@101", "cart@70000000")) == "unmet 0"
+}
+
+test "the first step's period counts back from now" {
+  recent = Step { ..two_views, within: :hours(10) }
+  expect outcome([recent], "view/boots@90 view/boots@95") == "view/boots@90 view/boots@95"
+  expect outcome([recent], "view/boots@89 view/boots@95") == "unmet 0"
+}
+
+test "a later step's period counts on from any earlier match" {
+  steps = [Step { action: "view" }, Step { ..cart, within: :hours(2) }]
+  expect outcome(steps, "view@1 cart@4") == "unmet 1"
+  expect outcome(steps, "view@1 view@5 cart@7 view@9") == "view@5 | cart@7"
+}
