@@ -1,6 +1,5 @@
-import ./samples { hour }
+import ./samples { daily, hour }
 
-const daily = Limit { contacts: 1, per: :days(1) }
 const weekly = Limit { contacts: 2, per: :days(7) }
 
 test "a contact stops counting when its period is over" {

@@ -1,5 +1,31 @@
 // Short ways to write the values that the tests of pure functions need.
-import ./event { Event, Name }
+import ./audience { Step }
+import ./campaign { Campaign, Entry, Policy }
+import ./event { Event }
+import ./holdout { Percent }
+import ./limits { Limit, Limits }
+
+pub const open_policy = Policy { limits: [], holdout_percent: 0 }
+pub const daily = Limit { contacts: 1, per: :days(1) }
+
+// A campaign for everyone who has viewed anything.
+pub fn for_viewers(
+  id: Str,
+  priority: Int,
+  caps: Limits = [],
+  holdout_percent: Percent = 0,
+) -> Entry {
+  Entry {
+    id,
+    campaign: Campaign {
+      active: true,
+      priority,
+      audience: [Step { action: "view" }],
+      limits: caps,
+      holdout_percent,
+    },
+  }
+}
 
 pub fn hour(count: Int) -> Moment { Moment.epoch() + count * 1h }
 

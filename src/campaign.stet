@@ -1,0 +1,36 @@
+// What marketers store: campaigns, and the policy that applies to all of them.
+import json { Json }
+import ./audience { Audience }
+import ./holdout { Percent }
+import ./limits { Limits }
+
+// Here and in Policy, no field has a default, so leaving one out of an update can't drop a limit or
+// release a holdout group.
+pub data Campaign is Json {
+  active: Bool,
+  priority: Int,
+  audience: Audience,
+  limits: Limits,  // These count only this campaign's contacts.
+  holdout_percent: Percent,
+}
+
+pub data Policy is Json { limits: Limits, holdout_percent: Percent }
+
+pub data Entry { id: Text, campaign: Campaign }
+
+// The campaigns that compete, best first. A campaign's position here is its rank.
+pub type Lineup { pub readonly policy: Policy, pub readonly entries: List<Entry> }
+  claim every worse in 0..@entries.size {
+    every better in 0..worse {
+      @entries[better].campaign.priority >= @entries[worse].campaign.priority
+    }
+  }
+
+// A tie in priority goes to the id that sorts first.
+pub fn Lineup.new(take policy: Policy, take entries: List<Entry>) -> Lineup {
+  claim is_permutation(result.entries, old entries)
+
+  entries.sort_by(entry => entry.id[..])
+  entries.sort_by(entry => -i128(entry.campaign.priority))
+  Lineup { policy, entries }
+}

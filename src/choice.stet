@@ -1,0 +1,79 @@
+// Settles which campaign, if any, one shopper gets.
+import ./audience { Trail }
+import ./campaign { Entry, Lineup, Policy }
+import ./event { Event }
+import ./holdout
+import ./limits
+
+pub data Contact { campaign: Text, at: Moment }
+
+// All that's known of a shopper. Waiting periods go by `as_of`, the time up to which the events are
+// complete, and contact limits go by `now`.
+pub data Candidate {
+  id: Str,
+  opted_out: Bool,
+  events: [Event],
+  contacts: List<Contact>,
+  as_of: Moment,
+  now: Moment,
+}
+
+// How a shopper fares with one campaign, before it competes with the others.
+pub type Verdict =
+  | opted_out
+  | unmet(Size)
+  | waiting(Size)
+  | held_out
+  | contact_limit
+  | eligible(Trail)
+
+pub type Decision =
+  | selected(rank: Size, trail: Trail)
+  | held_out(rank: Size)
+  | opted_out
+  | contact_limit
+  | waiting
+  | no_match
+
+fn Candidate.is_held_out(self, policy: Policy, entry: Entry) -> Bool {
+  holdout.is_member(holdout.retailer_group, policy.holdout_percent, @id)
+    or holdout.is_member(entry.id, entry.campaign.holdout_percent, @id)
+}
+
+fn Candidate.has_room(self, policy: Policy, entry: Entry) -> Bool {
+  by_any = @contacts.map(contact => contact.at)
+  by_this =
+    @contacts.filter_map(contact => if contact.campaign == entry.id { contact.at } else { none })
+  limits.have_room(policy.limits, by_any, @now)
+    and limits.have_room(entry.campaign.limits, by_this, @now)
+}
+
+// The audience comes before the holdout, so that those who are reported as held out can be compared
+// with those who are contacted.
+pub fn judge(policy: Policy, entry: Entry, candidate: Candidate) -> Verdict {
+  if candidate.opted_out { return :opted_out }
+  match audience.find(entry.campaign.audience, candidate.events, candidate.as_of) {
+    :unmet(condition) => :unmet(condition)
+    :waiting(condition) => :waiting(condition)
+    :matched(_) if candidate.is_held_out(policy, entry) => :held_out
+    :matched(_) if not candidate.has_room(policy, entry) => :contact_limit
+    :matched(trail) => :eligible(trail)
+  }
+}
+
+pub fn decide(lineup: Lineup, candidate: Candidate) -> Decision {
+  if candidate.opted_out { return :opted_out }
+  var is_limited = false, is_waiting = false
+  for rank, entry in lineup.entries {
+    match judge(lineup.policy, entry, candidate) {
+      :eligible(trail) => return :selected(rank, trail)
+      // A lower campaign in its place would spoil the comparison.
+      :held_out => return :held_out(rank)
+      :contact_limit => is_limited = true
+      :waiting(_) => is_waiting = true
+      :opted_out | :unmet(_) => {}
+    }
+  }
+
+  if is_limited { :contact_limit } else if is_waiting { :waiting } else { :no_match }
+}
