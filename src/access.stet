@@ -1,8 +1,10 @@
 // Who may call the service: marketers, and the campaign system that sends their campaigns.
+import error
 import settings
 import server/auth
 import server/config
-import server/http
+import server/http { SignedIn }
+import server/verbs
 
 const marketer_role = 1
 const sender_role = 2
@@ -25,4 +27,14 @@ pub fn Tokens.sign_in(self, request: http.SignInRequest) -> auth.SignIn<Text> {
   }
 
   auth.by_proof(auth.verify_token(request.bearer(), @senders), sender_role)
+}
+
+pub check Marketer { pub caller: SignedIn<Text> }
+
+pub Marketer is verbs.Caller<Text> {
+  checks = ["marketer"]
+  fn admit(take by: SignedIn<Text>, _given: (), edit _tx: verbs.NoDatabase) -> Marketer {
+    if by.role != marketer_role { fail error.forbidden() }
+    Marketer { caller: by }
+  }
 }

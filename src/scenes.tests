@@ -19,3 +19,13 @@ pub fn marketer() -> TestClient {
 pub fn sender() -> TestClient {
   as_user("mailer").with_header("authorization", "Bearer {sender_token}")
 }
+
+// The audience from SPEC.md, to be contacted at most once a week.
+pub const boots = `{"active":true,"priority":10,"holdout_percent":0,`
+  + `"limits":[{"contacts":1,"per":{"days":7}}],"audience":[`
+  + `{"action":"view","attributes":{"category":"boots"},"times":2},`
+  + `{"action":"cart","then_no":[{"action":"purchase","within":{"days":3}}]}]}`
+
+pub fn save_campaign(id: Str, body: Str) {
+  expect marketer().put("/campaigns/{id}", body).text_at("id") == id
+}

@@ -1,11 +1,14 @@
 // The stored data, and the rules that every change to it has to pass.
 import server/saved_state { Tx }
 import server/store
+import ./campaign { Campaign, Policy }
 
 pub data OptOut { since: Moment }
 
 pub type State {
-  pub opt_outs: store.Table<Text, OptOut> = store.Table(),  // by shopper
+  pub policy: Policy = Policy { limits: [], holdout_percent: 0 },
+  pub campaigns: store.Table<Text, Campaign> = store.Table(),  // by id
+  pub opt_outs: store.Table<Text, OptOut> = store.Table(),     // by shopper
 }
 
 pub State is store.Tables
@@ -18,8 +21,14 @@ pub fn State.opt_out(edit self, shopper: Text, now: Moment) {
 }
 
 pub State is saved_state.Stored {
-  fn rules(_before: State, after: State, edit _tx: Tx) {
+  fn rules(_before: State, after: State, edit tx: Tx) {
     // A new table won't compile until it's listed here. Give it a rule, or write `name: _`.
-    State { opt_outs: _ } = after
+    State { policy: _, campaigns, opt_outs: _ } = after
+
+    tx.guard_rule(
+      "there are at most 1,000 campaigns",
+      campaigns.size() <= 1000,
+      message: "There are too many campaigns. Remove one first.",
+    )
   }
 }

@@ -1,0 +1,69 @@
+// The routes by which marketers store campaigns and the policy.
+import error
+import format
+import json { Json }
+import server/http { Request, Response, SignedIn }
+import server/verbs { Verbs }
+import ../access { Marketer }
+import ../campaign { Campaign, Policy }
+import ../id { Id }
+import ../state { database }
+
+pub fn add_routes(edit router: http.Router<Text>) {
+  router.read("GET /campaigns", list)
+  router.read("GET /campaigns/:id", show)
+
+  // allow(mass-assignment): a marketer sets every field of a campaign.
+  router.write("PUT /campaigns/:id", save)
+  router.write("DELETE /campaigns/:id", remove)
+  router.read("GET /policy", show_policy)
+
+  // allow(mass-assignment): a marketer sets every field of the policy.
+  router.write("PUT /policy", save_policy)
+}
+
+data CampaignReply is Json { id: Text, campaign: format.Flat<Campaign> }
+data CampaignPage is Json { campaigns: List<CampaignReply>, next: Text? }
+data Position is http.Query { from: Text = "" }
+
+fn CampaignReply.new(take id: Text, take campaign: Campaign) -> CampaignReply {
+  CampaignReply { id, campaign: format.Flat(campaign) }
+}
+
+fn list(_: SignedIn<Text>, request: Request, position: Position) -> CampaignPage {
+  database.read(request, state => {
+    page = state.campaigns.all().page(position.from, 100, (id, row) => some(CampaignReply(id, row)))
+    CampaignPage { campaigns: page.items, next: page.next }
+  })
+}
+
+fn show(_: SignedIn<Text>, request: Request, id: Id) -> CampaignReply {
+  CampaignReply(id, error.found(database.read(request, state => state.campaigns.get(id))))
+}
+
+fn save(marketer: Marketer, request: Request, id: Id, campaign: Campaign) -> Response {
+  database.write(request, marketer.caller, (state, _) => {
+    is_new = not state.campaigns.has(id)
+    state.campaigns.put(id, campaign)
+    http.json_of(if is_new { 201 } else { 200 }, CampaignReply(id, campaign))
+  })
+}
+
+fn remove(marketer: Marketer, request: Request, id: Id) -> Response {
+  database.write(request, marketer.caller, (state, _) => {
+    if not state.campaigns.has(id) { fail error.not_found() }
+    state.campaigns.remove(id)
+    http.empty(204)
+  })
+}
+
+fn show_policy(_: SignedIn<Text>, request: Request) -> Policy {
+  database.read(request, state => state.policy)
+}
+
+fn save_policy(marketer: Marketer, request: Request, policy: Policy) -> Response {
+  database.write(request, marketer.caller, (state, _) => {
+    state.policy = policy
+    http.json_of(200, policy)
+  })
+}

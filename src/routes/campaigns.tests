@@ -1,0 +1,58 @@
+import server/scenarios { kill, start }
+import ../scenes { boots, marketer, save_campaign, sender, with_server }
+
+const policy = `{"limits":[{"contacts":2,"per":{"days":7}}],"holdout_percent":5}`
+
+test "campaigns and the policy outlast a crash" with scenarios {
+  with_server(() => {
+    expect marketer().get("/policy").body == `{"limits":[],"holdout_percent":0}`
+    expect marketer().put("/policy", policy).status() == 200
+    saved = marketer().put("/campaigns/boots", boots)
+    expect saved.status() == 201
+    expect saved.int_at("audience.1.then_no.0.within.days") == 3
+
+    kill()
+    start([])
+    expect sender().get("/campaigns/boots").body == saved.body
+    expect sender().get("/policy").body == policy
+  })
+}
+
+test "a campaign can be replaced and removed" with scenarios {
+  with_server(() => {
+    save_campaign("boots", boots)
+    expect marketer().put("/campaigns/boots", boots.replace(":10,", ":20,")).status() == 200
+    expect marketer().get("/campaigns").int_at("campaigns.0.priority") == 20
+    expect marketer().delete("/campaigns/boots").status() == 204
+    expect marketer().delete("/campaigns/boots").status() == 404
+    expect marketer().get("/campaigns/boots").status() == 404
+    expect marketer().get("/campaigns").int_at("campaigns.size") == 0
+  })
+}
+
+test "only a marketer changes campaigns and the policy" with scenarios {
+  with_server(() => {
+    save_campaign("boots", boots)
+    expect sender().put("/campaigns/boots", boots).status() == 403
+    expect sender().delete("/campaigns/boots").status() == 403
+    expect sender().put("/policy", policy).status() == 403
+  })
+}
+
+// The field that's blamed when the boots campaign is sent with this mistake.
+fn blamed(right: Str, wrong: Str) -> Text {
+  reply = marketer().put("/campaigns/boots", boots.replace(right, wrong))
+  expect reply.status() == 400
+  reply.text_at("field")
+}
+
+test "a mistake in a campaign is refused by name" with scenarios {
+  with_server(() => {
+    expect blamed(`"times":2`, `"times":0`) == "audience[0].times"
+    expect blamed("then_no", "then_not") == "audience[1].then_not"
+    expect blamed(`,"within":{"days":3}`, "") == "audience[1].then_no[0].within"
+    expect blamed(`"days":7`, `"days":-7`) == "limits[0].per.days"
+    expect blamed(`"holdout_percent":0`, `"holdout_percent":101`) == "holdout_percent"
+    expect blamed(`"holdout_percent":0,`, "") == "holdout_percent"
+  })
+}
