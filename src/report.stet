@@ -1,0 +1,84 @@
+// The answer to a batch: a line for each shopper, and the totals.
+import json { Json }
+import ./audience
+import ./batch { Shopper }
+import ./campaign { Lineup }
+import ./choice { Decision }
+import ./event { Event }
+
+pub type Outcome = selected | opted_out | no_match | waiting | held_out | contact_limit
+
+pub data Line {
+  shopper: Text,
+  outcome: Outcome,
+  campaign: Text? = none,
+  held_out_of: Text? = none,
+  events: List<List<Event>> = [],  // for each step of the campaign's audience
+}
+
+pub Line is Json { writes_null = true }
+
+pub data Excluded is Json {
+  opted_out: Int,
+  no_match: Int,
+  waiting: Int,
+  held_out: Int,
+  contact_limit: Int,
+}
+
+pub data Report is Json { submitted: Int, selected: Int, excluded: Excluded, decisions: List<Line> }
+
+pub fn Report.new(lineup: Lineup, shoppers: [Shopper], decisions: [Decision]) -> Report {
+  require decisions.size == shoppers.size
+
+  claim result.submitted == shoppers.size and result.decisions.size == shoppers.size
+  claim every index, shopper in shoppers { result.decisions[index].shopper == shopper.id }
+  claim result.selected == result.decisions.count(line => line.campaign is not none)
+  claim result.selected + result.excluded.total() == shoppers.size
+
+  lines =
+    List.filled_by(shoppers.size, index => describe(lineup, shoppers[index], decisions[index]))
+  Report {
+    submitted: shoppers.size,
+    selected: count(lines, :selected),
+    excluded: Excluded {
+      opted_out: count(lines, :opted_out),
+      no_match: count(lines, :no_match),
+      waiting: count(lines, :waiting),
+      held_out: count(lines, :held_out),
+      contact_limit: count(lines, :contact_limit),
+    },
+    decisions: lines,
+  }
+}
+
+spec fn Excluded.total(self) -> Int {
+  @opted_out + @no_match + @waiting + @held_out + @contact_limit
+}
+
+fn count(lines: [Line], outcome: Outcome) -> Int { lines.count(line => line.outcome == outcome) }
+
+fn describe(lineup: Lineup, shopper: Shopper, decision: Decision) -> Line {
+  claim if decision is :selected(rank, _) {
+    result.campaign == lineup.entries[rank].id
+  } else {
+    result.campaign is none
+  }
+
+  match decision {
+    :selected(rank, trail) => {
+      entry = lineup.entries[rank]
+      events = audience.matching_events(entry.campaign.audience, shopper.events, trail)
+      Line { shopper: shopper.id, outcome: :selected, campaign: entry.id, events }
+    }
+    :held_out(rank) => Line {
+      shopper: shopper.id,
+      outcome: :held_out,
+      held_out_of: lineup.entries[rank].id,
+    }
+    :opted_out => Line { shopper: shopper.id, outcome: :opted_out }
+    :no_match => Line { shopper: shopper.id, outcome: :no_match }
+    :waiting => Line { shopper: shopper.id, outcome: :waiting }
+    :contact_limit => Line { shopper: shopper.id, outcome: :contact_limit }
+  }
+}
