@@ -38,3 +38,14 @@ pub Marketer is verbs.Caller<Text> {
     Marketer { caller: by }
   }
 }
+
+// The campaign system.
+pub check Sender { pub caller: SignedIn<Text> }
+
+pub Sender is verbs.Caller<Text> {
+  checks = ["sender"]
+  fn admit(take by: SignedIn<Text>, _given: (), edit _tx: verbs.NoDatabase) -> Sender {
+    if by.role != sender_role { fail error.forbidden() }
+    Sender { caller: by }
+  }
+}

@@ -19,7 +19,11 @@ pub data Policy is Json { limits: Limits, holdout_percent: Percent }
 pub data Entry { id: Text, campaign: Campaign }
 
 // The campaigns that compete, best first. A campaign's position here is its rank.
-pub type Lineup { pub readonly policy: Policy, pub readonly entries: List<Entry> }
+pub type Lineup {
+  pub readonly policy: Policy,
+  pub readonly entries: List<Entry>,
+  pub readonly longest_limit: Duration,  // No limit counts a contact that's older than this.
+}
   claim every worse in 0..@entries.size {
     every better in 0..worse {
       @entries[better].campaign.priority >= @entries[worse].campaign.priority
@@ -32,5 +36,7 @@ pub fn Lineup.new(take policy: Policy, take entries: List<Entry>) -> Lineup {
 
   entries.sort_by(entry => entry.id[..])
   entries.sort_by(entry => -i128(entry.campaign.priority))
-  Lineup { policy, entries }
+  all_limits = policy.limits + entries.flat_map(entry => entry.campaign.limits)
+  longest_limit = all_limits.map(limit => limit.per.length()).max() else 0s
+  Lineup { policy, entries, longest_limit }
 }

@@ -8,12 +8,15 @@ import system
 import server/config
 import server/http
 import server/saved_state
+import server/saved_state_disk
 import ./access
+import ./routes/batches
 import ./routes/campaigns
 import ./routes/shoppers
 import ./state { database }
 
 fn add_routes(edit router: http.Router<Text>) {
+  batches.add_routes(edit router)
   campaigns.add_routes(edit router)
   shoppers.add_routes(edit router)
   router.health("/healthz", () => true)
@@ -24,11 +27,15 @@ fn main() {
   host = settings.host("HOST") else "127.0.0.1"
   port = settings.port("PORT") else 8080
   tokens = access.read_tokens()
-  http_config = http.Config { max_body: 65_536, logged_params: ["id"] }
+  http_config = http.Config {
+    max_body: 65_536,
+    max_kept_response: 48 << 20,  // so that a retry gets the decisions of even the largest batch
+    logged_params: ["id"],
+  }
 
   // Check the settings first, since opening the data may upgrade it, and that can't be undone.
   http_config.validate(host)
-  with saved_state.Store = database.open() {
+  with saved_state.Store = saved_state_disk.open(database) {
     cores.each(config.core_count(port), _ => {
       http.serve(
         host,

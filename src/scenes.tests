@@ -1,6 +1,11 @@
 // Helpers for the tests that run the real server on a simulated network, disk and clock.
-import server/scenarios { TestClient, as_user }
+import json
+import time
+import server/scenarios { Reply, TestClient, as_user }
+import ./batch { Batch, Shopper }
+import ./event { Event }
 import ./main
+import ./samples { history, hour }
 
 const marketer_token = "marketer-token-for-tests"
 const sender_token = "sender-token-for-tests"
@@ -29,3 +34,19 @@ pub const boots = `{"active":true,"priority":10,"holdout_percent":0,`
 pub fn save_campaign(id: Str, body: Str) {
   expect marketer().put("/campaigns/{id}", body).text_at("id") == id
 }
+
+// Matches the boots campaign.
+pub const left_cart = "view/boots@-102 view/boots@-101 cart@-100"
+
+// Here a history's hours count from when the server starts.
+pub fn shopper(id: Str, words: Str = left_cart, opted_out: Bool = false) -> Shopper {
+  started = time.parse("2027-03-01T09:00:00Z") else panic("that's a valid time")
+  events = history(words).map(event => Event { ..event, at: started + (event.at - hour(0)) })
+  Shopper { id, opted_out, events }
+}
+
+pub fn batch_of(shoppers: [Shopper]) -> Text { json.encode(Batch { shoppers }) }
+
+pub fn submit(shoppers: [Shopper]) -> Reply { sender().post("/decisions", batch_of(shoppers)) }
+
+pub fn outcome_for(one: Shopper) -> Text { submit([one]).text_at("decisions.0.outcome") }

@@ -1,19 +1,53 @@
 // The stored data, and the rules that every change to it has to pass.
 import server/saved_state { Tx }
 import server/store
-import ./campaign { Campaign, Policy }
+import ./batch { Shopper }
+import ./campaign { Campaign, Entry, Lineup, Policy }
+import ./choice { Candidate, Contact }
 
 pub data OptOut { since: Moment }
+pub data Sent { campaign: Text }
 
 pub type State {
   pub policy: Policy = Policy { limits: [], holdout_percent: 0 },
   pub campaigns: store.Table<Text, Campaign> = store.Table(),  // by id
   pub opt_outs: store.Table<Text, OptOut> = store.Table(),     // by shopper
+
+  // By shopper, time and batch. This only grows, so it's on disk.
+  pub contacts: store.Table<(Text, Moment, Text), Sent, store.OnDisk> = store.Table(),
 }
 
 pub State is store.Tables
 
 pub const database = saved_state.Database<State>.new()
+
+pub fn State.lineup(self) -> Lineup {
+  entries = @campaigns.all().to_list().map(((id, campaign)) => Entry { id, campaign })
+  Lineup(@policy, entries.filter(entry => entry.campaign.active))
+}
+
+// Joins what was submitted about a shopper with what's remembered of them.
+pub fn State.candidate(
+  self,
+  shopper: Shopper,
+  lineup: Lineup,
+  as_of: Moment,
+  now: Moment,
+) -> Candidate {
+  Candidate {
+    id: shopper.id,
+    opted_out: shopper.opted_out or @opt_outs.has(shopper.id),
+    events: shopper.events,
+    contacts: @contacts_since(shopper.id, now - lineup.longest_limit),
+    as_of,
+    now,
+  }
+}
+
+fn State.contacts_since(self, shopper: Text, since: Moment) -> List<Contact> {
+  rows = @contacts.all().under(shopper).from((shopper, since)).to_list()
+  rows.map((((_, at, _), sent)) => Contact { campaign: sent.campaign, at })
+}
 
 // Opting out again keeps the first date.
 pub fn State.opt_out(edit self, shopper: Text, now: Moment) {
@@ -23,7 +57,7 @@ pub fn State.opt_out(edit self, shopper: Text, now: Moment) {
 pub State is saved_state.Stored {
   fn rules(_before: State, after: State, edit tx: Tx) {
     // A new table won't compile until it's listed here. Give it a rule, or write `name: _`.
-    State { policy: _, campaigns, opt_outs: _ } = after
+    State { policy: _, campaigns, opt_outs: _, contacts: _ } = after
 
     tx.guard_rule(
       "there are at most 1,000 campaigns",

@@ -1,4 +1,5 @@
-import server/scenarios { power_loss, start, stored_rows }
+import server/scenarios { power_loss, start }
+import server/scenarios_disk { disk_store_rows }
 import ../scenes { marketer, sender, with_server }
 
 with scenarios
@@ -9,6 +10,6 @@ test "an opt-out is saved once, and outlasts a power failure" {
     expect sender().put("/shoppers/ann/opt-out", "").status() == 204
     power_loss()
     start([])
-    expect stored_rows("opt_outs").size == 1
+    expect disk_store_rows("opt_outs").size == 1
   })
 }

@@ -1,0 +1,117 @@
+import tasks
+import server/scenarios { Reply, day, kill, move_clock, start }
+import ../scenes {
+  batch_of, boots, left_cart, marketer, outcome_for, save_campaign, sender, shopper, submit,
+  with_server,
+}
+
+const fresh_cart = "view/boots@-3 view/boots@-2 cart@-1"
+
+fn with_boots(scene: fn()) {
+  with_server(() => {
+    save_campaign("boots", boots)
+    scene()
+  })
+}
+
+test "each shopper gets a campaign with its events, or a reason" with scenarios {
+  with_boots(() => {
+    // Of these shoppers, only Bo is in this group.
+    expect marketer().put("/policy", `{"limits":[],"holdout_percent":25}`).status() == 200
+    reply = submit([
+      shopper("ann", "view/hats@-103 {left_cart}"),
+      shopper("bo"),
+      shopper("cy", opted_out: true),
+      shopper("di", fresh_cart),
+      shopper("ed", "{left_cart} purchase@-99"),
+    ])
+
+    outcomes = List.filled_by(5, index => reply.text_at("decisions.{index}.outcome"))
+    expect outcomes == ["selected", "held_out", "opted_out", "waiting", "no_match"]
+    expect reply.int_at("submitted") == 5 and reply.int_at("selected") == 1
+    expect reply.text_at("decisions.0.campaign") == "boots"
+    expect reply.int_at("decisions.0.events.0.size") == 2
+    expect reply.text_at("decisions.0.events.1.0.id") == "cart@-100"
+  })
+}
+
+test "an inactive campaign is given to nobody" with scenarios {
+  with_server(() => {
+    save_campaign("boots", boots.replace("true", "false"))
+    expect outcome_for(shopper("ann")) == "no_match"
+  })
+}
+
+test "only the campaign system asks for decisions" with scenarios {
+  with_boots(() => expect marketer().post("/decisions", batch_of([])).status() == 403)
+}
+
+test "a wait has to be over by the clock, and by the time of the histories" with scenarios {
+  with_boots(() => {
+    ann = shopper("ann", fresh_cart)
+    dated = batch_of([ann]).replace(`{"shoppers"`, `{"as_of":"2027-03-03T00:00:00Z","shoppers"`)
+    expect sender().post("/decisions", dated).text_at("field") == "as_of"
+    move_clock(70h)
+    expect outcome_for(ann) == "waiting"
+    move_clock(1h)
+    expect sender().post("/decisions", dated).text_at("decisions.0.outcome") == "waiting"
+    expect outcome_for(ann) == "selected"
+  })
+}
+
+test "an opt-out is remembered, however it came" with scenarios {
+  with_boots(() => {
+    expect outcome_for(shopper("ann", opted_out: true)) == "opted_out"
+    expect marketer().put("/shoppers/bo/opt-out", "").status() == 204
+    expect submit([shopper("ann"), shopper("bo")]).int_at("excluded.opted_out") == 2
+  })
+}
+
+test "a contact counts for its period, even after a crash or a new copy of the campaign"
+    with scenarios {
+  with_boots(() => {
+    expect outcome_for(shopper("ann")) == "selected"
+    kill()
+    start([])
+    expect marketer().delete("/campaigns/boots").status() == 204
+    save_campaign("boots", boots)
+    move_clock(day * 7 - 1h)
+    expect outcome_for(shopper("ann")) == "contact_limit"
+    expect outcome_for(shopper("an")) == "selected"
+    move_clock(1h)
+    expect outcome_for(shopper("ann")) == "selected"
+  })
+}
+
+test "the retailer's limit holds across campaigns" with scenarios {
+  with_boots(() => {
+    for id in ["sale", "socks"] { save_campaign(id, boots) }
+    policy = `{"limits":[{"contacts":2,"per":{"days":30}}],"holdout_percent":0}`
+    expect marketer().put("/policy", policy).status() == 200
+    for id in ["boots", "sale"] {
+      expect submit([shopper("ann")]).text_at("decisions.0.campaign") == id
+    }
+
+    move_clock(each(0s, day * 29, day * -1))
+    expect outcome_for(shopper("ann")) == "contact_limit"
+  })
+}
+
+test "batches that overlap don't both use a shopper's last contact" with scenarios {
+  with_boots(() => {
+    outcomes = simulate(only: [], () => tasks.map_index(3, _ => outcome_for(shopper("ann"))))
+    expect outcomes.sorted() == ["contact_limit", "contact_limit", "selected"]
+  })
+}
+
+fn submit_with_key() -> Reply {
+  sender().with_header("idempotency-key", "monday").post("/decisions", batch_of([shopper("ann")]))
+}
+
+test "whatever fails, a retry gets the selection, which is counted" with scenarios {
+  with_boots(() => {
+    _ = simulate(() => submit_with_key())
+    expect submit_with_key().text_at("decisions.0.campaign") == "boots"
+    expect outcome_for(shopper("ann")) == "contact_limit"
+  })
+}
