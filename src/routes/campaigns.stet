@@ -23,7 +23,9 @@ pub fn add_routes(edit router: http.Router<Text>) {
 }
 
 data CampaignReply is Json { id: Text, campaign: format.Flat<Campaign> }
-data CampaignPage is Json { campaigns: List<CampaignReply>, next: Text? }
+data CampaignPage { campaigns: List<CampaignReply>, next: Text? }
+CampaignPage is Json { writes_null = true }
+
 data Position is http.Query { from: Text = "" }
 
 fn CampaignReply.new(take id: Text, take campaign: Campaign) -> CampaignReply {

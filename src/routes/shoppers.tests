@@ -1,6 +1,6 @@
-import server/scenarios { power_loss, start }
+import server/scenarios { day, move_clock, power_loss, start }
 import server/scenarios_disk { disk_store_rows }
-import ../scenes { marketer, sender, with_server }
+import ../scenes { boots, marketer, outcome_for, save_campaign, sender, with_server }
 
 with scenarios
 
@@ -11,5 +11,34 @@ test "an opt-out is saved once, and outlasts a power failure" {
     power_loss()
     start([])
     expect disk_store_rows("opt_outs").size == 1
+  })
+}
+
+test "only the campaign system lifts an opt-out" {
+  with_server(() => {
+    save_campaign("boots", boots)
+    id = each("ann", "crm:ann+shop=1@example.com")
+    expect marketer().put("/shoppers/{id}/opt-out", "").status() == 204
+    expect marketer().delete("/shoppers/{id}/opt-out").status() == 403
+    expect outcome_for(scenes.shopper(id)) == "opted_out"
+    expect sender().delete("/shoppers/{id}/opt-out").status() == 204
+    expect outcome_for(scenes.shopper(id)) == "selected"
+  })
+}
+
+test "a shopper's record has their contacts, latest first, and their first opt-out" {
+  with_server(() => {
+    expect marketer().get("/shoppers/ann").body
+      == `{"opted_out_since":null,"contacts":[],"next":null}`
+    save_campaign("boots", boots)
+    for opted_out in [false, false, true, true] {
+      _ = outcome_for(scenes.shopper("ann", opted_out: opted_out))
+      move_clock(day * 8)
+    }
+
+    record = marketer().get("/shoppers/ann")
+    expect record.int_at("contacts.size") == 2 and record.text_at("contacts.0.campaign") == "boots"
+    expect record.text_at("contacts.0.at").starts_with("2027-03-09")
+    expect record.text_at("opted_out_since").starts_with("2027-03-17")
   })
 }
