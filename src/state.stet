@@ -21,9 +21,9 @@ pub State is store.Tables
 
 pub const database = saved_state.Database<State>.new()
 
-pub fn State.lineup(self) -> Lineup {
+pub fn State.lineup(self, on_trial: Str? = none) -> Lineup {
   entries = @campaigns.all().to_list().map(((id, campaign)) => Entry { id, campaign })
-  Lineup(@policy, entries.filter(entry => entry.campaign.active))
+  Lineup(@policy, entries.filter(entry => entry.campaign.active or entry.id == on_trial))
 }
 
 // Joins what was submitted about a shopper with what's remembered of them.

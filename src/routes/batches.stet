@@ -1,14 +1,17 @@
 // The routes that take a batch of shoppers' histories.
-import server/http { Request, Response }
+import server/http { Request, Response, SignedIn }
 import server/verbs { Verbs }
 import ../access { Sender }
 import ../batch { Batch }
 import ../dispatch
+import ../id { Id }
 import ../state { database }
+import ../trial { Trial }
 
 pub fn add_routes(edit router: http.Router<Text>) {
   router.with(http.Options { max_body: 16 << 20, time_limit: 60s }, group => {
     group.write("POST /decisions", decide)
+    group.read("POST /campaigns/:id/trial", try_campaign)
   })
 }
 
@@ -16,4 +19,9 @@ fn decide(sender: Sender, request: Request, batch: Batch) -> Response {
   database.write(request, sender.caller, (state, tx) => {
     http.json_of(200, dispatch.commit(edit state, batch, tx.new_id(), tx.now))
   })
+}
+
+fn try_campaign(_: SignedIn<Text>, request: Request, id: Id, batch: Batch) -> Trial {
+  now = Clock.now()
+  database.read(request, state => dispatch.run_trial(state, id, batch, now))
 }
