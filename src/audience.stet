@@ -1,8 +1,8 @@
 // An audience is a sequence of steps, which this module looks for in a shopper's history.
 //
 // No single choice of events is always best: an early one leaves more to follow it, and a late one
-// leaves more time for the next step. So the search keeps a trail for every time at which the steps
-// so far could have ended.
+// leaves more time for the next step. So the search keeps every time at which each step could
+// have ended.
 import json { Json }
 import ./event { Attributes, Event, Name }
 import ./period { Period }
@@ -40,30 +40,36 @@ fn Wait.rules_out(self, event: Event) -> Bool { event.fits(@action, @attributes)
 // A step's waits run side by side.
 fn Step.longest_wait(self) -> Duration { @then_no.map(wait => wait.within.length()).max() else 0s }
 
+// A time at which a step could have ended, and the position of the previous step's ending that it
+// follows.
+type Ending { at: Moment, follows: Size = 0 }
+
 // Finds the match that ends latest. The events may be in any order.
 pub fn find(steps: [Step], events: [Event], as_of: Moment) -> Finding {
-  var trails: List<Trail> = [[]], condition: Size = 0
+  var by_step = List<List<Ending>>(), condition: Size = 0
   for index, step in steps {
     times = times_where(events, event => event.at <= as_of and step.counts(event))
-    trails = if index == 0 {
-      start(step, times, as_of)
+    var endings = if index == 0 {
+      first_endings(step, times, as_of)
     } else {
-      extend(trails, steps[index - 1].longest_wait(), step, times)
+      next_endings(step, times, by_step[index - 1], steps[index - 1].longest_wait())
     }
 
-    if trails.is_empty() { return :unmet(condition) }
+    if endings.is_empty() { return :unmet(condition) }
     condition += 1
 
     for wait in step.then_no {
-      trails = unbroken(trails, step, wait, events)
-      if trails.is_empty() { return :unmet(condition) }
-      trails.retain(trail => as_of - end_of(trail) >= wait.within.length())
-      if trails.is_empty() { return :waiting(condition) }
+      endings = unbroken(endings, step, wait, events)
+      if endings.is_empty() { return :unmet(condition) }
+      endings.retain(ending => as_of - ending.at >= wait.within.length())
+      if endings.is_empty() { return :waiting(condition) }
       condition += 1
     }
+
+    by_step.push(endings)
   }
 
-  :matched(trails[trails.size - 1])
+  :matched(latest_trail(by_step))
 }
 
 // Earliest first.
@@ -77,42 +83,40 @@ fn times_where(events: [Event], is_wanted: fn(Event) -> Bool) -> List<Moment> {
   times
 }
 
-fn start(step: Step, times: [Moment], as_of: Moment) -> List<Trail> {
-  var trails = List<Trail>()
+fn first_endings(step: Step, times: [Moment], as_of: Moment) -> List<Ending> {
+  var endings = List<Ending>()
   for (first, last) in runs(times, step.times) {
-    if step.is_in_time(as_of - first) { trails.push([last]) }
+    if step.is_in_time(as_of - first) { endings.push(Ending { at: last }) }
   }
 
-  trails
+  endings
 }
 
-fn extend(trails: [Trail], pause: Duration, step: Step, times: [Moment]) -> List<Trail> {
-  var longer = List<Trail>()
+fn next_endings(step: Step, times: [Moment], previous: [Ending], pause: Duration) -> List<Ending> {
+  var endings = List<Ending>()
   for (first, last) in runs(times, step.times) {
-    // Of the trails that are over before this run begins, the latest leaves it the most time.
-    over = trails.partition_point(trail => first - end_of(trail) > pause)
-    if over == 0 { continue }
-    trail = trails[over - 1]
-    if step.is_in_time(last - end_of(trail) - pause) { longer.push(trail + [last]) }
+    // Of the endings that are over before this run begins, the latest leaves it the most time.
+    over = previous.partition_point(ending => first - ending.at > pause)
+    follows = Size.of(over - 1) else continue
+    if step.is_in_time(last - previous[follows].at - pause) {
+      endings.push(Ending { at: last, follows })
+    }
   }
 
-  longer
+  endings
 }
 
-// Keeps the trails after which nothing that the wait rules out has happened.
-fn unbroken(take trails: List<Trail>, step: Step, wait: Wait, events: [Event]) -> List<Trail> {
+// Keeps the endings after which nothing that the wait rules out has happened.
+fn unbroken(endings: [Ending], step: Step, wait: Wait, events: [Event]) -> List<Ending> {
   // An event at the very time of the step may have come after it, so it breaks the wait. The step's
   // own events don't, or "bought, and then bought nothing" could never be met.
   own = times_where(events, event => wait.rules_out(event) and step.counts(event))
   others = times_where(events, event => wait.rules_out(event) and not step.counts(event))
-  trails.retain(trail => {
-    end = end_of(trail)
-    next_own = own.get(own.partition_point(at => at <= end))
-    next_other = others.get(others.partition_point(at => at < end))
-    wait.ends_before(next_own, end) and wait.ends_before(next_other, end)
+  endings.filter(ending => {
+    next_own = own.get(own.partition_point(at => at <= ending.at))
+    next_other = others.get(others.partition_point(at => at < ending.at))
+    wait.ends_before(next_own, ending.at) and wait.ends_before(next_other, ending.at)
   })
-
-  trails
 }
 
 fn Wait.ends_before(self, next: Moment?, began: Moment) -> Bool {
@@ -136,7 +140,16 @@ fn Step.is_in_time(self, elapsed: Duration) -> Bool {
   if @within is some(period) { elapsed <= period.length() } else { true }
 }
 
-fn end_of(trail: [Moment]) -> Moment { trail[trail.size - 1] }
+fn latest_trail(by_step: [List<Ending>]) -> Trail {
+  var trail = List<Moment>(), position = by_step[by_step.size - 1].size - 1
+  for index in reverse 0..by_step.size {
+    ending = by_step[index][position]
+    trail.insert(0, ending.at)
+    position = ending.follows
+  }
+
+  trail
+}
 
 // The events that make up a match: a list for each step, earliest first.
 pub fn matching_events(steps: [Step], events: [Event], trail: [Moment]) -> List<List<Event>> {

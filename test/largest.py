@@ -1,0 +1,109 @@
+#!/usr/bin/env python3
+"""Sends the built server its largest batches, on real sockets and files."""
+import contextlib
+import datetime
+import http.client
+import json
+import os
+import subprocess
+import time
+
+MARKETER, SENDER = "marketer-token-for-tests", "sender-token-for-tests"
+MAX_BODY, MAX_SHOPPERS, MAX_CAMPAIGNS = 16 << 20, 10_000, 1_000
+LONG_AGO = datetime.datetime.now(datetime.timezone.utc) - datetime.timedelta(days=30)
+
+
+@contextlib.contextmanager
+def server():
+    """Runs the server, and then kills it without warning."""
+    tokens = {"MARKETER_TOKENS": f"mia:{MARKETER}", "SENDER_TOKENS": f"mailer:{SENDER}"}
+    child = subprocess.Popen(os.environ["PROGRAM"], env=os.environ | tokens, stdout=subprocess.PIPE)
+    try:
+        assert child.stdout.readline().startswith(b"ready")
+        yield child
+    finally:
+        child.kill()
+        child.wait()
+
+
+def encode(value):
+    return json.dumps(value, separators=(",", ":"))
+
+
+def call(token, method, path, body=None, status=200, key=None):
+    headers = {"authorization": f"Bearer {token}", "content-type": "application/json"}
+    if key:
+        headers["idempotency-key"] = key
+    connection = http.client.HTTPConnection("127.0.0.1", int(os.environ["PORT"]), timeout=120)
+    began = time.monotonic()
+    connection.request(method, path, body, headers)
+    response = connection.getresponse()
+    reply = response.read()
+    connection.close()
+    if body and len(body) > 100_000:
+        print(f"{method} {path}: {len(body):,} bytes, {time.monotonic() - began:.1f} s")
+    assert response.status == status, (path, response.status, reply[:300])
+    return json.loads(reply) if reply else None
+
+
+def campaign(category):
+    view = {"action": "view", "attributes": {"category": category}, "times": 2}
+    cart = {"action": "cart", "then_no": [{"action": "purchase", "within": {"days": 3}}]}
+    weekly = {"contacts": 1, "per": {"days": 7}}
+    return dict(active=True, priority=0, holdout_percent=10, limits=[weekly], audience=[view, cart])
+
+
+def event(number, action, **more):
+    at = LONG_AGO + datetime.timedelta(seconds=number)
+    return dict(id=str(number), action=action, at=at.strftime("%Y-%m-%dT%H:%M:%SZ"), **more)
+
+
+def shopper(number):
+    attributes = {"category": f"c{number % MAX_CAMPAIGNS}"}
+    views = [event(second, "view", attributes=attributes) for second in range(17)]
+    return dict(id=f"s{number}", opted_out=number % 100 == 0, events=views + [event(17, "cart")])
+
+
+def most_shoppers_and_campaigns():
+    batch = encode({"shoppers": [shopper(number) for number in range(MAX_SHOPPERS)]})
+    with server():
+        for number in range(MAX_CAMPAIGNS):
+            call(MARKETER, "PUT", f"/campaigns/c{number}", encode(campaign(f"c{number}")), 201)
+        call(MARKETER, "PUT", "/campaigns/extra", encode(campaign("hats")), 409)
+        trial = call(MARKETER, "POST", "/campaigns/c7/trial", batch)
+        report = call(SENDER, "POST", "/decisions", batch, key="first")
+        assert report["selected"] + sum(report["excluded"].values()) == MAX_SHOPPERS
+        assert report["selected"] + report["excluded"]["held_out"] == 9_900
+        assert trial["selected"] == sum(line["campaign"] == "c7" for line in report["decisions"])
+
+    with server():
+        assert call(SENDER, "POST", "/decisions", batch, key="first") == report
+        again = call(SENDER, "POST", "/decisions", batch, key="second")
+        assert again["selected"] == 0 and again["excluded"]["contact_limit"] == report["selected"]
+
+        crowd = [dict(id=f"s{n}", opted_out=False, events=[]) for n in range(MAX_SHOPPERS + 1)]
+        call(SENDER, "POST", "/decisions", encode({"shoppers": crowd}), 400)
+        call(SENDER, "POST", "/decisions", batch.ljust(MAX_BODY + 1), 413)
+
+
+def longest_history_and_audience():
+    """Nearly every event is a matching one, so this has the largest reply too."""
+    events = [event(second, "tap") for second in range(280_000)]
+    batch = encode({"shoppers": [dict(id="busy", opted_out=False, events=events[::-1])]})
+    waits = [{"action": "call", "within": {"minutes": 1}}] * 10
+    steps = [{"action": "tap", "times": 13_900, "then_no": waits}] * 20
+    taps = campaign("") | dict(priority=1, holdout_percent=0, audience=steps)
+    with server():
+        call(MARKETER, "PUT", "/campaigns/c0", encode(taps))
+        report = call(SENDER, "POST", "/decisions", batch, key="long")
+        assert [len(step) for step in report["decisions"][0]["events"]] == [13_900] * 20
+        assert call(SENDER, "POST", "/decisions", batch, key="long") == report
+
+        # Here nearly any event could end each step, which is the most for the search to hold.
+        call(MARKETER, "PUT", "/campaigns/c0", encode(taps).replace("13900", "1"))
+        assert call(MARKETER, "POST", "/campaigns/c0/trial", batch)["contact_limit"] == 1
+
+
+if __name__ == "__main__":
+    most_shoppers_and_campaigns()
+    longest_history_and_audience()
