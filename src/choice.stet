@@ -77,3 +77,13 @@ pub fn decide(lineup: Lineup, candidate: Candidate) -> Decision {
 
   if is_limited { :contact_limit } else if is_waiting { :waiting } else { :no_match }
 }
+
+// Whether it's safe to act on an earlier decision from this lineup, given that the shopper may have
+// opted out or been contacted since.
+pub fn still_stands(decision: Decision, lineup: Lineup, candidate: Candidate) -> Bool {
+  :selected(rank, _) = decision else return true
+  entry = lineup.entries[rank]
+  not candidate.opted_out
+    and not candidate.is_held_out(lineup.policy, entry)
+    and candidate.has_room(lineup.policy, entry)
+}

@@ -16,8 +16,10 @@ pub fn add_routes(edit router: http.Router<Text>) {
 }
 
 fn decide(sender: Sender, request: Request, batch: Batch) -> Response {
+  now = Clock.now()
+  plan = database.read(request, state => dispatch.Plan(state, batch, now))
   database.write(request, sender.caller, (state, tx) => {
-    http.json_of(200, dispatch.commit(edit state, batch, tx.new_id(), tx.now))
+    http.json_of(200, dispatch.commit(edit state, batch, plan, tx.new_id(), tx.now))
   })
 }
 
