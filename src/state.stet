@@ -4,6 +4,7 @@ import server/store
 import ./batch { Shopper }
 import ./campaign { Campaign, Entry, Lineup, Policy }
 import ./choice { Candidate, Contact }
+import ./holdout
 
 pub data OptOut { since: Moment }
 pub data Sent { campaign: Text }
@@ -55,9 +56,29 @@ pub fn State.opt_out(edit self, shopper: Text, now: Moment) {
 }
 
 pub State is saved_state.Stored {
-  fn rules(_before: State, after: State, edit tx: Tx) {
+  fn rules(before: State, after: State, edit tx: Tx) {
     // A new table won't compile until it's listed here. Give it a rule, or write `name: _`.
-    State { policy: _, campaigns, opt_outs: _, contacts: _ } = after
+    State { policy, campaigns, opt_outs, contacts } = after
+
+    // The limits are counted from these rows.
+    tx.guard_rule(
+      "a contact is never changed or forgotten",
+      contacts.all_old_rows(before.contacts, _ => false),
+    )
+
+    has_consent =
+      contacts.all_changes(before.contacts, ((shopper, _, _), _, _) => not opt_outs.has(shopper))
+    tx.guard_rule("nobody who opted out is contacted", has_consent)
+
+    spares_holdouts = contacts.all_changes(before.contacts, ((shopper, _, _), _, added) => {
+      sent = added else return true
+      percent =
+        campaigns.read(sent.campaign, campaign => campaign.holdout_percent) else return false
+      not holdout.is_member(holdout.retailer_group, policy.holdout_percent, shopper)
+        and not holdout.is_member(sent.campaign, percent, shopper)
+    })
+
+    tx.guard_rule("nobody in a holdout group is contacted", spares_holdouts)
 
     tx.guard_rule(
       "there are at most 1,000 campaigns",

@@ -1,0 +1,31 @@
+// Each test breaks a rule on purpose, so that it's noticed if the rule is weakened.
+import ./samples { for_viewers, hour }
+
+// Whether the rules allow a change that contacts Ann and also does this. Bo was contacted earlier.
+fn allows(also: fn(edit State)) -> Bool {
+  var before = State {}
+  before.campaigns.put("sale", for_viewers("sale", 1).campaign)
+  before.contacts.insert(("bo", hour(1), "first"), Sent { campaign: "sale" })
+
+  var after = copy before, tx = saved_state.fake_tx("mailer", hour(2))
+  after.contacts.insert(("ann", hour(2), "second"), Sent { campaign: "sale" })
+  also(edit after)
+  saved_state.run_rules(before, after, edit tx)
+  tx.broken_rule is none
+}
+
+test "a contact is never changed or forgotten" {
+  expect allows(_ => {})
+  expect not allows(state => state.contacts.remove(("bo", hour(1), "first")))
+}
+
+test "nobody who opted out is contacted" {
+  expect allows(state => state.opt_out("bo", hour(2)))
+  expect not allows(state => state.opt_out("ann", hour(2)))
+}
+
+test "nobody in a holdout group is contacted" {
+  expect not allows(state => state.policy.holdout_percent = 100)
+  holds_all = for_viewers("sale", 1, holdout_percent: 100).campaign
+  expect not allows(state => state.campaigns.put("sale", holds_all))
+}
