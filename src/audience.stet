@@ -44,10 +44,45 @@ fn Step.longest_wait(self) -> Duration { @then_no.map(wait => wait.within.length
 // follows.
 type Ending { at: Moment, follows: Size = 0 }
 
+// The wait's whole period has passed since `began`, and nothing that it rules out happened in it.
+spec fn is_met(wait: Wait, step: Step, began: Moment, events: [Event], as_of: Moment) -> Bool {
+  as_of - began >= wait.within.length() and is_quiet(wait, step, began, events)
+}
+
+spec fn is_quiet(wait: Wait, step: Step, began: Moment, events: [Event]) -> Bool {
+  every event in events {
+    if wait.rules_out(event) and 0s <= event.at - began <= wait.within.length() {
+      event.at == began and step.counts(event)
+    }
+  }
+}
+
+spec fn happened_at(step: Step, at: Moment, events: [Event]) -> Bool {
+  any event in events { event.at == at and step.counts(event) }
+}
+
+spec fn may_end_at(step: Step, at: Moment, events: [Event], as_of: Moment) -> Bool {
+  happened_at(step, at, events)
+    and every wait in step.then_no { is_met(wait, step, at, events, as_of) }
+}
+
+// Each step ends at an event of its own kind, and each of its waits is met from there.
+pub spec fn has_waited(steps: [Step], trail: [Moment], events: [Event], as_of: Moment) -> Bool {
+  trail.size == steps.size
+    and every index, step in steps { may_end_at(step, trail[index], events, as_of) }
+}
+
 // Finds the match that ends latest. The events may be in any order.
 pub fn find(steps: [Step], events: [Event], as_of: Moment) -> Finding {
+  claim if result is :matched(trail) { has_waited(steps, trail, events, as_of) }
+
   var by_step = List<List<Ending>>(), condition: Size = 0
   for index, step in steps {
+    invariant by_step.size == index
+    invariant every done in 0..index {
+      every ending in by_step[done] { may_end_at(steps[done], ending.at, events, as_of) }
+    }
+
     times = times_where(events, event => event.at <= as_of and step.counts(event))
     var endings = if index == 0 {
       first_endings(step, times, as_of)
@@ -58,7 +93,12 @@ pub fn find(steps: [Step], events: [Event], as_of: Moment) -> Finding {
     if endings.is_empty() { return :unmet(condition) }
     condition += 1
 
-    for wait in step.then_no {
+    for passed, wait in step.then_no {
+      invariant every ending in endings { happened_at(step, ending.at, events) }
+      invariant every ending in endings {
+        every done in 0..passed { is_met(step.then_no[done], step, ending.at, events, as_of) }
+      }
+
       endings = unbroken(endings, step, wait, events)
       if endings.is_empty() { return :unmet(condition) }
       endings.retain(ending => as_of - ending.at >= wait.within.length())
@@ -74,6 +114,15 @@ pub fn find(steps: [Step], events: [Event], as_of: Moment) -> Finding {
 
 // Earliest first.
 fn times_where(events: [Event], is_wanted: fn(Event) -> Bool) -> List<Moment> {
+  claim result.is_sorted()
+  claim every event in events {
+    if is_wanted(event) { result.has(event.at) }
+  }
+
+  claim every at in result {
+    any event in events { event.at == at and is_wanted(event) }
+  }
+
   var times = List<Moment>()
   for event in events {
     if is_wanted(event) { times.push(event.at) }
@@ -84,6 +133,8 @@ fn times_where(events: [Event], is_wanted: fn(Event) -> Bool) -> List<Moment> {
 }
 
 fn first_endings(step: Step, times: [Moment], as_of: Moment) -> List<Ending> {
+  claim every ending in result { times.has(ending.at) }
+
   var endings = List<Ending>()
   for (first, last) in runs(times, step.times) {
     if step.is_in_time(as_of - first) { endings.push(Ending { at: last }) }
@@ -93,6 +144,8 @@ fn first_endings(step: Step, times: [Moment], as_of: Moment) -> List<Ending> {
 }
 
 fn next_endings(step: Step, times: [Moment], previous: [Ending], pause: Duration) -> List<Ending> {
+  claim every ending in result { times.has(ending.at) }
+
   var endings = List<Ending>()
   for (first, last) in runs(times, step.times) {
     // Of the endings that are over before this run begins, the latest leaves it the most time.
@@ -108,6 +161,10 @@ fn next_endings(step: Step, times: [Moment], previous: [Ending], pause: Duration
 
 // Keeps the endings after which nothing that the wait rules out has happened.
 fn unbroken(endings: [Ending], step: Step, wait: Wait, events: [Event]) -> List<Ending> {
+  claim every ending in result {
+    endings.has(ending) and is_quiet(wait, step, ending.at, events)
+  }
+
   // An event at the very time of the step may have come after it, so it breaks the wait. The step's
   // own events don't, or "bought, and then bought nothing" could never be met.
   own = times_where(events, event => wait.rules_out(event) and step.counts(event))
@@ -126,6 +183,8 @@ fn Wait.ends_before(self, next: Moment?, began: Moment) -> Bool {
 // The first and last times of each run of `length` neighbors. Where several runs end at the same
 // time, this keeps only the one that starts latest.
 fn runs(times: [Moment], length: Times) -> List<(Moment, Moment)> {
+  claim every run in result { times.has(run.1) }
+
   var found = List<(Moment, Moment)>()
   for index, last in times {
     if index + 1 >= length and times.get(index + 1) != last {
@@ -141,8 +200,18 @@ fn Step.is_in_time(self, elapsed: Duration) -> Bool {
 }
 
 fn latest_trail(by_step: [List<Ending>]) -> Trail {
+  claim result.size == by_step.size
+  claim every index, at in result {
+    any ending in by_step[index] { ending.at == at }
+  }
+
   var trail = List<Moment>(), position = by_step[by_step.size - 1].size - 1
   for index in reverse 0..by_step.size {
+    invariant trail.size == by_step.size - index
+    invariant every offset, at in trail {
+      any ending in by_step[index + offset] { ending.at == at }
+    }
+
     ending = by_step[index][position]
     trail.insert(0, ending.at)
     position = ending.follows
