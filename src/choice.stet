@@ -48,6 +48,10 @@ fn Candidate.has_room(self, policy: Policy, entry: Entry) -> Bool {
     and limits.have_room(entry.campaign.limits, by_this, @now)
 }
 
+spec fn Candidate.may_be_sent(self, policy: Policy, entry: Entry) -> Bool {
+  not @opted_out and not @is_held_out(policy, entry) and @has_room(policy, entry)
+}
+
 // The audience comes before the holdout, so that those who are reported as held out can be compared
 // with those who are contacted.
 pub fn judge(policy: Policy, entry: Entry, candidate: Candidate) -> Verdict {
@@ -62,6 +66,23 @@ pub fn judge(policy: Policy, entry: Entry, candidate: Candidate) -> Verdict {
 }
 
 pub fn decide(lineup: Lineup, candidate: Candidate) -> Decision {
+  claim if result is :selected(rank, _) { rank < lineup.entries.size }
+  claim if result is :selected(rank, trail) {
+    entry = lineup.entries[rank]
+    candidate.may_be_sent(lineup.policy, entry)
+      and audience.has_waited(entry.campaign.audience, trail, candidate.events, candidate.as_of)
+  }
+
+  // A campaign that the shopper could get only loses to one whose priority is at least as high.
+  claim every rival in lineup.entries {
+    if judge(lineup.policy, rival, candidate) is :eligible(_) {
+      result is :selected(rank, _) | :held_out(rank)
+        and lineup.entries[rank].campaign.priority >= rival.campaign.priority
+    }
+  }
+
+  claim if result is :held_out(rank) { candidate.is_held_out(lineup.policy, lineup.entries[rank]) }
+
   if candidate.opted_out { return :opted_out }
   var is_limited = false, is_waiting = false
   for rank, entry in lineup.entries {
@@ -78,12 +99,17 @@ pub fn decide(lineup: Lineup, candidate: Candidate) -> Decision {
   if is_limited { :contact_limit } else if is_waiting { :waiting } else { :no_match }
 }
 
-// Whether it's safe to act on an earlier decision from this lineup, given that the shopper may have
-// opted out or been contacted since.
-pub fn still_stands(decision: Decision, lineup: Lineup, candidate: Candidate) -> Bool {
-  :selected(rank, _) = decision else return true
+// Keeps an earlier decision from this lineup, unless it selects a shopper who has since opted out
+// or reached a limit.
+pub fn confirm(earlier: Decision, lineup: Lineup, candidate: Candidate) -> Decision {
+  claim if result is :selected(rank, _) {
+    rank < lineup.entries.size and candidate.may_be_sent(lineup.policy, lineup.entries[rank])
+  }
+
+  :selected(rank, _) = earlier else return earlier
   entry = lineup.entries[rank]
-  not candidate.opted_out
+  stands = not candidate.opted_out
     and not candidate.is_held_out(lineup.policy, entry)
     and candidate.has_room(lineup.policy, entry)
+  if stands { earlier } else { decide(lineup, candidate) }
 }

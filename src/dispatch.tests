@@ -1,4 +1,3 @@
-import ./batch { Shopper }
 import ./samples { daily, for_viewers, history, hour }
 
 // The campaign that Ann gets, or else why not, if this happens between the plan and its commit.

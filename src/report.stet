@@ -33,6 +33,12 @@ pub fn Report.new(lineup: Lineup, shoppers: [Shopper], decisions: [Decision]) ->
 
   claim result.submitted == shoppers.size and result.decisions.size == shoppers.size
   claim every index, shopper in shoppers { result.decisions[index].shopper == shopper.id }
+  claim every index, decision in decisions {
+    if result.decisions[index].campaign is some(id) {
+      decision is :selected(rank, _) and lineup.entries[rank].id == id
+    }
+  }
+
   claim result.selected == result.decisions.count(line => line.campaign is not none)
   claim result.selected + result.excluded.total() == shoppers.size
 

@@ -23,6 +23,13 @@ pub State is store.Tables
 pub const database = saved_state.Database<State>.new()
 
 pub fn State.lineup(self, on_trial: Str? = none) -> Lineup {
+  claim result.policy == @policy
+  claim every entry in result.entries {
+    @campaigns.row(entry.id) is some(stored)
+      and identical(stored, entry.campaign)
+      and (stored.active or entry.id == on_trial)
+  }
+
   entries = @campaigns.all().to_list().map(((id, campaign)) => Entry { id, campaign })
   Lineup(@policy, entries.filter(entry => entry.campaign.active or entry.id == on_trial))
 }
