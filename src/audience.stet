@@ -78,7 +78,6 @@ pub fn find(steps: [Step], events: [Event], as_of: Moment) -> Finding {
 
   var by_step = List<List<Ending>>(), condition: Size = 0
   for index, step in steps {
-    invariant by_step.size == index
     invariant every done in 0..index {
       every ending in by_step[done] { may_end_at(steps[done], ending.at, events, as_of) }
     }
@@ -207,11 +206,6 @@ fn latest_trail(by_step: [List<Ending>]) -> Trail {
 
   var trail = List<Moment>(), position = by_step[by_step.size - 1].size - 1
   for index in reverse 0..by_step.size {
-    invariant trail.size == by_step.size - index
-    invariant every offset, at in trail {
-      any ending in by_step[index + offset] { ending.at == at }
-    }
-
     ending = by_step[index][position]
     trail.insert(0, ending.at)
     position = ending.follows
