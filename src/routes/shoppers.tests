@@ -1,5 +1,4 @@
 import server/scenarios { day, move_clock, power_loss, start }
-import server/scenarios_disk { disk_store_rows }
 import ../scenes { boots, marketer, outcome_for, save_campaign, sender, with_server }
 
 with scenarios
@@ -7,10 +6,12 @@ with scenarios
 test "an opt-out is saved once, and outlasts a power failure" {
   with_server(() => {
     expect marketer().put("/shoppers/ann/opt-out", "").status() == 204
+    since = marketer().get("/shoppers/ann").text_at("opted_out_since")
+    move_clock(1h)
     expect sender().put("/shoppers/ann/opt-out", "").status() == 204
     power_loss()
     start([])
-    expect disk_store_rows("opt_outs").size == 1
+    expect marketer().get("/shoppers/ann").text_at("opted_out_since") == since
   })
 }
 
