@@ -16,7 +16,8 @@ pub data Campaign is Json {
 
 pub data Policy is Json { limits: Limits, holdout_percent: Percent }
 
-pub data Entry { id: Text, campaign: Campaign }
+// This shares the stored campaign, since a copy of them all may not fit in a request's memory.
+pub data Entry { id: Text, campaign: Frozen<Campaign> }
 
 // The campaigns that compete, best first. A campaign's position here is its rank.
 pub type Lineup {

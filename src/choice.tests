@@ -22,53 +22,56 @@ fn outcome(
 
 fn for_step(id: Str, step: Step) -> Entry {
   var entry = for_viewers(id, 100)
-  entry.campaign.audience = [step]
+  entry.campaign.edit_value(it => it.audience = [step])
   entry
 }
 
-const low = for_viewers("low", 1)
-const high = for_viewers("high", 9, caps: [daily])
-const for_buyers = for_step("buyers", Step { action: "purchase" })
+fn low() -> Entry { for_viewers("low", 1) }
+fn high() -> Entry { for_viewers("high", 9, caps: [daily]) }
+fn for_buyers() -> Entry { for_step("buyers", Step { action: "purchase" }) }
 
-const not_yet =
-  for_step("not-yet", Step { action: "view", then_no: [Wait { action: "cart", within: :days(1) }] })
+fn not_yet() -> Entry {
+  no_cart = Wait { action: "cart", within: :days(1) }
+  for_step("not-yet", Step { action: "view", then_no: [no_cart] })
+}
 
 test "the highest priority that matches wins, and a tie goes to the first id" {
-  expect outcome([low, for_buyers, high, not_yet]) == "high"
+  expect outcome([low(), for_buyers(), high(), not_yet()]) == "high"
   expect outcome([for_viewers("b", 5), for_viewers("a", 5), for_viewers("c", 5)]) == "a"
   expect outcome([for_viewers("a", Int.min_value()), for_viewers("z", Int.max_value())]) == "z"
 }
 
 test "a shopper who opted out gets nothing" {
-  expect outcome([low, high], opted_out: true) == "opted_out"
+  expect outcome([low(), high()], opted_out: true) == "opted_out"
   expect outcome([], opted_out: true) == "opted_out"
 }
 
 test "a campaign at its own limit gives way to the next" {
-  expect outcome([low, high], sent: ["high"]) == "low"
-  expect outcome([low, high], sent: ["low"]) == "high"
+  expect outcome([low(), high()], sent: ["high"]) == "low"
+  expect outcome([low(), high()], sent: ["low"]) == "high"
 }
 
 test "the retailer's limit counts every campaign" {
   policy = Policy { ..open_policy, limits: [daily] }
-  expect outcome([low, high], policy, sent: ["another"]) == "contact_limit"
+  expect outcome([low(), high()], policy, sent: ["another"]) == "contact_limit"
 }
 
 test "the retailer's holdout group gets nothing" {
   // Ann joins that group at 65%.
-  expect outcome([low, high], Policy { ..open_policy, holdout_percent: 65 }) == "held out of high"
-  expect outcome([low, high], Policy { ..open_policy, holdout_percent: 64 }) == "high"
+  expect outcome([low(), high()], Policy { ..open_policy, holdout_percent: 65 })
+    == "held out of high"
+  expect outcome([low(), high()], Policy { ..open_policy, holdout_percent: 64 }) == "high"
 }
 
 test "a campaign's holdout group gets no lower campaign in its place" {
   boots = for_viewers("boots", 5, holdout_percent: 54)
-  expect outcome([low, boots]) == "held out of boots"
-  expect outcome([low, boots, high]) == "high"
-  expect outcome([low, for_viewers("boots", 5, holdout_percent: 53)]) == "boots"
+  expect outcome([low(), boots]) == "held out of boots"
+  expect outcome([low(), boots, high()]) == "high"
+  expect outcome([low(), for_viewers("boots", 5, holdout_percent: 53)]) == "boots"
 }
 
 test "the reason for none comes from the campaign that came closest" {
-  expect outcome([for_buyers, not_yet, high], sent: ["high"]) == "contact_limit"
-  expect outcome([for_buyers, not_yet]) == "waiting"
-  expect outcome([for_buyers]) == "no_match" and outcome([]) == "no_match"
+  expect outcome([for_buyers(), not_yet(), high()], sent: ["high"]) == "contact_limit"
+  expect outcome([for_buyers(), not_yet()]) == "waiting"
+  expect outcome([for_buyers()]) == "no_match" and outcome([]) == "no_match"
 }

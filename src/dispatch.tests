@@ -31,6 +31,8 @@ test "a marketer's change during a batch counts" {
   expect after(state => state.campaigns.remove("high")) == "low"
   expect after(state => state.campaigns.put("top", for_viewers("top", 3).campaign)) == "top"
   expect after(state => state.policy.holdout_percent = 100) == "held_out"
-  expect after(state => _ = state.campaigns.update("high", high => high.audience[0].times = 2))
-    == "low"
+  expect after(
+    state => _ =
+      state.campaigns.update("high", high => high.edit_value(it => it.audience[0].times = 2))
+  ) == "low"
 }

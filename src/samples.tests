@@ -17,13 +17,13 @@ pub fn for_viewers(
 ) -> Entry {
   Entry {
     id,
-    campaign: Campaign {
+    campaign: Frozen.of(Campaign {
       active: true,
       priority,
       audience: [Step { action: "view" }],
       limits: caps,
       holdout_percent,
-    },
+    }),
   }
 }
 

@@ -11,8 +11,8 @@ pub data Sent { campaign: Text }
 
 pub type State {
   pub policy: Policy = Policy { limits: [], holdout_percent: 0 },
-  pub campaigns: store.Table<Text, Campaign> = store.Table(),  // by id
-  pub opt_outs: store.Table<Text, OptOut> = store.Table(),     // by shopper
+  pub campaigns: store.Table<Text, Frozen<Campaign>> = store.Table(),  // by id
+  pub opt_outs: store.Table<Text, OptOut> = store.Table(),             // by shopper
 
   // By shopper, time and batch. This only grows, so it's on disk.
   pub contacts: store.Table<(Text, Moment, Text), Sent, store.OnDisk> = store.Table(),

@@ -104,6 +104,20 @@ def longest_history_and_audience():
         assert call(MARKETER, "POST", "/campaigns/c0/trial", batch)["contact_limit"] == 1
 
 
+def most_attributes():
+    """Tiny attributes take the most memory for their size."""
+    attributes = {f"{number:x}": "" for number in range(6_500)}
+    picky = campaign("") | dict(holdout_percent=0)
+    picky["audience"] = [{"action": "tap", "attributes": attributes, "times": 275}]
+    events = [event(second, "tap", attributes=attributes) for second in range(275)]
+    batch = encode({"shoppers": [dict(id="detailed", opted_out=False, events=events)]})
+    with server():
+        for number in range(MAX_CAMPAIGNS):
+            call(MARKETER, "PUT", f"/campaigns/c{number}", encode(picky))
+        assert call(SENDER, "POST", "/decisions", batch, key="detailed")["selected"] == 1
+
+
 if __name__ == "__main__":
     most_shoppers_and_campaigns()
     longest_history_and_audience()
+    most_attributes()

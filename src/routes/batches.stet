@@ -9,7 +9,7 @@ import ../state { database }
 import ../trial { Trial }
 
 pub fn add_routes(edit router: http.Router<Text>) {
-  router.with(http.Options { max_body: 16 << 20, memory: 512 << 20, time_limit: 60s }, group => {
+  router.with(http.Options { max_body: 16 << 20, memory: 1 << 30, time_limit: 60s }, group => {
     group.write("POST /decisions", decide)
     group.read("POST /campaigns/:id/trial", try_campaign)
   })

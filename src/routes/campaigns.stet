@@ -34,19 +34,20 @@ fn CampaignReply.new(take id: Text, take campaign: Campaign) -> CampaignReply {
 
 fn list(_: SignedIn<Text>, request: Request, position: Position) -> CampaignPage {
   database.read(request, state => {
-    page = state.campaigns.all().page(position.from, 100, (id, row) => some(CampaignReply(id, row)))
+    page = state.campaigns.all()
+      .page(position.from, 100, (id, row) => some(CampaignReply(id, row.value)))
     CampaignPage { campaigns: page.items, next: page.next }
   })
 }
 
 fn show(_: SignedIn<Text>, request: Request, id: Id) -> CampaignReply {
-  CampaignReply(id, error.found(database.read(request, state => state.campaigns.get(id))))
+  CampaignReply(id, error.found(database.read(request, state => state.campaigns.get(id))).value)
 }
 
 fn save(marketer: Marketer, request: Request, id: Id, campaign: Campaign) -> Response {
   database.write(request, marketer.caller, (state, _) => {
     is_new = not state.campaigns.has(id)
-    state.campaigns.put(id, campaign)
+    state.campaigns.put(id, Frozen.of(campaign))
     http.json_of(if is_new { 201 } else { 200 }, CampaignReply(id, campaign))
   })
 }
