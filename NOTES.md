@@ -23,3 +23,25 @@
 6. A shopper is selected only if their history fits the audience, and the events shown are the ones
    that fit.
 7. Selected and excluded counts add up to the number submitted.
+
+## Other rules
+- A tie in priority goes to the campaign whose id sorts first.
+- A campaign that's at its own limit gives way to the next.
+- The same events can select a shopper again, as soon as the limits allow.
+- A limit's period is rolling, and a day is 24 hours. It goes by the server's clock, and not `as_of`.
+- A campaign's contacts and holdout group go by its id, so they outlast an edit or a removal.
+- Raising a holdout's percentage keeps its members. Different groups are independent.
+- A shopper is reported as held out only if they match an audience, so that they can be compared with
+  those who were contacted.
+- If no campaign is chosen, the reason is the first that applies of `opted_out`, `held_out`,
+  `contact_limit`, `waiting` and `no_match`.
+- A step's events come strictly later than the previous step and its longest wait. A step's waits all
+  begin together.
+- An event at either end of a wait breaks it, except one at its start that fits the step itself.
+- An event after `as_of`, or after now, counts for no step.
+- Of several matches, the one that ends latest is shown.
+- Ids, actions and attributes are compared exactly, including their case.
+- A shopper's or a campaign's id is 1 to 128 ASCII letters, digits or `-_.:@+=`, and doesn't begin
+  with a dot. An event's id or action is 1 to 200 bytes.
+- A batch that repeats a shopper, or an event's id in one history, is refused. A refused batch saves
+  nothing, not even its opt-outs.

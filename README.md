@@ -1,3 +1,110 @@
 # Who Gets Which Campaign
 
-An HTTP service that picks at most one campaign for each shopper, from what they did.
+An HTTP service that picks at most one campaign for each shopper. Marketers store audiences, such as
+"viewed boots twice, then filled a cart, and bought nothing within three days". The campaign system
+submits shoppers' histories, and campaigns compete by priority, contact limits and holdout groups.
+
+## Running it
+
+    stet build
+    MARKETER_TOKENS=mia:[REDACTED] SENDER_TOKENS=mailer:[REDACTED] tmp/main
+
+Each of those is a list of `name:token` pairs, with commas between them. A sender is the campaign
+system. `HOST`, `PORT` and `DATA` default to 127.0.0.1, 8080 and the folder data/.
+
+Store a campaign, try it, and then ask for decisions:
+
+```sh
+marketer='Authorization: Bearer [REDACTED]'
+sender='Authorization: Bearer [REDACTED]'
+
+curl -X PUT 127.0.0.1:8080/campaigns/boots -H "$marketer" --json '{
+  "active": true, "priority": 10, "holdout_percent": 10,
+  "limits": [{"contacts": 1, "per": {"days": 7}}],
+  "audience": [
+    {"action": "view", "attributes": {"category": "boots"}, "times": 2},
+    {"action": "cart", "then_no": [{"action": "purchase", "within": {"days": 3}}]}]}'
+
+batch='{"shoppers": [{"id": "ann", "opted_out": false, "events": [
+  {"id": "1", "action": "view", "at": "2027-01-01T10:00:00Z", "attributes": {"category": "boots"}},
+  {"id": "2", "action": "view", "at": "2027-01-01T10:05:00Z", "attributes": {"category": "boots"}},
+  {"id": "3", "action": "cart", "at": "2027-01-01T10:10:00Z"}]}]}'
+
+curl 127.0.0.1:8080/campaigns/boots/trial -H "$marketer" --json "$batch"
+curl 127.0.0.1:8080/decisions -H "$sender" -H 'Idempotency-Key: batch-1' --json "$batch"
+```
+
+The last reply is:
+
+    {"submitted": 1, "selected": 1,
+     "excluded": {"opted_out": 0, "no_match": 0, "waiting": 0, "held_out": 0, "contact_limit": 0},
+     "decisions": [{"shopper": "ann", "outcome": "selected", "campaign": "boots", "held_out_of": null,
+                    "events": [[{"id": "1", …}, {"id": "2", …}], [{"id": "3", …}]]}]}
+
+A selection counts as a contact, so send each batch with its own `Idempotency-Key`. For a day, a
+retry with that key gets the first reply, and isn't counted again.
+
+## Routes
+
+| Route | Who | What it does |
+|-|-|-|
+| `PUT`, `DELETE /campaigns/:id` | marketer | Stores, replaces or removes a campaign |
+| `PUT /policy` | marketer | Sets the `limits` and `holdout_percent` that span all campaigns. At first there are none |
+| `GET /campaigns`, `/campaigns/:id`, `/policy` | either | Shows them |
+| `POST /campaigns/:id/trial` | either | Counts what would become of a batch, and saves nothing |
+| `POST /decisions` | sender | Decides a batch, and saves its contacts and opt-outs |
+| `GET /shoppers/:id` | either | Shows a shopper's opt-out and contacts |
+| `PUT /shoppers/:id/opt-out` | either | Opts a shopper out |
+| `DELETE /shoppers/:id/opt-out` | sender | Lifts an opt-out |
+| `GET /healthz` | anyone | Says that the server is up |
+
+A list comes in pages: pass its `next` as `?from=`. An error has `error` and `message`, and `field`
+if one is at fault.
+
+**A campaign** needs all five fields above. The highest `priority` wins. Its `limits` count its own
+contacts, and the policy's count every campaign's. A period is in `minutes`, `hours` or `days`.
+
+**An audience** is a list of steps that happened in that order, with anything else in between.
+
+| A step's field | Meaning |
+|-|-|
+| `action` | The event's action. Only this field is required |
+| `attributes` | Texts that the event's attributes have to equal |
+| `times` | How many such events it takes, if more than one |
+| `within` | How soon they follow the previous step and its waits. On the first step, how recent they are |
+| `then_no` | Waits. Each has an `action`, perhaps with `attributes`, that mustn't happen `within` a period of the step's last event |
+
+**A batch** may have events in any order. If its histories were exported earlier, give that time as
+`as_of`, and a wait then has to be over by that time. It can't be in the future.
+
+**A trial** has the campaign compete as if it were active. It counts each shopper once: as
+`opted_out`, as `removed` by one of the `conditions`, or as `contact_limit`, `outranked`, `held_out`
+or `selected`. A condition's `waiting` is how many of its removed are still in an unbroken wait.
+
+**Sizes.** A batch has up to 10,000 shoppers and 16 MiB. There can be 1,000 campaigns of 64 KiB, each
+with 10 limits and 20 steps, and 10 waits to a step. A full batch against 1,000 campaigns like the one
+above took 1 to 3 seconds and 115 MB. A batch may use up to 1 GiB. One that takes over a minute gets
+503 and saves nothing, so split it.
+
+## What's proved and what's tested
+
+Proved, for every call that returns, and trusting the store:
+- Nobody who opted out, in the batch or earlier, is selected. Nor is anyone in the retailer's holdout
+  group, or in that of the campaign that's chosen. Which ids fall in a group is only tested.
+- In every match, each wait's whole period has passed since an event of its step, and nothing in the
+  history broke it. Comparing an event's action and attributes, and a period's length, are only tested.
+- A shopper is selected only if each limit has room among the contacts that were found, and a contact
+  that has room overfills no period. Saving and finding the contacts is only tested.
+- When a shopper is decided, a campaign that they could get loses only to one whose priority is at
+  least as high, which selects them or holds them out.
+- Each shopper has one decision, and the counts add up to the number submitted, in trials too.
+
+Checked on every write: no contact is saved for someone who opted out or is held out, and none is
+changed or removed.
+
+Only tested:
+- The order, counts and periods of steps, that no match is missed, which events are shown, and which
+  condition removes a shopper. These are compared with a model that tries every choice of events.
+- That the routes hand the right data to the proved code, and their JSON, roles and refusals.
+- Batches that overlap, retries, crashes and disk failures, in simulation.
+- The largest batches, on the built program (test/largest.py).
