@@ -41,9 +41,22 @@ fn Candidate.is_held_out(self, policy: Policy, entry: Entry) -> Bool {
 }
 
 fn Candidate.has_room(self, policy: Policy, entry: Entry) -> Bool {
+  claim if result {
+    every limit in policy.limits {
+      @contacts.count(contact => @now - contact.at < limit.per.length()) < limit.contacts
+    }
+  }
+
+  claim if result {
+    every limit in entry.campaign.limits {
+      @contacts.count(
+        contact => contact.campaign == entry.id and @now - contact.at < limit.per.length()
+      ) < limit.contacts
+    }
+  }
+
   by_any = @contacts.map(contact => contact.at)
-  by_this =
-    @contacts.filter_map(contact => if contact.campaign == entry.id { contact.at } else { none })
+  by_this = @contacts.filter(contact => contact.campaign == entry.id).map(contact => contact.at)
   limits.have_room(policy.limits, by_any, @now)
     and limits.have_room(entry.campaign.limits, by_this, @now)
 }
@@ -55,6 +68,10 @@ spec fn Candidate.may_be_sent(self, policy: Policy, entry: Entry) -> Bool {
 // The audience comes before the holdout, so that those who are reported as held out can be compared
 // with those who are contacted.
 pub fn judge(policy: Policy, entry: Entry, candidate: Candidate) -> Verdict {
+  claim (result is :eligible(_))
+    == (candidate.may_be_sent(policy, entry)
+      and audience.find(entry.campaign.audience, candidate.events, candidate.as_of) is :matched(_))
+
   if candidate.opted_out { return :opted_out }
   match audience.find(entry.campaign.audience, candidate.events, candidate.as_of) {
     :unmet(condition) => :unmet(condition)
