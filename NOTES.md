@@ -1,18 +1,7 @@
 # Notes
 
 ## Open questions
-- **Is there one holdout group, or one for each campaign?** The spec says both "the holdout group"
-  and "holdout groups", so there are both. The retailer's group gets no campaign at all. A
-  campaign's group never gets that campaign, and gets no lower one in its place, but can still get
-  one that outranks it, or any other while outside its audience.
-- **Should a purchase after the waiting period spoil a match?** It doesn't: someone who bought on
-  the fourth day did buy "nothing within three days". A `within` on the first step keeps old
-  matches out.
-- **Does `"opted_out": false` undo an opt-out?** It doesn't, since a stale export could then undo
-  one. Lifting an opt-out takes a request of its own.
-- **Is a selection a contact?** It counts as one at once, since the service isn't told what was
-  delivered.
-- **How long may contacts be kept?** The spec gives no period, so they're never deleted.
+None.
 
 ## Rules that must always hold
 1. A shopper who opted out is never selected.
@@ -25,6 +14,14 @@
 7. Selected and excluded counts add up to the number submitted.
 
 ## Other rules
+- There are two kinds of holdout group. The retailer's gets no campaign at all. A campaign's never
+  gets that campaign, and gets no lower one in its place, but can still get one that outranks it, or
+  any other while outside its audience.
+- A purchase after the waiting period doesn't spoil a match. A `within` on the first step keeps old
+  matches out.
+- `"opted_out": false` lifts no opt-out. That takes a request of its own.
+- A selection counts as a contact at once, whatever is delivered.
+- Contacts are never deleted.
 - A tie in priority goes to the campaign whose id sorts first.
 - A campaign that's at its own limit gives way to the next.
 - The same events can select a shopper again, as soon as the limits allow.
