@@ -1,10 +1,12 @@
 """Helpers for the scripts that run the built server, on real sockets and files."""
+import concurrent.futures
 import contextlib
 import datetime
 import http.client
 import json
 import os
 import subprocess
+import threading
 import time
 
 MARKETER, SENDER = "marketer-token-for-tests", "sender-token-for-tests"
@@ -55,3 +57,47 @@ def campaign(category):
 def event(number, action, **more):
     at = LONG_AGO + datetime.timedelta(seconds=number)
     return dict(id=str(number), action=action, at=at.strftime("%Y-%m-%dT%H:%M:%SZ"), **more)
+
+
+def store_boots(holdout_percent=0):
+    """README.md's campaign."""
+    boots = campaign("boots") | dict(priority=10, holdout_percent=holdout_percent)
+    call(MARKETER, "PUT", "/campaigns/boots", encode(boots), 201)
+
+
+def left_cart(ids, **more_attributes):
+    """A batch in which each shopper has README.md's three events."""
+    attributes = dict(category="boots", **more_attributes)
+    views = [event(second, "view", attributes=attributes) for second in (1, 2)]
+    events = views + [event(3, "cart")]
+    return encode({"shoppers": [dict(id=id, opted_out=False, events=events) for id in ids]})
+
+
+def timed_call(*args, **options):
+    began = time.monotonic()
+    reply = call(*args, **options)
+    return reply, time.monotonic() - began
+
+
+def about_as_long_as(seconds):
+    """The most that we allow. It leaves room for the other scripts, which run at the same time."""
+    return 1 + 5 * seconds
+
+
+@contextlib.contextmanager
+def opt_outs_meanwhile(longest_wait):
+    """Keeps opting Zed out, and checks that no request has to wait longer than this."""
+    is_over = threading.Event()
+
+    def keep_asking():
+        while not is_over.wait(0.1):
+            _, seconds = timed_call(SENDER, "PUT", "/shoppers/zed/opt-out", status=204)
+            assert seconds <= longest_wait, f"an opt-out waited {seconds:.1f} s"
+
+    with concurrent.futures.ThreadPoolExecutor() as pool:
+        asking = pool.submit(keep_asking)
+        try:
+            yield
+        finally:
+            is_over.set()
+        asking.result()
