@@ -9,11 +9,12 @@ import ./samples { history, hour }
 
 const marketer_token = "marketer-token-for-tests"
 const sender_token = "sender-token-for-tests"
+const second_sender_token = "second-sender-token-for-tests"
 
 // The server starts just after 2027-03-01T09:00:00Z.
 pub fn with_server(scene: fn()) {
   marketers = "MARKETER_TOKENS=mia:{marketer_token}"
-  senders = "SENDER_TOKENS=mailer:{sender_token}"
+  senders = "SENDER_TOKENS=mailer:{sender_token},texter:{second_sender_token}"
   scenarios.run(main.main, settings: [marketers, senders], scene)
 }
 
@@ -23,6 +24,10 @@ pub fn marketer() -> TestClient {
 
 pub fn sender() -> TestClient {
   as_user("mailer").with_header("authorization", "Bearer {sender_token}")
+}
+
+pub fn second_sender() -> TestClient {
+  as_user("texter").with_header("authorization", "Bearer {second_sender_token}")
 }
 
 // The audience from SPEC.md, to be contacted at most once a week.

@@ -1,8 +1,8 @@
 import tasks
-import server/scenarios { Reply, day, kill, move_clock, start }
+import server/scenarios { Reply, day, kill, move_clock, start, wait }
 import ../scenes {
-  batch_of, boots, left_cart, marketer, outcome_for, save_campaign, sender, shopper, submit,
-  with_server,
+  batch_of, boots, left_cart, marketer, outcome_for, save_campaign, second_sender, sender, shopper,
+  submit, with_server,
 }
 
 const fresh_cart = "view/boots@-3 view/boots@-2 cart@-1"
@@ -104,8 +104,8 @@ test "batches that overlap don't both use a shopper's last contact" with scenari
   })
 }
 
-fn submit_with_key() -> Reply {
-  sender().with_header("idempotency-key", "monday").post("/decisions", batch_of([shopper("ann")]))
+fn submit_with_key(key: Str = "monday", id: Str = "ann") -> Reply {
+  sender().with_header("idempotency-key", key).post("/decisions", batch_of([shopper(id)]))
 }
 
 test "whatever fails, a retry gets the selection, which is counted" with scenarios {
@@ -113,5 +113,44 @@ test "whatever fails, a retry gets the selection, which is counted" with scenari
     _ = simulate(() => submit_with_key())
     expect submit_with_key().text_at("decisions.0.campaign") == "boots"
     expect outcome_for(shopper("ann")) == "contact_limit"
+  })
+}
+
+test "a retry gets the first reply for a day, and is then a new batch" with scenarios {
+  with_boots(() => {
+    key = each("monday", "k".repeat(9000))
+    first = submit_with_key(key)
+    wait(day - 1m)
+    retry = submit_with_key(key)
+    expect retry.status() == 200 and retry.body == first.body
+    expect retry.header("content-type") == first.header("content-type")
+    expect retry.header("x-already-done") == "1"
+
+    wait(each(2m, 3h))
+    second = submit_with_key(key)
+    expect second.text_at("decisions.0.outcome") == "contact_limit"
+    wait(day - 1m)
+    expect submit_with_key(key).body == second.body
+  })
+}
+
+test "retries that overlap all get the one reply" with scenarios {
+  with_boots(() => {
+    replies = simulate(only: [], () => tasks.map_index(3, _ => submit_with_key()))
+    expect replies.all(reply => reply.text_at("decisions.0.outcome") == "selected")
+    expect sender().get("/shoppers/ann").int_at("contacts.size") == 1
+  })
+}
+
+test "a key stands for one batch from one sender" with scenarios {
+  with_boots(() => {
+    first = submit_with_key()
+    expect submit_with_key(id: "bo").text_at("error") == "key_reused"
+    expect submit_with_key(`""`).text_at("error") == "odd_key"
+    expect submit_with_key("tuesday", "bo").text_at("decisions.0.shopper") == "bo"
+
+    other = second_sender().with_header("idempotency-key", "monday")
+    expect other.post("/decisions", batch_of([shopper("cy")])).int_at("selected") == 1
+    expect submit_with_key().body == first.body
   })
 }
