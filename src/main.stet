@@ -27,11 +27,7 @@ fn main() {
   host = settings.host("HOST") else "127.0.0.1"
   port = settings.port("PORT") else 8080
   tokens = access.read_tokens()
-  http_config = http.Config {
-    max_body: 65_536,
-    max_kept_response: 48 << 20,  // so that a retry gets the decisions of even the largest batch
-    logged_params: ["id"],
-  }
+  http_config = http.Config { max_body: 65_536, logged_params: ["id"] }
 
   // Check the settings first, since opening the data may upgrade it, and that can't be undone.
   http_config.validate(host)

@@ -5,6 +5,7 @@ import ./batch { Shopper }
 import ./campaign { Campaign, Entry, Lineup, Policy }
 import ./choice { Candidate, Contact }
 import ./holdout
+import ./replies { Replies }
 
 pub data OptOut { since: Moment }
 pub data Sent { campaign: Text }
@@ -16,6 +17,7 @@ pub type State {
 
   // By shopper, time and batch. This only grows, so it's on disk.
   pub contacts: store.Table<(Text, Moment, Text), Sent, store.OnDisk> = store.Table(),
+  pub replies: Replies = Replies(),
 }
 
 pub State is store.Tables
@@ -65,7 +67,7 @@ pub fn State.opt_out(edit self, shopper: Text, now: Moment) {
 pub State is saved_state.Stored {
   fn rules(before: State, after: State, edit tx: Tx) {
     // A new table won't compile until it's listed here. Give it a rule, or write `name: _`.
-    State { policy, campaigns, opt_outs, contacts } = after
+    State { policy, campaigns, opt_outs, contacts, replies: _ } = after
 
     // The limits are counted from these rows.
     tx.guard_rule(

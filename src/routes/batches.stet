@@ -1,10 +1,13 @@
 // The routes that take a batch of shoppers' histories.
+import json
 import server/http { Request, Response, SignedIn }
+import server/jobs
 import server/verbs { Verbs }
 import ../access { Sender }
 import ../batch { Batch }
 import ../dispatch
 import ../id { Id }
+import ../replies { ReplyId }
 import ../state { database }
 import ../trial { Trial }
 
@@ -13,14 +16,36 @@ pub fn add_routes(edit router: http.Router<Text>) {
     group.write("POST /decisions", decide)
     group.read("POST /campaigns/:id/trial", try_campaign)
   })
+
+  router.background(
+    () => jobs.when_due(
+      database,
+      state => state.replies.expiries(),
+      (state, _, part) => state.replies.remove(part.0),
+    )
+  )
 }
 
 fn decide(sender: Sender, request: Request, batch: Batch) -> Response {
   now = Clock.now()
   plan = database.read(request, state => dispatch.Plan(state, batch, now))
   database.write(request, sender.caller, (state, tx) => {
-    http.json_of(200, dispatch.commit(edit state, batch, plan, tx.new_id(), tx.now))
-  })
+    body = json.encode(dispatch.commit(edit state, batch, plan, tx.new_id(), tx.now))
+    if reply_id(sender, request) is some(id) { state.replies.keep(id, body, tx.now) }
+
+    // The store then remembers the key but not the reply, and fails a retry with already_done.
+    tx.mark_response_secret()
+    http.json(200, body)
+  }) catch e {
+    if e.client_code() != "already_done" { fail e }
+    id = reply_id(sender, request) else panic("a retry has a key")
+    body = database.read(request, state => state.replies.get(id)) else fail e
+    http.json(200, body).as_repeat()
+  }
+}
+
+fn reply_id(sender: Sender, request: Request) -> ReplyId? {
+  replies.id_of(sender.caller.id, try request.header("idempotency-key"))
 }
 
 fn try_campaign(_: SignedIn<Text>, request: Request, id: Id, batch: Batch) -> Trial {

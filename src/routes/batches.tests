@@ -1,5 +1,5 @@
 import tasks
-import server/scenarios { Reply, day, kill, move_clock, start, wait }
+import server/scenarios { Reply, count_files_containing, day, kill, move_clock, start, wait }
 import ../scenes {
   batch_of, boots, left_cart, marketer, outcome_for, save_campaign, second_sender, sender, shopper,
   submit, with_server,
@@ -152,5 +152,20 @@ test "a key stands for one batch from one sender" with scenarios {
     other = second_sender().with_header("idempotency-key", "monday")
     expect other.post("/decisions", batch_of([shopper("cy")])).int_at("selected") == 1
     expect submit_with_key().body == first.body
+  })
+}
+
+test "a reply outlasts a crash, and is erased once no retry can get it" with scenarios {
+  with_boots(() => {
+    first = submit_with_key()
+    kill()
+    start([])
+    expect submit_with_key().body == first.body
+
+    // Only the reply has a shopper's events. The store takes up to a day to erase what's removed.
+    expect count_files_containing("cart@-100") > 0
+    wait(day * 2 + 2h)
+    expect count_files_containing("cart@-100") == 0
+    expect sender().get("/shoppers/ann").int_at("contacts.size") == 1
   })
 }

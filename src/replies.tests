@@ -1,0 +1,21 @@
+import ./samples { hour }
+
+// The longer ones have a character that's split between two parts.
+fn body_of(letters: Int) -> Text { "a".repeat(letters) + "é" }
+
+test "a reply is read back whole, whatever its size and whatever it replaced" {
+  var replies = Replies()
+  id = id_of("mailer", "monday")
+  replies.keep(id, body_of(each(0, 3 * max_part_size)), hour(0))
+  body = body_of(each(0, max_part_size - 2, max_part_size - 1, 300 * max_part_size - 1))
+  replies.keep(id, body, hour(24))
+  expect replies.get(id) == body
+}
+
+test "removing a reply leaves the others" {
+  var replies = Replies()
+  (first, second) = (id_of("mail", "er1"), id_of("mailer", "1"))
+  for id in [first, second] { replies.keep(id, body_of(max_part_size), hour(0)) }
+  replies.remove(first)
+  expect replies.get(first) is none and replies.get(second) == body_of(max_part_size)
+}
