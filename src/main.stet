@@ -32,6 +32,10 @@ fn main() {
   // Check the settings first, since opening the data may upgrade it, and that can't be undone.
   http_config.validate(host)
   with saved_state.Store = saved_state_disk.open(database) {
+    state.compact_once() catch e {
+      Log.line("couldn't compact the data, so it may be slow: {e}")
+    }
+
     cores.each(config.core_count(port), _ => {
       http.serve(
         host,

@@ -1,4 +1,5 @@
 // The stored data, and the rules that every change to it has to pass.
+import server/rules
 import server/saved_state { Tx }
 import server/store
 import ./batch { Shopper }
@@ -18,11 +19,20 @@ pub type State {
   // By shopper, time and batch. This only grows, so it's on disk.
   pub contacts: store.Table<(Text, Moment, Text), Sent, store.OnDisk> = store.Table(),
   pub replies: Replies = Replies(),
+  pub has_been_compacted: Bool = false,
 }
 
 pub State is store.Tables
 
 pub const database = saved_state.Database<State>.new()
+
+// Data from before replies.stet may have whole replies in its journal, where they slow every batch.
+// They do no harm in the store's files, so this moves them there.
+pub fn compact_once() {
+  if database.state().has_been_compacted { return }
+  database.erase_removed_data()
+  database.change(rules.no_caller(), (state, _) => state.has_been_compacted = true)
+}
 
 pub fn State.lineup(self, on_trial: Str? = none) -> Lineup {
   claim result.policy == @policy
@@ -67,7 +77,7 @@ pub fn State.opt_out(edit self, shopper: Text, now: Moment) {
 pub State is saved_state.Stored {
   fn rules(before: State, after: State, edit tx: Tx) {
     // A new table won't compile until it's listed here. Give it a rule, or write `name: _`.
-    State { policy, campaigns, opt_outs, contacts, replies: _ } = after
+    State { policy, campaigns, opt_outs, contacts, replies: _, has_been_compacted: _ } = after
 
     // The limits are counted from these rows.
     tx.guard_rule(
