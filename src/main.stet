@@ -29,9 +29,12 @@ fn main() {
   tokens = access.read_tokens()
   http_config = http.Config { max_body: 65_536, logged_params: ["id"] }
 
+  // A batch is decided however many came before it. Their keys are on disk.
+  store_options = saved_state.Options { max_idempotency_keys_per_caller: system.no_limit }
+
   // Check the settings first, since opening the data may upgrade it, and that can't be undone.
   http_config.validate(host)
-  with saved_state.Store = saved_state_disk.open(database) {
+  with saved_state.Store = saved_state_disk.open(database, store_options) {
     state.compact_once() catch e {
       Log.line("couldn't compact the data, so it may be slow: {e}")
     }
