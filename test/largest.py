@@ -63,7 +63,18 @@ def most_attributes():
         assert call(SENDER, "POST", "/decisions", batch, key="detailed")["selected"] == 1
 
 
+def slowest_to_read():
+    """One event with as many attributes as fit."""
+    attributes = {f"{number:x}": "" for number in range(1_480_000)}
+    events = [event(0, "tap", attributes=attributes)]
+    batch = encode({"shoppers": [dict(id="wordy", opted_out=False, events=events)]})
+    with server():
+        assert call(MARKETER, "POST", "/campaigns/c0/trial", batch)["submitted"] == 1
+        assert call(SENDER, "POST", "/decisions", batch, key="wordy")["submitted"] == 1
+
+
 if __name__ == "__main__":
     most_shoppers_and_campaigns()
     longest_history_and_audience()
     most_attributes()
+    slowest_to_read()
