@@ -12,7 +12,10 @@ import ../state { database }
 import ../trial { Trial }
 
 pub fn add_routes(edit router: http.Router<Text>) {
-  router.with(http.Options { max_body: 16 << 20, memory: 1 << 30, time_limit: 60s }, group => {
+  // A body is read in one stretch, which `cpu` limits. A change gets 40 times that, so it's the
+  // time limit that ends a long one.
+  options = http.Options { max_body: 16 << 20, memory: 1 << 30, cpu: 2s, time_limit: 60s }
+  router.with(options, group => {
     group.write("POST /decisions", decide)
     group.read("POST /campaigns/:id/trial", try_campaign)
   })
