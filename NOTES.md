@@ -12,6 +12,9 @@ None.
 6. A shopper is selected only if their history fits the audience, and the events shown are the ones
    that fit.
 7. Selected and excluded counts add up to the number submitted.
+8. An ordinary batch within the limits is decided, whatever batches came before it. So no row on disk
+   may be large (src/replies.stet says why).
+9. For a day, a retry gets the first reply.
 
 ## Other rules
 - There are two kinds of holdout group. The retailer's gets no campaign at all. A campaign's never
@@ -42,3 +45,5 @@ None.
   with a dot. An event's id or action is 1 to 200 bytes.
 - A batch that repeats a shopper, or an event's id in one history, is refused. A refused batch saves
   nothing, not even its opt-outs.
+- An idempotency key belongs to its sender. Using it for another request within the day gets 409
+  `key_reused`.

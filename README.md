@@ -82,9 +82,26 @@ contacts, and the policy's count every campaign's. A period is in `minutes`, `ho
 or `selected`. A condition's `waiting` is how many of its removed are still in an unbroken wait.
 
 **Sizes.** A batch has up to 10,000 shoppers and 16 MiB. There can be 1,000 campaigns of 64 KiB, each
-with 10 limits and 20 steps, and 10 waits to a step. A full batch against 1,000 campaigns like the one
-above took 1 to 3 seconds and 115 MB. A batch may use up to 1 GiB. One that takes over a minute gets
-503 and saves nothing, so split it.
+with 10 limits and 20 steps, and 10 waits to a step. A batch may use up to 1 GiB of memory. There's no
+limit on the number of batches or keys, but each kept reply takes disk space until 25 hours are up.
+
+**Times.** These were measured with full batches, each with its own key.
+
+| The run | A batch took |
+|-|-|
+| 500 batches of new shoppers like Ann, against the campaign above | 0.1 to 0.3 s, from first to last |
+| The same with random ids | 0.2 s at first, and up to 1 s among 5 million shoppers |
+| 16 MB against 1,000 campaigns like the one above | 1 to 3 s |
+| Shoppers who each have 200 contacts within the longest limit's period | 2 s, in proportion to that number |
+
+In the runs of 500, the server used up to 200 MB of memory and 1 GB of disk, and no opt-out waited
+more than half a second. The first start on data from an earlier version compacts it, at about a
+second for each million contacts.
+
+**A batch that takes too long** gets 503 and saves nothing, so split it. It has a minute in all, and
+10 seconds for its last step, for which other writes wait. That step reads the shoppers' contacts
+again and saves the new ones. If a marketer changed an active campaign or the policy during the batch,
+it also decides the batch again.
 
 ## What's proved and what's tested
 
@@ -106,5 +123,9 @@ Only tested:
 - The order, counts and periods of steps, that no match is missed, which events are shown, and which
   condition removes a shopper. These are compared with a model that tries every choice of events.
 - That the routes hand the right data to the proved code, and their JSON, roles and refusals.
-- Batches that overlap, retries, crashes and disk failures, in simulation.
-- The largest batches, on the built program (test/largest.py).
+- Batches that overlap, retries, keeping and erasing their replies, crashes and disk failures, in
+  simulation.
+- On the built program, the largest batches (test/largest.py), and that a full batch is decided about
+  as quickly whatever came before it (test/night.py and test/any_night.py).
+- Data from an earlier version, and a day of 110,000 keys. These scripts are in slow/, and are run by
+  hand, as in `PROGRAM=$PWD/tmp/main PORT=8090 slow/upgrade.py`.
