@@ -98,10 +98,10 @@ In the runs of 500, the server used up to 200 MB of memory and 1 GB of disk, and
 more than half a second. The first start on data from an earlier version compacts it, at about a
 second for each million contacts.
 
-**A batch that takes too long** gets 503 and saves nothing, so split it. It has a minute in all, and
-10 seconds for its last step, for which other writes wait. That step reads the shoppers' contacts
-again and saves the new ones. If a marketer changed an active campaign or the policy during the batch,
-it also decides the batch again.
+**A batch that takes too long** gets 503 and saves nothing, so split it. It has a minute in all. Other
+writes wait for its last step, which gets only 10 seconds if any are waiting. That step reads the
+shoppers' contacts again and saves the new ones. If a marketer changed an active campaign or the policy
+during the batch, it also decides the batch again.
 
 ## What's proved and what's tested
 

@@ -12,8 +12,7 @@ import ../state { database }
 import ../trial { Trial }
 
 pub fn add_routes(edit router: http.Router<Text>) {
-  // A body is read in one stretch, which `cpu` limits. A change gets 40 times that, so it's the
-  // time limit that ends a long one.
+  // A body is read in one stretch, which `cpu` limits. The slowest takes about 300 ms.
   options = http.Options { max_body: 16 << 20, memory: 1 << 30, cpu: 2s, time_limit: 60s }
   router.with(options, group => {
     group.write("POST /decisions", decide)
