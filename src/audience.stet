@@ -3,6 +3,8 @@
 // No single choice of events is always best: an early one leaves more to follow it, and a late one
 // leaves more time for the next step. So the search keeps every time at which each step could
 // have ended.
+part proofs/audience
+
 import json { Json }
 import ./event { Attributes, Event, Name }
 import ./period { Period }
@@ -38,7 +40,16 @@ fn Step.counts(self, event: Event) -> Bool { event.fits(@action, @attributes) }
 fn Wait.rules_out(self, event: Event) -> Bool { event.fits(@action, @attributes) }
 
 // A step's waits run side by side.
-fn Step.longest_wait(self) -> Duration { @then_no.map(wait => wait.within.length()).max() else 0s }
+fn Step.longest_wait(self) -> Duration {
+  claim every wait in @then_no { wait.within.length() <= result }
+  claim if @then_no.is_empty() {
+    result == 0s
+  } else {
+    any wait in @then_no { wait.within.length() == result }
+  }
+
+  @then_no.map(wait => wait.within.length()).max() else 0s
+}
 
 // A time at which a step could have ended, and the position of the previous step's ending that it
 // follows.
@@ -61,39 +72,68 @@ spec fn happened_at(step: Step, at: Moment, events: [Event]) -> Bool {
   any event in events { event.at == at and step.counts(event) }
 }
 
-spec fn may_end_at(step: Step, at: Moment, events: [Event], as_of: Moment) -> Bool {
-  happened_at(step, at, events)
-    and every wait in step.then_no { is_met(wait, step, at, events, as_of) }
+spec fn count_between(step: Step, first: Moment, last: Moment, events: [Event]) -> Int {
+  events.count(event => step.counts(event) and first <= event.at <= last)
 }
 
-// Each step ends at an event of its own kind, and each of its waits is met from there.
-pub spec fn has_waited(steps: [Step], trail: [Moment], events: [Event], as_of: Moment) -> Bool {
-  trail.size == steps.size
-    and every index, step in steps { may_end_at(step, trail[index], events, as_of) }
+// Whether an event at this time can count for the step. `start` is when the previous step and its
+// waits were over, and the first step has none.
+spec fn is_timely(step: Step, start: Moment?, at: Moment, as_of: Moment) -> Bool {
+  if at > as_of or (start is some(over) and at <= over) { return false }
+  period = step.within else return true
+  if start is some(since) { at - since <= period.length() } else { as_of - at <= period.length() }
+}
+
+// The step's events happened often enough and in time, and one of them was at `end`.
+spec fn is_done(step: Step, start: Moment?, end: Moment, events: [Event], as_of: Moment) -> Bool {
+  happened_at(step, end, events) and is_timely(step, start, end, as_of) and any first: Moment {
+    is_timely(step, start, first, as_of) and count_between(step, first, end, events) >= step.times
+  }
+}
+
+spec fn has_waited(step: Step, end: Moment, events: [Event], as_of: Moment) -> Bool {
+  every wait in step.then_no { is_met(wait, step, end, events, as_of) }
+}
+
+spec fn start_of(steps: [Step], trail: [Moment], index: Int) -> Moment? {
+  (try trail.get(index - 1)) + (try steps.get(index - 1)).longest_wait()
+}
+
+// The history fits the audience, with each step ending at its time in the trail.
+pub spec fn is_match(steps: [Step], trail: [Moment], events: [Event], as_of: Moment) -> Bool {
+  trail.size == steps.size and every index, step in steps {
+    is_done(step, start_of(steps, trail, index), trail[index], events, as_of)
+      and has_waited(step, trail[index], events, as_of)
+  }
 }
 
 // Finds the match that ends latest. The events may be in any order.
 pub fn find(steps: [Step], events: [Event], as_of: Moment) -> Finding {
-  claim if result is :matched(trail) { has_waited(steps, trail, events, as_of) }
+  claim if result is :matched(trail) { is_match(steps, trail, events, as_of) }
 
   var by_step = List<List<Ending>>(), condition: Size = 0
   for index, step in steps {
     invariant every done in 0..index {
-      every ending in by_step[done] { may_end_at(steps[done], ending.at, events, as_of) }
+      every ending in by_step[done] {
+        is_done(steps[done], ending.start(steps, by_step, done), ending.at, events, as_of)
+          and has_waited(steps[done], ending.at, events, as_of)
+      }
     }
 
-    times = times_where(events, event => event.at <= as_of and step.counts(event))
     var endings = if index == 0 {
-      first_endings(step, times, as_of)
+      first_endings(step, events, as_of)
     } else {
-      next_endings(step, times, by_step[index - 1], steps[index - 1].longest_wait())
+      next_endings(step, events, as_of, by_step[index - 1], steps[index - 1].longest_wait())
     }
 
     if endings.is_empty() { return :unmet(condition) }
     condition += 1
 
     for passed, wait in step.then_no {
-      invariant every ending in endings { happened_at(step, ending.at, events) }
+      invariant every ending in endings {
+        is_done(step, ending.start(steps, by_step, index), ending.at, events, as_of)
+      }
+
       invariant every ending in endings {
         every done in 0..passed { is_met(step.then_no[done], step, ending.at, events, as_of) }
       }
@@ -114,6 +154,7 @@ pub fn find(steps: [Step], events: [Event], as_of: Moment) -> Finding {
 // Earliest first.
 fn times_where(events: [Event], is_wanted: fn(Event) -> Bool) -> List<Moment> {
   claim result.is_sorted()
+  claim is_permutation(result, events.filter(is_wanted).map(event => event.at))
   claim every event in events {
     if is_wanted(event) { result.has(event.at) }
   }
@@ -123,7 +164,9 @@ fn times_where(events: [Event], is_wanted: fn(Event) -> Bool) -> List<Moment> {
   }
 
   var times = List<Moment>()
-  for event in events {
+  for done, event in events {
+    invariant times == events[..done].filter(is_wanted).map(each => each.at)
+
     if is_wanted(event) { times.push(event.at) }
   }
 
@@ -131,22 +174,33 @@ fn times_where(events: [Event], is_wanted: fn(Event) -> Bool) -> List<Moment> {
   times
 }
 
-fn first_endings(step: Step, times: [Moment], as_of: Moment) -> List<Ending> {
-  claim every ending in result { times.has(ending.at) }
+fn first_endings(step: Step, events: [Event], as_of: Moment) -> List<Ending> {
+  claim every ending in result { is_done(step, none, ending.at, events, as_of) }
 
   var endings = List<Ending>()
-  for (first, last) in runs(times, step.times) {
+  for (first, last) in step.runs_in(events, as_of) {
     if step.is_in_time(as_of - first) { endings.push(Ending { at: last }) }
   }
 
   endings
 }
 
-fn next_endings(step: Step, times: [Moment], previous: [Ending], pause: Duration) -> List<Ending> {
-  claim every ending in result { times.has(ending.at) }
+fn next_endings(
+  step: Step,
+  events: [Event],
+  as_of: Moment,
+  previous: [Ending],
+  pause: Duration,
+) -> List<Ending> {
+  proved require pause >= 0s
+
+  claim every ending in result {
+    ending.follows < previous.size
+      and is_done(step, previous[ending.follows].at + pause, ending.at, events, as_of)
+  }
 
   var endings = List<Ending>()
-  for (first, last) in runs(times, step.times) {
+  for (first, last) in step.runs_in(events, as_of) {
     // Of the endings that are over before this run begins, the latest leaves it the most time.
     over = previous.partition_point(ending => first - ending.at > pause)
     follows = Size.of(over - 1) else continue
@@ -179,14 +233,38 @@ fn Wait.ends_before(self, next: Moment?, began: Moment) -> Bool {
   if next is some(at) { at - began > @within.length() } else { true }
 }
 
+fn Step.runs_in(self, events: [Event], as_of: Moment) -> List<(Moment, Moment)> {
+  claim every (first, last) in result {
+    happened_at(self, last, events)
+      and first <= last <= as_of
+      and count_between(self, first, last, events) >= @times
+  }
+
+  times = times_where(events, event => event.at <= as_of and @counts(event))
+  prove every first: Moment {
+    every last: Moment {
+      if last <= as_of {
+        times.count(at => first <= at <= last) == count_between(self, first, last, events)
+      }
+    }
+  }
+
+  runs(times, @times)
+}
+
 // The first and last times of each run of `length` neighbors. Where several runs end at the same
 // time, this keeps only the one that starts latest.
 fn runs(times: [Moment], length: Times) -> List<(Moment, Moment)> {
-  claim every run in result { times.has(run.1) }
+  proved require times.is_sorted()
+
+  claim every (first, last) in result {
+    times.has(last) and first <= last and times.count(at => first <= at <= last) >= length
+  }
 
   var found = List<(Moment, Moment)>()
   for index, last in times {
     if index + 1 >= length and times.get(index + 1) != last {
+      proof run_is_counted(times, index + 1 - length, index)
       found.push((times[index + 1 - length], last))
     }
   }
@@ -200,12 +278,16 @@ fn Step.is_in_time(self, elapsed: Duration) -> Bool {
 
 fn latest_trail(by_step: [List<Ending>]) -> Trail {
   claim result.size == by_step.size
-  claim every index, at in result {
-    any ending in by_step[index] { ending.at == at }
-  }
+  claim every index, at in result { is_linked(by_step, index, result.get(index - 1), at) }
 
   var trail = List<Moment>(), position = by_step[by_step.size - 1].size - 1
   for index in reverse 0..by_step.size {
+    invariant trail.size == by_step.size - index
+    invariant every i in 1..trail.size { is_linked(by_step, index + i, trail[i - 1], trail[i]) }
+    invariant if trail.first() is some(at) {
+      is_linked(by_step, index, time_of(by_step, index - 1, position), at)
+    }
+
     ending = by_step[index][position]
     trail.insert(0, ending.at)
     position = ending.follows

@@ -87,7 +87,7 @@ pub fn decide(lineup: Lineup, candidate: Candidate) -> Decision {
   claim if result is :selected(rank, trail) {
     entry = lineup.entries[rank]
     candidate.may_be_sent(lineup.policy, entry)
-      and audience.has_waited(entry.campaign.audience, trail, candidate.events, candidate.as_of)
+      and audience.is_match(entry.campaign.audience, trail, candidate.events, candidate.as_of)
   }
 
   // A campaign that the shopper could get only loses to one whose priority is at least as high.

@@ -8,6 +8,9 @@ pub data Event is Json { id: Name, action: Name, at: Moment, attributes: Attribu
 
 // An event may have more attributes than the ones that are asked for.
 pub fn Event.fits(self, action: Str, attributes: Attributes) -> Bool {
+  claim result
+    == (@action == action and every name, value in attributes { @attributes.get(name) == value })
+
   @action == action and attributes.all((name, value) => @attributes.get(name) == value)
 }
 

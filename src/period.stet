@@ -6,6 +6,13 @@ pub type Period = minutes(Count) | hours(Count) | days(Count)
 pub Period is Json
 
 pub fn Period.length(self) -> Duration {
+  claim result.micros()
+    == 1_000_000 * match self {
+      :minutes(count) => count * 60
+      :hours(count) => count * 3_600
+      :days(count) => count * 86_400
+    }
+
   match self {
     :minutes(count) => count * 1m
     :hours(count) => count * 1h
