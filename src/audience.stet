@@ -111,6 +111,14 @@ pub spec fn is_match(steps: [Step], trail: [Moment], events: [Event], as_of: Mom
 pub fn find(steps: [Step], events: [Event], as_of: Moment) -> Finding {
   claim if result is :matched(trail) { is_match(steps, trail, events, as_of) }
 
+  // No match is missed, and none ends later.
+  claim every other: Trail {
+    if is_match(steps, other, events, as_of) {
+      result is :matched(trail)
+        and (steps.is_empty() or other[steps.size - 1] <= trail[steps.size - 1])
+    }
+  }
+
   var by_step = List<List<Ending>>(), condition: Size = 0
   for index, step in steps {
     invariant every done in 0..index {
@@ -120,16 +128,22 @@ pub fn find(steps: [Step], events: [Event], as_of: Moment) -> Finding {
       }
     }
 
+    invariant if by_step.last() is some(latest) {
+      is_in_order(latest) and misses_no_match(latest, steps, index - 1, events, as_of)
+    }
+
     var endings = if index == 0 {
       first_endings(step, events, as_of)
     } else {
       next_endings(step, events, as_of, by_step[index - 1], steps[index - 1].longest_wait())
     }
 
+    prove misses_no_match(endings, steps, index, events, as_of)
     if endings.is_empty() { return :unmet(condition) }
     condition += 1
 
     for passed, wait in step.then_no {
+      invariant is_in_order(endings) and misses_no_match(endings, steps, index, events, as_of)
       invariant every ending in endings {
         is_done(step, ending.start(steps, by_step, index), ending.at, events, as_of)
       }
@@ -176,9 +190,18 @@ fn times_where(events: [Event], is_wanted: fn(Event) -> Bool) -> List<Moment> {
 
 fn first_endings(step: Step, events: [Event], as_of: Moment) -> List<Ending> {
   claim every ending in result { is_done(step, none, ending.at, events, as_of) }
+  claim is_in_order(result)
+  claim every end: Moment {
+    if is_done(step, none, end, events, as_of) { has_ending(result, end) }
+  }
 
   var endings = List<Ending>()
-  for (first, last) in step.runs_in(events, as_of) {
+  found = step.runs_in(events, as_of)
+  for done, (first, last) in found {
+    invariant every run in found[..done] {
+      if step.is_in_time(as_of - run.0) { has_ending(endings, run.1) }
+    }
+
     if step.is_in_time(as_of - first) { endings.push(Ending { at: last }) }
   }
 
@@ -192,7 +215,14 @@ fn next_endings(
   previous: [Ending],
   pause: Duration,
 ) -> List<Ending> {
-  proved require pause >= 0s
+  proved require pause >= 0s, is_in_order(previous)
+
+  claim is_in_order(result)
+  claim every earlier in previous {
+    every end: Moment {
+      if is_done(step, earlier.at + pause, end, events, as_of) { has_ending(result, end) }
+    }
+  }
 
   claim every ending in result {
     ending.follows < previous.size
@@ -200,7 +230,20 @@ fn next_endings(
   }
 
   var endings = List<Ending>()
-  for (first, last) in step.runs_in(events, as_of) {
+  found = step.runs_in(events, as_of)
+  for done, (first, last) in found {
+    invariant is_in_order(endings) and every ending in endings {
+      every run in found[done..] { ending.at <= run.1 }
+    }
+
+    invariant every run in found[..done] {
+      every earlier in previous {
+        if run.0 - earlier.at > pause and step.is_in_time(run.1 - earlier.at - pause) {
+          has_ending(endings, run.1)
+        }
+      }
+    }
+
     // Of the endings that are over before this run begins, the latest leaves it the most time.
     over = previous.partition_point(ending => first - ending.at > pause)
     follows = Size.of(over - 1) else continue
@@ -217,6 +260,12 @@ fn unbroken(endings: [Ending], step: Step, wait: Wait, events: [Event]) -> List<
   claim every ending in result {
     endings.has(ending) and is_quiet(wait, step, ending.at, events)
   }
+
+  claim every ending in endings {
+    if is_quiet(wait, step, ending.at, events) { result.has(ending) }
+  }
+
+  claim if is_in_order(endings) { is_in_order(result) }
 
   // An event at the very time of the step may have come after it, so it breaks the wait. The step's
   // own events don't, or "bought, and then bought nothing" could never be met.
@@ -240,6 +289,17 @@ fn Step.runs_in(self, events: [Event], as_of: Moment) -> List<(Moment, Moment)> 
       and count_between(self, first, last, events) >= @times
   }
 
+  claim are_in_order(result)
+  claim every first: Moment {
+    every last: Moment {
+      if last <= as_of
+          and happened_at(self, last, events)
+          and count_between(self, first, last, events) >= @times {
+        has_run(result, first, last)
+      }
+    }
+  }
+
   times = times_where(events, event => event.at <= as_of and @counts(event))
   prove every first: Moment {
     every last: Moment {
@@ -261,8 +321,35 @@ fn runs(times: [Moment], length: Times) -> List<(Moment, Moment)> {
     times.has(last) and first <= last and times.count(at => first <= at <= last) >= length
   }
 
+  claim are_in_order(result)
+  claim every first: Moment {
+    every last in times {
+      if times.count(at => first <= at <= last) >= length { has_run(result, first, last) }
+    }
+  }
+
   var found = List<(Moment, Moment)>()
   for index, last in times {
+    invariant are_in_order(found) and every run in found {
+      every at in times[index..] { run.1 <= at }
+    }
+
+    invariant every first: Moment {
+      every end in times[..index] {
+        if times.get(index) != end and times.count(at => first <= at <= end) >= length {
+          has_run(found, first, end)
+        }
+      }
+    }
+
+    prove every first: Moment {
+      if times.get(index + 1) != last and times.count(at => first <= at <= last) >= length {
+        index + 1 >= length and first <= times[index + 1 - length]
+      }
+    } by {
+      neighbors_start_latest(times, first, index, length)
+    }
+
     if index + 1 >= length and times.get(index + 1) != last {
       proof run_is_counted(times, index + 1 - length, index)
       found.push((times[index + 1 - length], last))
@@ -279,10 +366,17 @@ fn Step.is_in_time(self, elapsed: Duration) -> Bool {
 fn latest_trail(by_step: [List<Ending>]) -> Trail {
   claim result.size == by_step.size
   claim every index, at in result { is_linked(by_step, index, result.get(index - 1), at) }
+  claim result.size > 0 and by_step[result.size - 1].last()?.at == result[result.size - 1]
 
   var trail = List<Moment>(), position = by_step[by_step.size - 1].size - 1
   for index in reverse 0..by_step.size {
     invariant trail.size == by_step.size - index
+    invariant if trail.last() is some(end) {
+      by_step[by_step.size - 1].last()?.at == end
+    } else {
+      position == by_step[by_step.size - 1].size - 1
+    }
+
     invariant every i in 1..trail.size { is_linked(by_step, index + i, trail[i - 1], trail[i]) }
     invariant if trail.first() is some(at) {
       is_linked(by_step, index, time_of(by_step, index - 1, position), at)

@@ -23,3 +23,51 @@ proof fn run_is_counted(times: [Moment], from: Int, to: Int) {
   prove times == times[..from] + times[from..to + 1] + times[to + 1..]
   prove times[from..to + 1].count(at => times[from] <= at <= times[to]) == to + 1 - from
 }
+
+spec fn is_in_order(endings: [Ending]) -> Bool {
+  every later in 0..endings.size {
+    every earlier in 0..later { endings[earlier].at <= endings[later].at }
+  }
+}
+
+spec fn are_in_order(found: [(Moment, Moment)]) -> Bool {
+  every later in 0..found.size {
+    every earlier in 0..later { found[earlier].1 <= found[later].1 }
+  }
+}
+
+spec fn has_ending(endings: [Ending], at: Moment) -> Bool {
+  any ending in endings { ending.at == at }
+}
+
+// One of the runs ends at `last`, and starts no earlier than `first`.
+spec fn has_run(found: [(Moment, Moment)], first: Moment, last: Moment) -> Bool {
+  any run in found { first <= run.0 and run.1 == last }
+}
+
+// In every match, the step at `index` ends at one of these endings.
+spec fn misses_no_match(
+  endings: [Ending],
+  steps: [Step],
+  index: Int,
+  events: [Event],
+  as_of: Moment,
+) -> Bool {
+  every trail: Trail {
+    if is_match(steps, trail, events, as_of) and 0 <= index < steps.size {
+      has_ending(endings, trail[index])
+    }
+  }
+}
+
+proof fn neighbors_start_latest(times: [Moment], first: Moment, to: Int, length: Times) {
+  require times.is_sorted(), 0 <= to < times.size, times.get(to + 1) != times[to]
+  require times.count(at => first <= at <= times[to]) >= length
+
+  claim to + 1 >= length and first <= times[to + 1 - length]
+
+  from = max(to + 2 - length, 0)
+  prove times == times[..from] + times[from..to + 1] + times[to + 1..]
+  prove times[to + 1..].count(at => first <= at <= times[to]) == 0
+  prove times[..from].count(at => first <= at <= times[to]) > 0
+}
