@@ -390,15 +390,64 @@ fn latest_trail(by_step: [List<Ending>]) -> Trail {
   trail
 }
 
+// These are as many of the history's events as the step takes, with none shown twice. Each fits the
+// step and is in time, and the last is at `end`.
+spec fn shows_step(
+  shown: [Event],
+  step: Step,
+  start: Moment?,
+  end: Moment,
+  events: [Event],
+  as_of: Moment,
+) -> Bool {
+  shown.size == step.times
+    and shown.last()?.at == end
+    and every index in 1..shown.size { shown[index - 1].at <= shown[index].at }
+    and (shown.all_distinct(event => event.id) or not events.all_distinct(event => event.id))
+    and every event in shown {
+      events.any(given => identical(given, event))
+        and step.counts(event)
+        and is_timely(step, start, event.at, as_of)
+    }
+}
+
+pub spec fn shows_match(
+  shown: [List<Event>],
+  steps: [Step],
+  trail: [Moment],
+  events: [Event],
+  as_of: Moment,
+) -> Bool {
+  shown.size == steps.size and trail.size == steps.size and every index, step in steps {
+    shows_step(shown[index], step, start_of(steps, trail, index), trail[index], events, as_of)
+  }
+}
+
 // The events that make up a match: a list for each step, earliest first.
 pub fn matching_events(steps: [Step], events: [Event], trail: [Moment]) -> List<List<Event>> {
   require trail.size == steps.size
+
+  claim every as_of: Moment {
+    if is_match(steps, trail, events, as_of) { shows_match(result, steps, trail, events, as_of) }
+  }
 
   List.filled_by(steps.size, index => steps[index].events_until(trail[index], events))
 }
 
 fn Step.events_until(self, end: Moment, events: [Event]) -> List<Event> {
+  claim every start: Moment? {
+    every as_of: Moment {
+      if is_done(self, start, end, events, as_of) {
+        shows_step(result, self, start, end, events, as_of)
+      }
+    }
+  }
+
   var counted = events.filter(event => event.at <= end and @counts(event))
+  spec unsorted = counted
+  prove if events.all_distinct(event => event.id) { counted.all_distinct(event => event.id) }
   counted.sort_by(event => (event.at, event.id[..]))
+  proof permutation_distinct(counted, unsorted, event => event.id)
+  proof latest_events_show_step(counted, self, end, events)
   copy counted.last_items(@times)
 }

@@ -71,3 +71,25 @@ proof fn neighbors_start_latest(times: [Moment], first: Moment, to: Int, length:
   prove times[to + 1..].count(at => first <= at <= times[to]) == 0
   prove times[..from].count(at => first <= at <= times[to]) > 0
 }
+
+proof fn latest_events_show_step(counted: [Event], step: Step, end: Moment, events: [Event]) {
+  require is_permutation(counted, events.filter(event => event.at <= end and step.counts(event)))
+  require every later in 0..counted.size {
+    every earlier in 0..later { counted[earlier].at <= counted[later].at }
+  }
+
+  claim every event in counted {
+    events.any(given => identical(given, event)) and step.counts(event) and event.at <= end
+  }
+
+  claim if happened_at(step, end, events) { counted.last()?.at == end }
+  claim every first: Moment {
+    if count_between(step, first, end, events) >= step.times {
+      counted.size >= step.times and first <= counted[counted.size - step.times].at
+    }
+  } by {
+    prove counted.count(event => first <= event.at) == count_between(step, first, end, events)
+    from = counted.size - step.times + 1
+    prove counted[..from].count(event => first <= event.at) > 0
+  }
+}
