@@ -23,8 +23,14 @@ pub data Entry { id: Text, campaign: Frozen<Campaign> }
 pub type Lineup {
   pub readonly policy: Policy,
   pub readonly entries: List<Entry>,
-  pub readonly longest_limit: Duration,  // No limit counts a contact that's older than this.
+  pub readonly longest_limit: Duration,
 }
+  // No limit counts a contact that's older than `longest_limit`.
+  claim every limit in @policy.limits { limit.per.length() <= @longest_limit }
+  claim every entry in @entries {
+    every limit in entry.campaign.limits { limit.per.length() <= @longest_limit }
+  }
+
   claim every worse in 0..@entries.size {
     every better in 0..worse {
       @entries[better].campaign.priority >= @entries[worse].campaign.priority

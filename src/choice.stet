@@ -4,6 +4,7 @@ import ./campaign { Entry, Lineup, Policy }
 import ./event { Event }
 import ./holdout
 import ./limits
+import ./period { Period }
 
 pub data Contact { campaign: Text, at: Moment }
 
@@ -40,20 +41,20 @@ fn Candidate.is_held_out(self, policy: Policy, entry: Entry) -> Bool {
     or holdout.is_member(entry.id, entry.campaign.holdout_percent, @id)
 }
 
-fn Candidate.has_room(self, policy: Policy, entry: Entry) -> Bool {
-  claim if result {
-    every limit in policy.limits {
-      @contacts.count(contact => @now - contact.at < limit.per.length()) < limit.contacts
-    }
-  }
+// The contacts in the period up to now, by this campaign, or by any if it's none.
+pub spec fn Candidate.count_within(self, period: Period, only: Text?) -> Int {
+  @contacts.count(
+    contact => @now - contact.at < period.length() and (only is none or only == contact.campaign)
+  )
+}
 
-  claim if result {
-    every limit in entry.campaign.limits {
-      @contacts.count(
-        contact => contact.campaign == entry.id and @now - contact.at < limit.per.length()
-      ) < limit.contacts
-    }
-  }
+pub spec fn Candidate.is_below_limits(self, policy: Policy, entry: Entry) -> Bool {
+  every limit in policy.limits { @count_within(limit.per, none) < limit.contacts }
+    and every limit in entry.campaign.limits { @count_within(limit.per, entry.id) < limit.contacts }
+}
+
+fn Candidate.has_room(self, policy: Policy, entry: Entry) -> Bool {
+  claim result == @is_below_limits(policy, entry)
 
   by_any = @contacts.map(contact => contact.at)
   by_this = @contacts.filter(contact => contact.campaign == entry.id).map(contact => contact.at)
@@ -62,7 +63,7 @@ fn Candidate.has_room(self, policy: Policy, entry: Entry) -> Bool {
 }
 
 spec fn Candidate.may_be_sent(self, policy: Policy, entry: Entry) -> Bool {
-  not @opted_out and not @is_held_out(policy, entry) and @has_room(policy, entry)
+  not @opted_out and not @is_held_out(policy, entry) and @is_below_limits(policy, entry)
 }
 
 // The audience comes before the holdout, so that those who are reported as held out can be compared

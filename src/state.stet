@@ -1,4 +1,6 @@
 // The stored data, and the rules that every change to it has to pass.
+part proofs/state
+
 import server/rules
 import server/saved_state { Tx }
 import server/store
@@ -6,10 +8,14 @@ import ./batch { Shopper }
 import ./campaign { Campaign, Entry, Lineup, Policy }
 import ./choice { Candidate, Contact }
 import ./holdout
+import ./period { Period }
 import ./replies { Replies }
 
 pub data OptOut { since: Moment }
 pub data Sent { campaign: Text }
+
+pub type ContactKey = (Text, Moment, Text)
+pub type Contacts = store.Table<ContactKey, Sent, store.OnDisk>
 
 pub type State {
   pub policy: Policy = Policy { limits: [], holdout_percent: 0 },
@@ -46,6 +52,29 @@ pub fn State.lineup(self, on_trial: Str? = none) -> Lineup {
   Lineup(@policy, entries.filter(entry => entry.campaign.active or entry.id == on_trial))
 }
 
+// How many of all the saved contacts a limit counts: the shopper's in the period up to now, by this
+// campaign, or by any if it's none.
+pub spec fn count_within(
+  contacts: Contacts,
+  shopper: Text,
+  period: Period,
+  only: Text?,
+  now: Moment,
+) -> Int {
+  contacts.entries().count(row => is_counted(row, shopper, period, only, now))
+}
+
+spec fn is_counted(
+  row: (ContactKey, Sent),
+  shopper: Text,
+  period: Period,
+  only: Text?,
+  now: Moment,
+) -> Bool {
+  ((id, at, _), sent) = row
+  id == shopper and now - at < period.length() and (only is none or only == sent.campaign)
+}
+
 // Joins what was submitted about a shopper with what's remembered of them.
 pub fn State.candidate(
   self,
@@ -54,19 +83,67 @@ pub fn State.candidate(
   as_of: Moment,
   now: Moment,
 ) -> Candidate {
+  // Every contact that a limit counts is found, once.
+  claim every period: Period {
+    every only: Text? {
+      if period.length() <= lineup.longest_limit {
+        result.count_within(period, only) == count_within(@contacts, shopper.id, period, only, now)
+      }
+    }
+  }
+
+  rows = @contacts_since(shopper.id, now - lineup.longest_limit)
+  prove every period: Period {
+    every only: Text? {
+      if period.length() <= lineup.longest_limit {
+        rows.count(row => is_counted(row, shopper.id, period, only, now))
+          == count_within(@contacts, shopper.id, period, only, now)
+      }
+    }
+  } by {
+    count_of_subset(
+      rows,
+      @contacts.entries(),
+      row => is_counted(row, shopper.id, period, only, now),
+    )
+    count_of_subset(
+      @contacts.entries(),
+      rows,
+      row => is_counted(row, shopper.id, period, only, now),
+    )
+  }
+
   Candidate {
     id: shopper.id,
     opted_out: shopper.opted_out or @opt_outs.has(shopper.id),
     events: shopper.events,
-    contacts: @contacts_since(shopper.id, now - lineup.longest_limit),
+    contacts: rows.map((((_, at, _), sent)) => Contact { campaign: sent.campaign, at }),
     as_of,
     now,
   }
 }
 
-fn State.contacts_since(self, shopper: Text, since: Moment) -> List<Contact> {
-  rows = @contacts.all().under(shopper).from((shopper, since)).to_list()
-  rows.map((((_, at, _), sent)) => Contact { campaign: sent.campaign, at })
+fn State.contacts_since(self, shopper: Text, since: Moment) -> List<(ContactKey, Sent)> {
+  claim result.all_distinct(row => row.0)
+  claim every (key, sent) in result { key.0 == shopper and @contacts.row(key) == sent }
+  claim every row in @contacts.entries() {
+    if row.0.0 == shopper and row.0.1 >= since { result.has(row) }
+  }
+
+  // This walks back from the latest, since a proof doesn't know which keys `from` would keep.
+  var rows = List<(ContactKey, Sent)>()
+  for row in @contacts.all().under(shopper).reversed() {
+    invariant every (key, _) in rows { not _rest.rows_left().has(key) }
+    invariant every saved in @contacts.entries() {
+      if saved.0.0 == shopper { rows.has(saved) or _rest.rows_left().has(saved.0) }
+    }
+
+    key = row.key()
+    if key.1 < since { break }
+    rows.push((key, row.value()))
+  }
+
+  rows
 }
 
 // Opting out again keeps the first date.

@@ -97,6 +97,16 @@ test "the retailer's limit holds across campaigns" with scenarios {
   })
 }
 
+test "the longest limit that there can be, which reaches back before 1970, counts a contact"
+    with scenarios {
+  with_server(() => {
+    save_campaign("boots", boots.replace(`"days":7`, `"days":100000`))
+    expect outcome_for(shopper("ann")) == "selected"
+    move_clock(day * 400)
+    expect outcome_for(shopper("ann")) == "contact_limit"
+  })
+}
+
 test "batches that overlap don't both use a shopper's last contact" with scenarios {
   with_boots(() => {
     outcomes = simulate(only: [], () => tasks.map_index(3, _ => outcome_for(shopper("ann"))))
