@@ -23,6 +23,7 @@ None.
 - A purchase after the waiting period doesn't spoil a match. A `within` on the first step keeps old
   matches out.
 - `"opted_out": false` lifts no opt-out. That takes a request of its own.
+- A batch is decided by the campaigns, opt-outs and limits as they stand when it's saved.
 - A selection counts as a contact at once, whatever is delivered.
 - Contacts are never deleted.
 - A tie in priority goes to the campaign whose id sorts first.

@@ -36,6 +36,9 @@ pub type Decision =
   | waiting
   | no_match
 
+// A decision, and the ranks of the campaigns that it passed over only because of a limit.
+pub type Draft { pub readonly decision: Decision, at_limit: List<Size> = [] }
+
 fn Candidate.is_held_out(self, policy: Policy, entry: Entry) -> Bool {
   holdout.is_member(holdout.retailer_group, policy.holdout_percent, @id)
     or holdout.is_member(entry.id, entry.campaign.holdout_percent, @id)
@@ -62,6 +65,19 @@ fn Candidate.has_room(self, policy: Policy, entry: Entry) -> Bool {
     and limits.have_room(entry.campaign.limits, by_this, @now)
 }
 
+// This groups the contacts once, since calling `has_room` for each rank would take quadratic time.
+fn Candidate.has_room_for_any(self, lineup: Lineup, ranks: [Size]) -> Bool {
+  if ranks.is_empty() { return false }
+  by_any = @contacts.map(contact => contact.at)
+  if not limits.have_room(lineup.policy.limits, by_any, @now) { return false }
+  by_campaign = @contacts.group_by(contact => contact.campaign)
+  ranks.any(rank => {
+    entry = lineup.entries[rank]
+    own = by_campaign.get(entry.id) else return true
+    limits.have_room(entry.campaign.limits, own.map(contact => contact.at), @now)
+  })
+}
+
 spec fn Candidate.may_be_sent(self, policy: Policy, entry: Entry) -> Bool {
   not @opted_out and not @is_held_out(policy, entry) and @is_below_limits(policy, entry)
 }
@@ -83,9 +99,9 @@ pub fn judge(policy: Policy, entry: Entry, candidate: Candidate) -> Verdict {
   }
 }
 
-pub fn decide(lineup: Lineup, candidate: Candidate) -> Decision {
-  claim if result is :selected(rank, _) { rank < lineup.entries.size }
-  claim if result is :selected(rank, trail) {
+pub fn decide(lineup: Lineup, candidate: Candidate) -> Draft {
+  claim if result.decision is :selected(rank, _) { rank < lineup.entries.size }
+  claim if result.decision is :selected(rank, trail) {
     entry = lineup.entries[rank]
     candidate.may_be_sent(lineup.policy, entry)
       and audience.is_match(entry.campaign.audience, trail, candidate.events, candidate.as_of)
@@ -94,40 +110,45 @@ pub fn decide(lineup: Lineup, candidate: Candidate) -> Decision {
   // A campaign that the shopper could get only loses to one whose priority is at least as high.
   claim every rival in lineup.entries {
     if judge(lineup.policy, rival, candidate) is :eligible(_) {
-      result is :selected(rank, _) | :held_out(rank)
+      result.decision is :selected(rank, _) | :held_out(rank)
         and lineup.entries[rank].campaign.priority >= rival.campaign.priority
     }
   }
 
-  claim if result is :held_out(rank) { candidate.is_held_out(lineup.policy, lineup.entries[rank]) }
+  claim if result.decision is :held_out(rank) {
+    candidate.is_held_out(lineup.policy, lineup.entries[rank])
+  }
 
-  if candidate.opted_out { return :opted_out }
-  var is_limited = false, is_waiting = false
+  if candidate.opted_out { return Draft { decision: :opted_out } }
+  var at_limit = List<Size>(), is_waiting = false
   for rank, entry in lineup.entries {
     match judge(lineup.policy, entry, candidate) {
-      :eligible(trail) => return :selected(rank, trail)
+      :eligible(trail) => return Draft { decision: :selected(rank, trail), at_limit }
       // A lower campaign in its place would spoil the comparison.
-      :held_out => return :held_out(rank)
-      :contact_limit => is_limited = true
+      :held_out => return Draft { decision: :held_out(rank), at_limit }
+      :contact_limit => at_limit.push(rank)
       :waiting(_) => is_waiting = true
       :opted_out | :unmet(_) => {}
     }
   }
 
-  if is_limited { :contact_limit } else if is_waiting { :waiting } else { :no_match }
+  if not at_limit.is_empty() { return Draft { decision: :contact_limit, at_limit } }
+  Draft { decision: if is_waiting { :waiting } else { :no_match } }
 }
 
-// Keeps an earlier decision from this lineup, unless it selects a shopper who has since opted out
-// or reached a limit.
-pub fn confirm(earlier: Decision, lineup: Lineup, candidate: Candidate) -> Decision {
+// Keeps an earlier decision from this lineup, unless the shopper's opt-out has since changed, or a
+// limit that mattered has been reached or has lapsed.
+pub fn confirm(earlier: Draft, lineup: Lineup, candidate: Candidate) -> Decision {
   claim if result is :selected(rank, _) {
     rank < lineup.entries.size and candidate.may_be_sent(lineup.policy, lineup.entries[rank])
   }
 
-  :selected(rank, _) = earlier else return earlier
-  entry = lineup.entries[rank]
-  stands = not candidate.opted_out
-    and not candidate.is_held_out(lineup.policy, entry)
-    and candidate.has_room(lineup.policy, entry)
-  if stands { earlier } else { decide(lineup, candidate) }
+  if candidate.opted_out { return :opted_out }
+  is_barred = earlier.decision is :selected(rank, _)
+    and (candidate.is_held_out(lineup.policy, lineup.entries[rank])
+      or not candidate.has_room(lineup.policy, lineup.entries[rank]))
+  is_stale = is_barred
+    or earlier.decision is :opted_out
+    or candidate.has_room_for_any(lineup, earlier.at_limit)
+  if is_stale { decide(lineup, candidate).decision } else { earlier.decision }
 }

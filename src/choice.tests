@@ -12,7 +12,7 @@ fn outcome(
   contacts = sent.map(id => Contact { campaign: id, at: hour(9) })
   ann = Candidate { id: "ann", opted_out, events, contacts, as_of: hour(10), now: hour(10) }
   lineup = Lineup(policy, entries)
-  decision = decide(lineup, ann)
+  decision = decide(lineup, ann).decision
   match decision {
     :selected(rank, _) => lineup.entries[rank].id
     :held_out(rank) => "held out of {lineup.entries[rank].id}"

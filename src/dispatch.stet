@@ -2,7 +2,7 @@
 import error
 import ./batch { Batch, Shopper }
 import ./campaign { Lineup }
-import ./choice { Decision }
+import ./choice { Decision, Draft }
 import ./holdout
 import ./report { Report }
 import ./state { Sent, State }
@@ -10,16 +10,16 @@ import ./trial { Trial }
 
 // Decisions from a snapshot of the data. Searching the histories is the slow part, so it's done
 // outside the change, where it keeps no opt-out waiting.
-pub type Plan { lineup: Lineup, as_of: Moment, decisions: List<Decision> }
+pub type Plan { lineup: Lineup, as_of: Moment, drafts: List<Draft> }
 
 pub fn Plan.new(state: State, batch: Batch, now: Moment) -> Plan {
   as_of = batch.complete_until(now)
   lineup = state.lineup()
-  decisions = batch.shoppers.map(shopper => {
+  drafts = batch.shoppers.map(shopper => {
     choice.decide(lineup, state.candidate(shopper, lineup, as_of, now))
   })
 
-  Plan { lineup, as_of, decisions }
+  Plan { lineup, as_of, drafts }
 }
 
 // The shopper hasn't opted out, and is in neither holdout group. The campaign is active.
@@ -53,9 +53,9 @@ fn Plan.confirm(self, state: State, batch: Batch, now: Moment) -> Report {
 
     candidate = state.candidate(shopper, lineup, @as_of, now)
     decision = if is_same_lineup {
-      choice.confirm(@decisions[index], lineup, candidate)
+      choice.confirm(@drafts[index], lineup, candidate)
     } else {
-      choice.decide(lineup, candidate)
+      choice.decide(lineup, candidate).decision
     }
 
     prove if decision is :selected(rank, _) {

@@ -2,11 +2,17 @@ import ./samples { daily, for_viewers, history, hour }
 
 // The campaign that Ann gets, or else why not, if this happens between the plan and its commit.
 fn after(meanwhile: fn(edit State)) -> Text {
+  outcome(_ => {}, meanwhile)
+}
+
+// The plan is made at hour 2, and committed at hour 3.
+fn outcome(earlier: fn(edit State), meanwhile: fn(edit State)) -> Text {
   var state = State {}
   for entry in [for_viewers("high", 2, [daily]), for_viewers("low", 1)] {
     state.campaigns.put(entry.id, entry.campaign)
   }
 
+  earlier(edit state)
   batch = Batch { shoppers: [Shopper { id: "ann", opted_out: false, events: history("view@1") }] }
   plan = Plan(state, batch, hour(2))
   meanwhile(edit state)
@@ -35,4 +41,32 @@ test "a marketer's change during a batch counts" {
     state => _ =
       state.campaigns.update("high", high => high.edit_value(it => it.audience[0].times = 2))
   ) == "low"
+}
+
+// A daily limit counts this contact when the plan is made, but not when it's committed.
+fn contact_yesterday(edit state: State) {
+  state.contacts.insert(("ann", hour(3 - 24), "other"), Sent { campaign: "high" })
+}
+
+test "a limit that lapses during a batch no longer counts" {
+  expect outcome(contact_yesterday, _ => {}) == "high"
+  expect outcome(
+    state => {
+      contact_yesterday(edit state)
+      state.policy.limits = [daily]
+    },
+    _ => {},
+  ) == "high"
+}
+
+test "an opt-out that's lifted during a batch no longer counts" {
+  expect outcome(state => state.opt_out("ann", hour(0)), state => state.opt_outs.remove("ann"))
+    == "high"
+}
+
+test "an opt-out that arrives during a batch comes before any other reason" {
+  expect outcome(
+    state => state.policy.holdout_percent = 100,
+    state => state.opt_out("ann", hour(2)),
+  ) == "opted_out"
 }

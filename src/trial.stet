@@ -11,7 +11,7 @@ pub type Fate = judged(Verdict) | outranked
 pub fn fate_of(lineup: Lineup, rank: Size, candidate: Candidate) -> Fate {
   verdict = choice.judge(lineup.policy, lineup.entries[rank], candidate)
   if verdict is not :eligible(_) | :held_out { return :judged(verdict) }
-  match choice.decide(lineup, candidate) {
+  match choice.decide(lineup, candidate).decision {
     :selected(winner, _) | :held_out(winner) if winner == rank => :judged(verdict)
     else => :outranked
   }
