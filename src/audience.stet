@@ -107,6 +107,10 @@ pub spec fn is_match(steps: [Step], trail: [Moment], events: [Event], as_of: Mom
   }
 }
 
+pub spec fn has_match(steps: [Step], events: [Event], as_of: Moment) -> Bool {
+  any trail: Trail { is_match(steps, trail, events, as_of) }
+}
+
 // Finds the match that ends latest. The events may be in any order.
 pub fn find(steps: [Step], events: [Event], as_of: Moment) -> Finding {
   claim if result is :matched(trail) { is_match(steps, trail, events, as_of) }

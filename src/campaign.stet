@@ -37,7 +37,15 @@ pub type Lineup {
     }
   }
 
-// A tie in priority goes to the id that sorts first.
+  // A tie in priority goes to the id that sorts first.
+  claim every worse in 0..@entries.size {
+    every better in 0..worse {
+      if @entries[better].campaign.priority == @entries[worse].campaign.priority {
+        @entries[better].id <= @entries[worse].id
+      }
+    }
+  }
+
 pub fn Lineup.new(take policy: Policy, take entries: List<Entry>) -> Lineup {
   claim is_permutation(result.entries, old entries)
 

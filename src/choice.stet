@@ -1,4 +1,6 @@
 // Settles which campaign, if any, one shopper gets.
+part proofs/choice
+
 import ./audience { Trail }
 import ./campaign { Entry, Lineup, Policy }
 import ./event { Event }
@@ -39,9 +41,9 @@ pub type Decision =
 // A decision, and the ranks of the campaigns that it passed over only because of a limit.
 pub type Draft { pub readonly decision: Decision, at_limit: List<Size> = [] }
 
-fn Candidate.is_held_out(self, policy: Policy, entry: Entry) -> Bool {
-  holdout.is_member(holdout.retailer_group, policy.holdout_percent, @id)
-    or holdout.is_member(entry.id, entry.campaign.holdout_percent, @id)
+fn is_held_out(shopper: Str, policy: Policy, entry: Entry) -> Bool {
+  holdout.is_member(holdout.retailer_group, policy.holdout_percent, shopper)
+    or holdout.is_member(entry.id, entry.campaign.holdout_percent, shopper)
 }
 
 // The contacts in the period up to now, by this campaign, or by any if it's none.
@@ -67,6 +69,10 @@ fn Candidate.has_room(self, policy: Policy, entry: Entry) -> Bool {
 
 // This groups the contacts once, since calling `has_room` for each rank would take quadratic time.
 fn Candidate.has_room_for_any(self, lineup: Lineup, ranks: [Size]) -> Bool {
+  claim result == any rank in ranks {
+    lineup.entries.get(rank) is some(entry) and @is_below_limits(lineup.policy, entry)
+  }
+
   if ranks.is_empty() { return false }
   by_any = @contacts.map(contact => contact.at)
   if not limits.have_room(lineup.policy.limits, by_any, @now) { return false }
@@ -78,50 +84,79 @@ fn Candidate.has_room_for_any(self, lineup: Lineup, ranks: [Size]) -> Bool {
   })
 }
 
-spec fn Candidate.may_be_sent(self, policy: Policy, entry: Entry) -> Bool {
-  not @opted_out and not @is_held_out(policy, entry) and @is_below_limits(policy, entry)
+pub spec fn Candidate.may_be_sent(self, policy: Policy, entry: Entry) -> Bool {
+  not @opted_out and not is_held_out(@id, policy, entry) and @is_below_limits(policy, entry)
+}
+
+pub spec fn Candidate.is_in_audience(self, entry: Entry) -> Bool {
+  audience.has_match(entry.campaign.audience, @events, @as_of)
+}
+
+// Each campaign that's ranked before `end` doesn't match the shopper, or has no room for them.
+spec fn Candidate.passes_over(self, lineup: Lineup, end: Int) -> Bool {
+  every rank, entry in lineup.entries {
+    if rank < end and @is_in_audience(entry) {
+      not is_held_out(@id, lineup.policy, entry) and not @is_below_limits(lineup.policy, entry)
+    }
+  }
+}
+
+// What each decision means. It leaves open whether someone who matches nothing is still waiting.
+pub spec fn is_right(decision: Decision, lineup: Lineup, candidate: Candidate) -> Bool {
+  opaque
+
+  if candidate.opted_out { return decision is :opted_out }
+  match decision {
+    :selected(rank, trail) => lineup.entries.get(rank) is some(entry)
+      and candidate.may_be_sent(lineup.policy, entry)
+      and audience.is_match(entry.campaign.audience, trail, candidate.events, candidate.as_of)
+      and candidate.passes_over(lineup, rank)
+    :held_out(rank) => lineup.entries.get(rank) is some(entry)
+      and is_held_out(candidate.id, lineup.policy, entry)
+      and candidate.is_in_audience(entry)
+      and candidate.passes_over(lineup, rank)
+    :contact_limit => candidate.passes_over(lineup, lineup.entries.size)
+      and any entry in lineup.entries { candidate.is_in_audience(entry) }
+    :waiting | :no_match => every entry in lineup.entries { not candidate.is_in_audience(entry) }
+    :opted_out => false
+  }
 }
 
 // The audience comes before the holdout, so that those who are reported as held out can be compared
 // with those who are contacted.
 pub fn judge(policy: Policy, entry: Entry, candidate: Candidate) -> Verdict {
-  claim (result is :eligible(_))
-    == (candidate.may_be_sent(policy, entry)
-      and audience.find(entry.campaign.audience, candidate.events, candidate.as_of) is :matched(_))
+  claim (result is :opted_out) == candidate.opted_out
+  claim match result {
+    :opted_out => true
+    :unmet(_) | :waiting(_) => not candidate.is_in_audience(entry)
+    :held_out => candidate.is_in_audience(entry) and is_held_out(candidate.id, policy, entry)
+    :contact_limit => candidate.is_in_audience(entry)
+      and not is_held_out(candidate.id, policy, entry)
+      and not candidate.is_below_limits(policy, entry)
+    :eligible(trail) => candidate.may_be_sent(policy, entry)
+      and audience.is_match(entry.campaign.audience, trail, candidate.events, candidate.as_of)
+  }
 
   if candidate.opted_out { return :opted_out }
   match audience.find(entry.campaign.audience, candidate.events, candidate.as_of) {
     :unmet(condition) => :unmet(condition)
     :waiting(condition) => :waiting(condition)
-    :matched(_) if candidate.is_held_out(policy, entry) => :held_out
+    :matched(_) if is_held_out(candidate.id, policy, entry) => :held_out
     :matched(_) if not candidate.has_room(policy, entry) => :contact_limit
     :matched(trail) => :eligible(trail)
   }
 }
 
 pub fn decide(lineup: Lineup, candidate: Candidate) -> Draft {
-  claim if result.decision is :selected(rank, _) { rank < lineup.entries.size }
-  claim if result.decision is :selected(rank, trail) {
-    entry = lineup.entries[rank]
-    candidate.may_be_sent(lineup.policy, entry)
-      and audience.is_match(entry.campaign.audience, trail, candidate.events, candidate.as_of)
-  }
-
-  // A campaign that the shopper could get only loses to one whose priority is at least as high.
-  claim every rival in lineup.entries {
-    if judge(lineup.policy, rival, candidate) is :eligible(_) {
-      result.decision is :selected(rank, _) | :held_out(rank)
-        and lineup.entries[rank].campaign.priority >= rival.campaign.priority
-    }
-  }
-
-  claim if result.decision is :held_out(rank) {
-    candidate.is_held_out(lineup.policy, lineup.entries[rank])
-  }
+  claim is_right(result.decision, lineup, candidate)
+  claim result.is_for(lineup, candidate.id, candidate.events, candidate.as_of)
 
   if candidate.opted_out { return Draft { decision: :opted_out } }
   var at_limit = List<Size>(), is_waiting = false
   for rank, entry in lineup.entries {
+    invariant candidate.passes_over(lineup, rank)
+      and lists_matches(at_limit, rank, lineup, candidate.id, candidate.events, candidate.as_of)
+
     match judge(lineup.policy, entry, candidate) {
       :eligible(trail) => return Draft { decision: :selected(rank, trail), at_limit }
       // A lower campaign in its place would spoil the comparison.
@@ -143,9 +178,13 @@ pub fn confirm(earlier: Draft, lineup: Lineup, candidate: Candidate) -> Decision
     rank < lineup.entries.size and candidate.may_be_sent(lineup.policy, lineup.entries[rank])
   }
 
+  claim if earlier.is_for(lineup, candidate.id, candidate.events, candidate.as_of) {
+    is_right(result, lineup, candidate)
+  }
+
   if candidate.opted_out { return :opted_out }
   is_barred = earlier.decision is :selected(rank, _)
-    and (candidate.is_held_out(lineup.policy, lineup.entries[rank])
+    and (is_held_out(candidate.id, lineup.policy, lineup.entries[rank])
       or not candidate.has_room(lineup.policy, lineup.entries[rank]))
   is_stale = is_barred
     or earlier.decision is :opted_out

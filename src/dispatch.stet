@@ -1,10 +1,12 @@
 // Runs a batch against the stored data, either for real or as a trial.
+part proofs/dispatch
+
 import error
 import ./batch { Batch, Shopper }
 import ./campaign { Lineup }
-import ./choice { Decision, Draft }
-import ./holdout
-import ./report { Report }
+import ./choice { Candidate, Decision, Draft }
+import ./promises
+import ./report { Line, Report }
 import ./state { Sent, State }
 import ./trial { Trial }
 
@@ -12,7 +14,22 @@ import ./trial { Trial }
 // outside the change, where it keeps no opt-out waiting.
 pub type Plan { lineup: Lineup, as_of: Moment, drafts: List<Draft> }
 
+// A proof can't follow a plan out of `database.read`, so the claims that rely on its search have
+// this as a condition. A plan that held its batch wouldn't need it, but would have to copy it.
+spec fn Plan.is_for(self, batch: Batch) -> Bool {
+  @drafts.size == batch.shoppers.size and every index, shopper in batch.shoppers {
+    @drafts[index].is_for(@lineup, shopper.id, shopper.events, @as_of)
+  }
+}
+
 pub fn Plan.new(state: State, batch: Batch, now: Moment) -> Plan {
+  claim if succeeds { result.is_for(batch) }
+  claim if succeeds {
+    result.as_of == (batch.as_of else now) and result.as_of <= now
+  }
+
+  claim fails == (batch.as_of is some(given) and given > now)
+
   as_of = batch.complete_until(now)
   lineup = state.lineup()
   drafts = batch.shoppers.map(shopper => {
@@ -22,21 +39,17 @@ pub fn Plan.new(state: State, batch: Batch, now: Moment) -> Plan {
   Plan { lineup, as_of, drafts }
 }
 
-// The shopper hasn't opted out, and is in neither holdout group. The campaign is active.
-spec fn is_allowed(state: State, shopper: Shopper, id: Text) -> Bool {
-  not shopper.opted_out
-    and state.opt_outs.row(shopper.id) is none
-    and not holdout.is_member(holdout.retailer_group, state.policy.holdout_percent, shopper.id)
-    and state.campaigns.row(id) is some(chosen)
-    and chosen.active
-    and not holdout.is_member(id, chosen.holdout_percent, shopper.id)
-}
-
 // Reports the plan's decisions, after making again any that the data has overtaken.
 fn Plan.confirm(self, state: State, batch: Batch, now: Moment) -> Report {
-  claim result.decisions.size == batch.shoppers.size
+  claim result.submitted == batch.shoppers.size and result.adds_up()
   claim every index, shopper in batch.shoppers {
-    if result.decisions[index].campaign is some(id) { is_allowed(state, shopper, id) }
+    promises.is_allowed(result.decisions[index], state, shopper, now)
+  }
+
+  claim if @is_for(batch) {
+    every index, shopper in batch.shoppers {
+      promises.is_right(result.decisions[index], state, shopper, @as_of, now)
+    }
   }
 
   lineup = state.lineup()
@@ -45,23 +58,28 @@ fn Plan.confirm(self, state: State, batch: Batch, now: Moment) -> Report {
   for index, shopper in batch.shoppers {
     invariant decisions.size == index
     invariant every done in 0..index {
-      if decisions[done] is :selected(rank, _) {
-        rank < lineup.entries.size
-          and is_allowed(state, batch.shoppers[done], lineup.entries[rank].id)
+      selects_only_allowed(decisions[done], state, batch.shoppers[done], lineup, now)
+    }
+
+    invariant if @is_for(batch) {
+      every done in 0..index {
+        makes_right_line(decisions[done], state, batch.shoppers[done], lineup, @as_of, now)
       }
     }
 
     candidate = state.candidate(shopper, lineup, @as_of, now)
     decision = if is_same_lineup {
-      choice.confirm(@drafts[index], lineup, candidate)
+      draft = @drafts[index]
+      proof choice.draft_suits_equal_lineup(
+        draft, @lineup, lineup, candidate.id, candidate.events, candidate.as_of,
+      )
+      choice.confirm(draft, lineup, candidate)
     } else {
       choice.decide(lineup, candidate).decision
     }
 
-    prove if decision is :selected(rank, _) {
-      rank < lineup.entries.size and is_allowed(state, shopper, lineup.entries[rank].id)
-    }
-
+    proof selection_is_allowed(decision, state, shopper, lineup, candidate)
+    proof decision_makes_right_line(decision, state, shopper, lineup, candidate)
     decisions.push(decision)
   }
 
@@ -70,8 +88,15 @@ fn Plan.confirm(self, state: State, batch: Batch, now: Moment) -> Report {
 
 // Records the batch's contacts and opt-outs.
 pub fn commit(edit state: State, batch: Batch, plan: Plan, batch_id: Text, now: Moment) -> Report {
+  claim result.submitted == batch.shoppers.size and result.adds_up()
   claim every index, shopper in batch.shoppers {
-    if result.decisions[index].campaign is some(id) { is_allowed(old state, shopper, id) }
+    promises.is_allowed(result.decisions[index], old state, shopper, now)
+  }
+
+  claim if plan.is_for(batch) {
+    every index, shopper in batch.shoppers {
+      promises.is_right(result.decisions[index], old state, shopper, plan.as_of, now)
+    }
   }
 
   report = plan.confirm(state, batch, now)

@@ -31,16 +31,10 @@ pub data Report is Json { submitted: Int, selected: Int, excluded: Excluded, dec
 pub fn Report.new(lineup: Lineup, shoppers: [Shopper], decisions: [Decision]) -> Report {
   require decisions.size == shoppers.size
 
-  claim result.submitted == shoppers.size and result.decisions.size == shoppers.size
-  claim every index, shopper in shoppers { result.decisions[index].shopper == shopper.id }
-  claim every index, decision in decisions {
-    if result.decisions[index].campaign is some(id) {
-      decision is :selected(rank, _) and lineup.entries[rank].id == id
-    }
+  claim result.submitted == shoppers.size and result.adds_up()
+  claim every index, shopper in shoppers {
+    result.decisions[index].describes(lineup, shopper, decisions[index])
   }
-
-  claim result.selected == result.decisions.count(line => line.campaign is not none)
-  claim result.selected + result.excluded.total() == shoppers.size
 
   lines =
     List.filled_by(shoppers.size, index => describe(lineup, shoppers[index], decisions[index]))
@@ -58,18 +52,41 @@ pub fn Report.new(lineup: Lineup, shoppers: [Shopper], decisions: [Decision]) ->
   }
 }
 
+pub spec fn Report.adds_up(self) -> Bool {
+  @decisions.size == @submitted
+    and @selected == @decisions.count(line => line.campaign is not none)
+    and @selected + @excluded.total() == @submitted
+}
+
 spec fn Excluded.total(self) -> Int {
   @opted_out + @no_match + @waiting + @held_out + @contact_limit
 }
 
 fn count(lines: [Line], outcome: Outcome) -> Int { lines.count(line => line.outcome == outcome) }
 
+pub spec fn Line.describes(self, lineup: Lineup, shopper: Shopper, decision: Decision) -> Bool {
+  @shopper == shopper.id
+    and (decision is :selected(_, _) or (@campaign is none and @events.is_empty()))
+    and (decision is :held_out(_) or @held_out_of is none)
+    and match decision {
+      :selected(rank, trail) => @outcome is :selected
+        and lineup.entries.get(rank) is some(entry)
+        and @campaign == entry.id
+        and every as_of: Moment {
+          if audience.is_match(entry.campaign.audience, trail, shopper.events, as_of) {
+            audience.shows_match(@events, entry.campaign.audience, trail, shopper.events, as_of)
+          }
+        }
+      :held_out(rank) => @outcome is :held_out and @held_out_of == lineup.entries.get(rank)?.id
+      :opted_out => @outcome is :opted_out
+      :no_match => @outcome is :no_match
+      :waiting => @outcome is :waiting
+      :contact_limit => @outcome is :contact_limit
+    }
+}
+
 fn describe(lineup: Lineup, shopper: Shopper, decision: Decision) -> Line {
-  claim if decision is :selected(rank, _) {
-    result.campaign == lineup.entries[rank].id
-  } else {
-    result.campaign is none
-  }
+  claim result.describes(lineup, shopper, decision)
 
   match decision {
     :selected(rank, trail) => {

@@ -40,13 +40,21 @@ pub fn compact_once() {
   database.change(rules.no_caller(), (state, _) => state.has_been_compacted = true)
 }
 
+// The lineup has the policy, and just the campaigns that are active or on trial.
+pub spec fn State.has_lineup(self, lineup: Lineup, on_trial: Str?) -> Bool {
+  lineup.policy == @policy
+    and every entry in lineup.entries {
+      @campaigns.row(entry.id) is some(stored)
+        and identical(stored, entry.campaign)
+        and (stored.active or entry.id == on_trial)
+    }
+    and every (id, stored) in @campaigns.entries() {
+      if stored.active or id == on_trial { lineup.entries.any(entry => entry.id == id) }
+    }
+}
+
 pub fn State.lineup(self, on_trial: Str? = none) -> Lineup {
-  claim result.policy == @policy
-  claim every entry in result.entries {
-    @campaigns.row(entry.id) is some(stored)
-      and identical(stored, entry.campaign)
-      and (stored.active or entry.id == on_trial)
-  }
+  claim @has_lineup(result, on_trial)
 
   entries = @campaigns.all().to_list().map(((id, campaign)) => Entry { id, campaign })
   Lineup(@policy, entries.filter(entry => entry.campaign.active or entry.id == on_trial))
@@ -75,6 +83,26 @@ spec fn is_counted(
   id == shopper and now - at < period.length() and (only is none or only == sent.campaign)
 }
 
+// The candidate is this shopper, and has each of their contacts that a limit could count, once.
+pub spec fn State.has_candidate(
+  self,
+  candidate: Candidate,
+  shopper: Shopper,
+  lineup: Lineup,
+) -> Bool {
+  candidate.id == shopper.id
+    and identical(candidate.events, shopper.events[..])
+    and candidate.opted_out == (shopper.opted_out or @opt_outs.row(shopper.id) is not none)
+    and every period: Period {
+      every only: Text? {
+        if period.length() <= lineup.longest_limit {
+          candidate.count_within(period, only)
+            == count_within(@contacts, shopper.id, period, only, candidate.now)
+        }
+      }
+    }
+}
+
 // Joins what was submitted about a shopper with what's remembered of them.
 pub fn State.candidate(
   self,
@@ -83,14 +111,7 @@ pub fn State.candidate(
   as_of: Moment,
   now: Moment,
 ) -> Candidate {
-  // Every contact that a limit counts is found, once.
-  claim every period: Period {
-    every only: Text? {
-      if period.length() <= lineup.longest_limit {
-        result.count_within(period, only) == count_within(@contacts, shopper.id, period, only, now)
-      }
-    }
-  }
+  claim @has_candidate(result, shopper, lineup) and result.as_of == as_of and result.now == now
 
   rows = @contacts_since(shopper.id, now - lineup.longest_limit)
   prove every period: Period {

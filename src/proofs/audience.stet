@@ -93,3 +93,50 @@ proof fn latest_events_show_step(counted: [Event], step: Step, end: Moment, even
     prove counted[..from].count(event => first <= event.at) > 0
   }
 }
+
+// Equal audiences may list their attributes in different orders.
+pub proof fn equal_audiences_match_alike(
+  steps: [Step],
+  others: [Step],
+  events: [Event],
+  as_of: Moment,
+) {
+  require steps == others
+
+  claim every trail: Trail {
+    is_match(steps, trail, events, as_of) == is_match(others, trail, events, as_of)
+  }
+
+  claim has_match(steps, events, as_of) == has_match(others, events, as_of)
+
+  prove every index, step in steps { act_alike(step, others[index], events, as_of) } by {
+    equal_steps_act_alike(step, others[index], events, as_of)
+  }
+}
+
+spec fn act_alike(step: Step, other: Step, events: [Event], as_of: Moment) -> Bool {
+  step.longest_wait() == other.longest_wait() and every end: Moment {
+    has_waited(step, end, events, as_of) == has_waited(other, end, events, as_of)
+      and every start: Moment? {
+        is_done(step, start, end, events, as_of) == is_done(other, start, end, events, as_of)
+      }
+  }
+}
+
+proof fn equal_steps_act_alike(step: Step, other: Step, events: [Event], as_of: Moment) {
+  require step == other
+  claim act_alike(step, other, events, as_of)
+
+  prove every event in events { step.counts(event) == other.counts(event) }
+  prove every index, wait in step.then_no {
+    every event in events {
+      wait.rules_out(event) == other.then_no[index].rules_out(event)
+    }
+  }
+
+  prove every first: Moment {
+    every last: Moment {
+      count_between(step, first, last, events) == count_between(other, first, last, events)
+    }
+  }
+}

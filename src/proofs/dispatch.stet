@@ -1,0 +1,93 @@
+// Lemmas that carry what's proved about one decision up to the stored data and the reply.
+part of dispatch
+
+proof fn line_is_right(
+  line: Line,
+  decision: Decision,
+  state: State,
+  shopper: Shopper,
+  lineup: Lineup,
+  candidate: Candidate,
+) {
+  require state.has_lineup(lineup, none), state.has_candidate(candidate, shopper, lineup)
+  require choice.is_right(decision, lineup, candidate), line.describes(lineup, shopper, decision)
+
+  claim promises.is_right(line, state, shopper, candidate.as_of, candidate.now)
+
+  prove every entry in lineup.entries {
+    candidate.is_below_limits(lineup.policy, entry)
+      == promises.has_room(state, shopper.id, entry.id, entry.campaign.value, candidate.now)
+  }
+
+  prove every (id, stored) in state.campaigns.entries() {
+    if stored.active {
+      any entry in lineup.entries { entry.id == id and identical(entry.campaign, stored) }
+    }
+  }
+
+  prove promises.matches_any(state, shopper, candidate.as_of)
+    == any entry in lineup.entries { candidate.is_in_audience(entry) }
+}
+
+spec fn makes_right_line(
+  decision: Decision,
+  state: State,
+  shopper: Shopper,
+  lineup: Lineup,
+  as_of: Moment,
+  now: Moment,
+) -> Bool {
+  every line: Line {
+    if line.describes(lineup, shopper, decision) {
+      promises.is_right(line, state, shopper, as_of, now)
+    }
+  }
+}
+
+proof fn decision_makes_right_line(
+  decision: Decision,
+  state: State,
+  shopper: Shopper,
+  lineup: Lineup,
+  candidate: Candidate,
+) {
+  require state.has_lineup(lineup, none), state.has_candidate(candidate, shopper, lineup)
+
+  claim if choice.is_right(decision, lineup, candidate) {
+    makes_right_line(decision, state, shopper, lineup, candidate.as_of, candidate.now)
+  }
+
+  prove every line: Line {
+    if choice.is_right(decision, lineup, candidate) and line.describes(lineup, shopper, decision) {
+      promises.is_right(line, state, shopper, candidate.as_of, candidate.now)
+    }
+  } by {
+    line_is_right(line, decision, state, shopper, lineup, candidate)
+  }
+}
+
+spec fn selects_only_allowed(
+  decision: Decision,
+  state: State,
+  shopper: Shopper,
+  lineup: Lineup,
+  now: Moment,
+) -> Bool {
+  :selected(rank, _) = decision else return true
+  lineup.entries.get(rank) is some(entry) and promises.may_contact(state, shopper, entry.id, now)
+}
+
+proof fn selection_is_allowed(
+  decision: Decision,
+  state: State,
+  shopper: Shopper,
+  lineup: Lineup,
+  candidate: Candidate,
+) {
+  require state.has_lineup(lineup, none), state.has_candidate(candidate, shopper, lineup)
+  require if decision is :selected(rank, _) {
+    rank < lineup.entries.size and candidate.may_be_sent(lineup.policy, lineup.entries[rank])
+  }
+
+  claim selects_only_allowed(decision, state, shopper, lineup, candidate.now)
+}
