@@ -7,7 +7,7 @@ import ./campaign { Lineup }
 import ./choice { Candidate, Decision, Draft }
 import ./promises
 import ./report { Line, Report }
-import ./state { Sent, State }
+import ./state { ContactKey, Contacts, OptOut, OptOuts, Sent, State }
 import ./trial { Trial }
 
 // Decisions from a snapshot of the data. Searching the histories is the slow part, so it's done
@@ -99,18 +99,73 @@ pub fn commit(edit state: State, batch: Batch, plan: Plan, batch_id: Text, now: 
     }
   }
 
-  report = plan.confirm(state, batch, now)
-  for shopper in batch.shoppers {
-    if shopper.opted_out { state.opt_out(shopper.id, now) }
-  }
+  claim adds_opt_outs(old state.opt_outs, state.opt_outs, batch.shoppers, now)
+  claim adds_contacts(old state.contacts, state.contacts, result.decisions, batch_id, now)
+  claim state.contacts.count_in(:all) == (old state).contacts.count_in(:all) + result.selected
+  claim identical(state, State { ..old state, opt_outs: state.opt_outs, contacts: state.contacts })
 
-  for line in report.decisions {
-    if line.campaign is some(campaign) {
-      state.contacts.insert((line.shopper, now, batch_id), Sent { campaign })
+  report = plan.confirm(state, batch, now)
+  save_opt_outs(edit state, batch.shoppers, now)
+  save_contacts(edit state.contacts, report.decisions, batch_id, now)
+  report
+}
+
+// Each of these shoppers who opted out has an opt-out, and nothing else has changed.
+spec fn adds_opt_outs(before: OptOuts, after: OptOuts, shoppers: [Shopper], now: Moment) -> Bool {
+  every id: Text {
+    if any shopper in shoppers { shopper.id == id and shopper.opted_out } {
+      after.row(id) == (before.row(id) else OptOut { since: now })
+    } else {
+      after.row(id) == before.row(id)
     }
   }
+}
 
-  report
+fn save_opt_outs(edit state: State, shoppers: [Shopper], now: Moment) {
+  claim adds_opt_outs(old state.opt_outs, state.opt_outs, shoppers, now)
+
+  for done, shopper in shoppers {
+    invariant adds_opt_outs(old state.opt_outs, state.opt_outs, shoppers[..done], now)
+
+    if shopper.opted_out { state.opt_out(shopper.id, now) }
+  }
+}
+
+// Each line that has a campaign has a new contact by that campaign, and nothing else has changed.
+spec fn adds_contacts(
+  before: Contacts,
+  after: Contacts,
+  lines: [Line],
+  batch_id: Text,
+  now: Moment,
+) -> Bool {
+  every line in lines {
+    key = (line.shopper, now, batch_id)
+    if line.campaign is not none {
+      before.row(key) is none and after.row(key)?.campaign == line.campaign
+    }
+  }
+    and every key: ContactKey {
+      after.row(key) == before.row(key) or any line in lines {
+        line.campaign is not none and key == (line.shopper, now, batch_id)
+      }
+    }
+}
+
+fn save_contacts(edit contacts: Contacts, lines: [Line], batch_id: Text, now: Moment) {
+  claim adds_contacts(old contacts, contacts, lines, batch_id, now)
+  claim contacts.count_in(:all)
+    == (old contacts).count_in(:all) + lines.count(line => line.campaign is not none)
+
+  for done, line in lines {
+    invariant adds_contacts(old contacts, contacts, lines[..done], batch_id, now)
+    invariant contacts.count_in(:all)
+      == (old contacts).count_in(:all) + lines[..done].count(saved => saved.campaign is not none)
+
+    if line.campaign is some(campaign) {
+      contacts.insert((line.shopper, now, batch_id), Sent { campaign })
+    }
+  }
 }
 
 // The campaign competes with the active ones, whether or not it's active itself.

@@ -14,6 +14,7 @@ import ./replies { Replies }
 pub data OptOut { since: Moment }
 pub data Sent { campaign: Text }
 
+pub type OptOuts = store.Table<Text, OptOut>
 pub type ContactKey = (Text, Moment, Text)
 pub type Contacts = store.Table<ContactKey, Sent, store.OnDisk>
 
