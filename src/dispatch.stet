@@ -5,9 +5,13 @@ import error
 import ./batch { Batch, Shopper }
 import ./campaign { Lineup }
 import ./choice { Candidate, Decision, Draft }
+import ./limits { Limit }
 import ./promises
 import ./report { Line, Report }
-import ./state { ContactKey, Contacts, OptOut, OptOuts, Sent, State }
+import ./state {
+  ContactKey, Contacts, OptOut, OptOuts, Sent, State, count_within, is_kept, keeps_limits,
+  one_more_keeps_limit,
+}
 import ./trial { Trial }
 
 // Decisions from a snapshot of the data. Searching the histories is the slow part, so it's done
@@ -103,10 +107,16 @@ pub fn commit(edit state: State, batch: Batch, plan: Plan, batch_id: Text, now: 
   claim adds_contacts(old state.contacts, state.contacts, result.decisions, batch_id, now)
   claim state.contacts.count_in(:all) == (old state).contacts.count_in(:all) + result.selected
   claim identical(state, State { ..old state, opt_outs: state.opt_outs, contacts: state.contacts })
+  claim keeps_limits(old state.contacts, state, now)
+  claim every line in result.decisions {
+    line.campaign is none or state.opt_outs.row(line.shopper) is none
+  }
 
   report = plan.confirm(state, batch, now)
   save_opt_outs(edit state, batch.shoppers, now)
   save_contacts(edit state.contacts, report.decisions, batch_id, now)
+  prove batch.shoppers.all_distinct(shopper => shopper.id)
+  proof new_contacts_keep_limits(old state, state, report.decisions, batch_id, now)
   report
 }
 

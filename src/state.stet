@@ -8,6 +8,7 @@ import ./batch { Shopper }
 import ./campaign { Campaign, Entry, Lineup, Policy }
 import ./choice { Candidate, Contact }
 import ./holdout
+import ./limits { Limit }
 import ./period { Period }
 import ./replies { Replies }
 
@@ -173,20 +174,56 @@ pub fn State.opt_out(edit self, shopper: Text, now: Moment) {
   if not @opt_outs.has(shopper) { @opt_outs.insert(shopper, OptOut { since: now }) }
 }
 
+// Each new contact is dated now, and breaks none of the policy's limits or its campaign's.
+pub spec fn keeps_limits(before: Contacts, after: State, now: Moment) -> Bool {
+  every key: ContactKey {
+    if before.row(key) is none and after.contacts.row(key) is some(sent) {
+      key.1 == now
+        and after.campaigns.row(sent.campaign) is some(campaign)
+        and every limit in after.policy.limits { is_kept(limit, after.contacts, key.0, none, now) }
+        and every limit in campaign.limits {
+          is_kept(limit, after.contacts, key.0, sent.campaign, now)
+        }
+    }
+  }
+}
+
+// No stretch of time that includes `now` has too many of the shopper's contacts, wherever it
+// begins.
+pub spec fn is_kept(
+  limit: Limit,
+  contacts: Contacts,
+  shopper: Text,
+  only: Text?,
+  now: Moment,
+) -> Bool {
+  opaque
+
+  every start: Moment {
+    if 0s <= now - start < limit.per.length() {
+      contacts.entries().count((((id, at, _), sent)) => {
+        id == shopper
+          and 0s <= at - start < limit.per.length()
+          and (only is none or only == sent.campaign)
+      }) <= limit.contacts
+    }
+  }
+}
+
 pub State is saved_state.Stored {
   fn rules(before: State, after: State, edit tx: Tx) {
     // A new table won't compile until it's listed here. Give it a rule, or write `name: _`.
     State { policy, campaigns, opt_outs, contacts, replies: _, has_been_compacted: _ } = after
 
     // The limits are counted from these rows.
-    tx.guard_rule(
-      "a contact is never changed or forgotten",
-      contacts.all_old_rows(before.contacts, _ => false),
-    )
+    only_adds_contacts = contacts.all_old_rows(before.contacts, _ => false)
+    kept_contacts = tx.keeps_rule("a contact is never changed or forgotten", only_adds_contacts)
+    proved require kept_contacts
 
     has_consent =
       contacts.all_changes(before.contacts, ((shopper, _, _), _, _) => not opt_outs.has(shopper))
-    tx.guard_rule("nobody who opted out is contacted", has_consent)
+    kept_consent = tx.keeps_rule("nobody who opted out is contacted", has_consent)
+    proved require kept_consent
 
     spares_holdouts = contacts.all_changes(before.contacts, ((shopper, _, _), _, added) => {
       sent = added else return true
@@ -196,7 +233,14 @@ pub State is saved_state.Stored {
         and not holdout.is_member(sent.campaign, percent, shopper)
     })
 
-    tx.guard_rule("nobody in a holdout group is contacted", spares_holdouts)
+    kept_holdouts = tx.keeps_rule("nobody in a holdout group is contacted", spares_holdouts)
+    proved require kept_holdouts
+
+    // This is proved but never run, since it would read each shopper's contacts again while other
+    // writes wait.
+    if not tx.skips_proof {
+      proved require keeps_limits(before.contacts, after, tx.now)
+    }
 
     tx.guard_rule(
       "there are at most 1,000 campaigns",

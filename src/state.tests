@@ -4,7 +4,7 @@ import ./samples { for_viewers, hour }
 // Whether the rules allow a change that contacts Ann and also does this. Bo was contacted earlier.
 fn allows(also: fn(edit State)) -> Bool {
   var before = State {}
-  before.campaigns.put("sale", for_viewers("sale", 1).campaign)
+  for id in ["sale", "other"] { before.campaigns.put(id, for_viewers(id, 1).campaign) }
   before.contacts.insert(("bo", hour(1), "first"), Sent { campaign: "sale" })
 
   var after = copy before, tx = saved_state.fake_tx("mailer", hour(2))
@@ -17,6 +17,9 @@ fn allows(also: fn(edit State)) -> Bool {
 test "a contact is never changed or forgotten" {
   expect allows(_ => {})
   expect not allows(state => state.contacts.remove(("bo", hour(1), "first")))
+  expect not allows(state => state.contacts.put(("bo", hour(1), "first"), Sent {
+    campaign: "other",
+  }))
 }
 
 test "nobody who opted out is contacted" {

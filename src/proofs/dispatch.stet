@@ -91,3 +91,35 @@ proof fn selection_is_allowed(
 
   claim selects_only_allowed(decision, state, shopper, lineup, candidate.now)
 }
+
+proof fn new_contacts_keep_limits(
+  before: State,
+  after: State,
+  lines: [Line],
+  batch_id: Text,
+  now: Moment,
+) {
+  require adds_contacts(before.contacts, after.contacts, lines, batch_id, now)
+  require identical(after.policy, before.policy), identical(after.campaigns, before.campaigns)
+  require every line in lines {
+    if line.campaign is some(id) {
+      before.campaigns.row(id) is some(chosen)
+        and promises.has_room(before, line.shopper, id, chosen.value, now)
+    }
+  }
+
+  claim keeps_limits(before.contacts, after, now)
+
+  prove every (key, sent) in after.contacts.entries() {
+    every limit: Limit {
+      every only: Text? {
+        if before.contacts.row(key) is none
+            and count_within(before.contacts, key.0, limit.per, only, now) < limit.contacts {
+          is_kept(limit, after.contacts, key.0, only, now)
+        }
+      }
+    }
+  } by {
+    one_more_keeps_limit(limit, before.contacts, after.contacts, (key, sent), only)
+  }
+}
