@@ -47,4 +47,5 @@ None.
 - A batch that repeats a shopper, or an event's id in one history, is refused. A refused batch saves
   nothing, not even its opt-outs.
 - An idempotency key belongs to its sender. Using it for another request within the day gets 409
-  `key_reused`.
+  `key_reused`. So does a retry, if the clock ran past the key's day and was then set back into it.
+  An empty key is no key.

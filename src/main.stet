@@ -10,6 +10,7 @@ import server/http
 import server/saved_state
 import server/saved_state_disk
 import ./access
+import ./replies
 import ./routes/batches
 import ./routes/campaigns
 import ./routes/shoppers
@@ -30,7 +31,10 @@ fn main() {
   http_config = http.Config { max_body: 65_536, logged_params: ["id"] }
 
   // A batch is decided however many came before it. Their keys are on disk.
-  store_options = saved_state.Options { max_idempotency_keys_per_caller: system.no_limit }
+  store_options = saved_state.Options {
+    max_idempotency_keys_per_caller: system.no_limit,
+    idempotency_key_ttl: replies.retry_period,
+  }
 
   // Check the settings first, since opening the data may upgrade it, and that can't be undone.
   http_config.validate(host)

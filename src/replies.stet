@@ -3,11 +3,15 @@
 // The store would keep each in one row, of several MB for a full batch. But a walk of a disk table
 // can copy the row that follows its range, even from another table, and a batch walks the contacts
 // for every shopper. So no row on disk may be large, and a reply is kept in parts.
+import error
 import sha256
 import server/store
 
-// This outlasts the day for which the store remembers a key, so that a last retry finds its reply.
-const lifetime = 25h
+// The store remembers a key for this long.
+pub const retry_period = 24h
+
+// A reply is kept for this much longer, so that a last retry finds it.
+const margin = 1h
 const max_part_size = 16_384
 
 // A hash of a sender's name and their idempotency key, which may be too long for a table.
@@ -33,11 +37,31 @@ pub Replies is store.Tables
 
 pub fn Replies.new() -> Replies { Replies {} }
 
-// Replaces any earlier reply, since a key may be used again after a day.
+spec fn Replies.is_owed(self, id: ReplyId, now: Moment) -> Bool {
+  @parts.row((id, 0)) is some(first) and now < first.expires - margin
+}
+
+// Whether there's a reply that a retry may still ask for.
+pub fn Replies.owes(self, id: ReplyId, now: Moment) -> Bool {
+  claim result == @is_owed(id, now)
+
+  @parts.read((id, 0), first => now < first.expires - margin) else false
+}
+
+// Replaces an earlier reply once its day is over, since its key may then be used again.
 pub fn Replies.keep(edit self, id: ReplyId, body: Str, now: Moment) {
-  @remove(id)
+  claim @changes_only(old self, id, now)
+  claim fails == (old self).is_owed(id, now)
+
+  // The store lets this through if it forgot the key, and the clock was then set back.
+  if @owes(id, now) {
+    fail error.conflict("That key was used less than a day ago.", code: "key_reused")
+  }
+
+  @remove(id, now)
+  expires = now + retry_period + margin
   for index, bytes in body.bytes.chunks(max_part_size) {
-    @parts.insert((id, index), Part { bytes: copy bytes, expires: now + lifetime })
+    @parts.insert((id, index), Part { bytes: copy bytes, expires })
   }
 }
 
@@ -48,6 +72,40 @@ pub fn Replies.get(self, id: ReplyId) -> Text? {
   body.into_text() else panic("a reply's parts make up its text")
 }
 
-pub fn Replies.remove(edit self, id: ReplyId) { _ = @parts.remove_range(:under(id)) }
+// A reply that's still owed stays.
+pub fn Replies.remove(edit self, id: ReplyId, now: Moment) {
+  claim @changes_only(old self, id, now)
+
+  if @owes(id, now) { return }
+  for (_, index) in @parts.keys_in(:under(id)) { @parts.remove((id, index)) }
+}
+
+// Only this reply has changed, and only if it wasn't owed. Any new part has its full time to go.
+spec fn Replies.changes_only(self, before: Replies, id: ReplyId, now: Moment) -> Bool {
+  every key: PartKey {
+    identical(@parts.row(key), before.parts.row(key))
+      or (key.0 == id
+        and not before.is_owed(id, now)
+        and if @parts.row(key) is some(part) {
+          part.expires == now + retry_period + margin
+        } else {
+          true
+        })
+  }
+}
+
+// No reply that was still owed has had a part added, changed or removed.
+pub fn Replies.preserves(self, before: Replies, now: Moment) -> Bool {
+  @parts.all_changes(before.parts, ((id, _), _, _) => not before.owes(id, now))
+}
+
+// Each part that was saved will be owed for a whole day.
+pub fn Replies.saves_for_a_day(self, before: Replies, now: Moment) -> Bool {
+  @parts.all_new_values(
+    before.parts,
+    part => part.expires,
+    expires => expires >= now + 24h + margin,
+  )
+}
 
 pub fn Replies.expiries(self) -> store.Times<PartKey> { @parts.times(it => it.expires) }

@@ -213,7 +213,7 @@ pub spec fn is_kept(
 pub State is saved_state.Stored {
   fn rules(before: State, after: State, edit tx: Tx) {
     // A new table won't compile until it's listed here. Give it a rule, or write `name: _`.
-    State { policy, campaigns, opt_outs, contacts, replies: _, has_been_compacted: _ } = after
+    State { policy, campaigns, opt_outs, contacts, replies, has_been_compacted: _ } = after
 
     // The limits are counted from these rows.
     only_adds_contacts = contacts.all_old_rows(before.contacts, _ => false)
@@ -241,6 +241,12 @@ pub State is saved_state.Stored {
     if not tx.skips_proof {
       proved require keeps_limits(before.contacts, after, tx.now)
     }
+
+    kept_replies = tx.keeps_rule(
+      "a reply stays as it is for a day",
+      replies.preserves(before.replies, tx.now) and replies.saves_for_a_day(before.replies, tx.now),
+    )
+    proved require kept_replies
 
     tx.guard_rule(
       "there are at most 1,000 campaigns",

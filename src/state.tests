@@ -1,11 +1,13 @@
 // Each test breaks a rule on purpose, so that it's noticed if the rule is weakened.
 import ./samples { for_viewers, hour }
 
-// Whether the rules allow a change that contacts Ann and also does this. Bo was contacted earlier.
+// Whether the rules allow a change that contacts Ann and also does this. Bo was contacted earlier,
+// and that batch's reply is kept.
 fn allows(also: fn(edit State)) -> Bool {
   var before = State {}
   for id in ["sale", "other"] { before.campaigns.put(id, for_viewers(id, 1).campaign) }
   before.contacts.insert(("bo", hour(1), "first"), Sent { campaign: "sale" })
+  before.replies.keep(replies.id_of("mailer", "first"), "Bo was selected", hour(1))
 
   var after = copy before, tx = saved_state.fake_tx("mailer", hour(2))
   after.contacts.insert(("ann", hour(2), "second"), Sent { campaign: "sale" })
@@ -31,4 +33,14 @@ test "nobody in a holdout group is contacted" {
   expect not allows(state => state.policy.holdout_percent = 100)
   holds_all = for_viewers("sale", 1, holdout_percent: 100).campaign
   expect not allows(state => state.campaigns.put("sale", holds_all))
+}
+
+test "a reply stays as it is for a day" {
+  (first, second) = (replies.id_of("mailer", "first"), replies.id_of("mailer", "second"))
+  expect allows(state => state.replies.keep(second, "Ann was selected", hour(2)))
+
+  // Each of these passes the wrong time.
+  expect not allows(state => state.replies.keep(second, "Ann was selected", hour(2) - 1us))
+  expect not allows(state => state.replies.keep(first, "Ann was selected", hour(30)))
+  expect not allows(state => state.replies.remove(first, hour(30)))
 }

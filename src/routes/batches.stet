@@ -23,7 +23,7 @@ pub fn add_routes(edit router: http.Router<Text>) {
     () => jobs.when_due(
       database,
       state => state.replies.expiries(),
-      (state, _, part) => state.replies.remove(part.0),
+      (state, tx, part) => state.replies.remove(part.0, tx.now),
     )
   )
 }
@@ -47,7 +47,9 @@ fn decide(sender: Sender, request: Request, batch: Batch) -> Response {
 }
 
 fn reply_id(sender: Sender, request: Request) -> ReplyId? {
-  replies.id_of(sender.caller.id, try request.header("idempotency-key"))
+  key = try request.header("idempotency-key")
+  if key.is_empty() { return none }  // The store takes that for no key.
+  replies.id_of(sender.caller.id, key)
 }
 
 fn try_campaign(_: SignedIn<Text>, request: Request, id: Id, batch: Batch) -> Trial {

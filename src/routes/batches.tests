@@ -1,4 +1,6 @@
+import sim
 import tasks
+import time
 import server/scenarios { Reply, count_files_containing, day, kill, move_clock, start, wait }
 import ../scenes {
   batch_of, boots, left_cart, marketer, outcome_for, save_campaign, second_sender, sender, shopper,
@@ -141,6 +143,49 @@ test "a retry gets the first reply for a day, and is then a new batch" with scen
     expect second.text_at("decisions.0.outcome") == "contact_limit"
     wait(day - 1m)
     expect submit_with_key(key).body == second.body
+  })
+}
+
+fn last_contact() -> Moment {
+  time.parse(sender().get("/shoppers/ann").text_at("contacts.0.at")) else panic("that's a time")
+}
+
+// If the store forgot a key before its reply could be replaced, a batch in between would be
+// refused.
+test "a key is free again at the very moment that its retries end" with scenarios {
+  sim.set_max_delay(0ms)
+  with_server(() => {
+    save_campaign("boots", boots.replace(`"contacts":1`, `"contacts":9`))
+
+    // Even simulated requests take time, which the clock's move has to allow for.
+    [before, first] = ["sunday", "monday"].map(key => {
+      expect submit_with_key(key).status() == 200
+      last_contact()
+    }) else panic("two times")
+
+    too_early = each(0s, 1ms)
+    move_clock(day - (first - before) - too_early)
+    expect submit_with_key().int_at("selected") == 1
+    expect last_contact() == if too_early == 0s { first + day } else { first }
+  })
+}
+
+test "an empty key is no key" with scenarios {
+  with_boots(() => {
+    for id in ["ann", "bo"] { expect submit_with_key("", id).int_at("selected") == 1 }
+    expect count_files_containing("cart@-100") == 0
+  })
+}
+
+test "a clock that was a day fast doesn't get a retry decided again" with scenarios {
+  with_boots(() => {
+    save_campaign("sale", boots)
+    expect submit_with_key().status() == 200
+    move_clock(day)
+    wait(50m)
+    move_clock(day * -1)
+    expect submit_with_key().text_at("error") == "key_reused"
+    expect sender().get("/shoppers/ann").int_at("contacts.size") == 1
   })
 }
 
