@@ -6,8 +6,8 @@ import server/config
 import server/http { SignedIn }
 import server/verbs
 
-const marketer_role = 1
-const sender_role = 2
+pub const marketer_role = 1
+pub const sender_role = 2
 
 pub type Tokens { marketers: config.Tokens, senders: config.Tokens }
 

@@ -4,6 +4,7 @@ part proofs/state
 import server/rules
 import server/saved_state { Tx }
 import server/store
+import ./access
 import ./batch { Shopper }
 import ./campaign { Campaign, Entry, Lineup, Policy }
 import ./choice { Candidate, Contact }
@@ -220,10 +221,17 @@ pub State is saved_state.Stored {
     kept_contacts = tx.keeps_rule("a contact is never changed or forgotten", only_adds_contacts)
     proved require kept_contacts
 
-    has_consent =
-      contacts.all_changes(before.contacts, ((shopper, _, _), _, _) => not opt_outs.has(shopper))
+    has_consent = contacts.all_changes(before.contacts, ((shopper, _, _), _, _) => {
+      not before.opt_outs.has(shopper) and not opt_outs.has(shopper)
+    })
+
     kept_consent = tx.keeps_rule("nobody who opted out is contacted", has_consent)
     proved require kept_consent
+
+    tx.guard_rule(
+      "only the campaign system lifts an opt-out",
+      opt_outs.all_old_rows(before.opt_outs, _ => tx.role == access.sender_role),
+    )
 
     spares_holdouts = contacts.all_changes(before.contacts, ((shopper, _, _), _, added) => {
       sent = added else return true

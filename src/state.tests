@@ -2,14 +2,15 @@
 import ./samples { for_viewers, hour }
 
 // Whether the rules allow a change that contacts Ann and also does this. Bo was contacted earlier,
-// and that batch's reply is kept.
-fn allows(also: fn(edit State)) -> Bool {
+// and that batch's reply is kept. Cy has opted out.
+fn allows(also: fn(edit State), role: Int = access.sender_role) -> Bool {
   var before = State {}
   for id in ["sale", "other"] { before.campaigns.put(id, for_viewers(id, 1).campaign) }
   before.contacts.insert(("bo", hour(1), "first"), Sent { campaign: "sale" })
   before.replies.keep(replies.id_of("mailer", "first"), "Bo was selected", hour(1))
+  before.opt_out("cy", hour(1))
 
-  var after = copy before, tx = saved_state.fake_tx("mailer", hour(2))
+  var after = copy before, tx = saved_state.fake_tx("mailer", hour(2), role)
   after.contacts.insert(("ann", hour(2), "second"), Sent { campaign: "sale" })
   also(edit after)
   saved_state.run_rules(before, after, edit tx)
@@ -27,6 +28,18 @@ test "a contact is never changed or forgotten" {
 test "nobody who opted out is contacted" {
   expect allows(state => state.opt_out("bo", hour(2)))
   expect not allows(state => state.opt_out("ann", hour(2)))
+  expect not allows(state => {
+    state.opt_outs.remove("cy")
+    state.contacts.insert(("cy", hour(2), "second"), Sent { campaign: "sale" })
+  })
+}
+
+test "only the campaign system lifts an opt-out" {
+  expect allows(state => state.opt_outs.remove("cy"))
+
+  role = each(0, access.marketer_role)  // A job's is 0.
+  expect allows(state => state.opt_out("bo", hour(2)), role)
+  expect not allows(state => state.opt_outs.remove("cy"), role)
 }
 
 test "nobody in a holdout group is contacted" {
