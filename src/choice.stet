@@ -41,7 +41,7 @@ pub type Decision =
 // A decision, and the ranks of the campaigns that it passed over only because of a limit.
 pub type Draft { pub readonly decision: Decision, at_limit: List<Size> = [] }
 
-fn is_held_out(shopper: Str, policy: Policy, entry: Entry) -> Bool {
+pub fn is_held_out(shopper: Str, policy: Policy, entry: Entry) -> Bool {
   holdout.is_member(holdout.retailer_group, policy.holdout_percent, shopper)
     or holdout.is_member(entry.id, entry.campaign.holdout_percent, shopper)
 }
@@ -93,7 +93,7 @@ pub spec fn Candidate.is_in_audience(self, entry: Entry) -> Bool {
 }
 
 // Each campaign that's ranked before `end` doesn't match the shopper, or has no room for them.
-spec fn Candidate.passes_over(self, lineup: Lineup, end: Int) -> Bool {
+pub spec fn Candidate.passes_over(self, lineup: Lineup, end: Int) -> Bool {
   every rank, entry in lineup.entries {
     if rank < end and @is_in_audience(entry) {
       not is_held_out(@id, lineup.policy, entry) and not @is_below_limits(lineup.policy, entry)

@@ -12,7 +12,7 @@ import ./state {
   ContactKey, Contacts, OptOut, OptOuts, Sent, State, count_within, is_kept, keeps_limits,
   one_more_keeps_limit,
 }
-import ./trial { Trial }
+import ./trial { Fate, Heading, Trial }
 
 // Decisions from a snapshot of the data. Searching the histories is the slow part, so it's done
 // outside the change, where it keeps no opt-out waiting.
@@ -180,12 +180,36 @@ fn save_contacts(edit contacts: Contacts, lines: [Line], batch_id: Text, now: Mo
 
 // The campaign competes with the active ones, whether or not it's active itself.
 pub fn run_trial(state: State, id: Text, batch: Batch, now: Moment) -> Trial {
+  claim fails == (state.campaigns.row(id) is none or (batch.as_of else now) > now)
+  claim if succeeds {
+    result.submitted == batch.shoppers.size
+      and result.selected + result.excluded() == result.submitted
+  }
+
+  claim if succeeds and state.campaigns.row(id) is some(tried) {
+    every heading: Heading {
+      result.total(heading) == batch.shoppers.count(shopper => {
+        promises.heading_for(state, shopper, id, tried.value, batch.as_of else now, now) == heading
+      })
+    }
+  }
+
   as_of = batch.complete_until(now)
   lineup = state.lineup(on_trial: id)
   rank = error.found(lineup.entries.find_where(entry => entry.id == id))
-  fates = batch.shoppers.map(shopper => {
-    trial.fate_of(lineup, rank, state.candidate(shopper, lineup, as_of, now))
-  })
+  spec tried = lineup.entries[rank].campaign.value
+  var fates = List<Fate>()
+  for done, shopper in batch.shoppers {
+    invariant fates.size == done and every heading: Heading {
+      fates.count(fate => fate.heading() == heading) == batch.shoppers[..done].count(judged => {
+        promises.heading_for(state, judged, id, tried, as_of, now) == heading
+      })
+    }
+
+    candidate = state.candidate(shopper, lineup, as_of, now)
+    proof heading_is_right(state, shopper, id, lineup, rank, candidate)
+    fates.push(trial.fate_of(lineup, rank, candidate))
+  }
 
   Trial(lineup.entries[rank].campaign.audience, fates)
 }

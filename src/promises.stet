@@ -1,11 +1,13 @@
 // What a reply promises about each shopper, which is rules 1 to 6 of NOTES.md. It's stated in terms
 // of the stored data and the submitted history, and `dispatch.commit` is proved to keep it.
+// `dispatch.run_trial` is proved to count by the same terms.
 import ./audience { Trail }
 import ./batch { Shopper }
 import ./campaign { Campaign }
 import ./holdout
 import ./report { Line }
 import ./state { State, count_within }
+import ./trial { Heading }
 
 // The line is this shopper's, and any campaign in it may be sent to them.
 pub spec fn is_allowed(line: Line, state: State, shopper: Shopper, now: Moment) -> Bool {
@@ -54,6 +56,25 @@ pub spec fn is_right(
   }
 }
 
+// Where a trial of this campaign counts the shopper, whether or not the campaign is active.
+pub spec fn heading_for(
+  state: State,
+  shopper: Shopper,
+  id: Text,
+  tried: Campaign,
+  as_of: Moment,
+  now: Moment,
+) -> Heading {
+  opaque
+
+  if has_opted_out(state, shopper) { return :opted_out }
+  if not audience.has_match(tried.audience, shopper.events, as_of) { return :removed }
+  is_held = is_held_out(state, shopper.id, id, tried)
+  if not is_held and not has_room(state, shopper.id, id, tried, now) { return :contact_limit }
+  if not is_best(state, shopper, id, tried, as_of, now) { return :outranked }
+  if is_held { :held_out } else { :selected }
+}
+
 spec fn is_consistent(line: Line) -> Bool {
   (line.outcome is :selected or (line.campaign is none and line.events.is_empty()))
     and (line.outcome is :held_out or line.held_out_of is none)
@@ -100,7 +121,7 @@ spec fn shows_match(line: Line, shopper: Shopper, campaign: Campaign, as_of: Mom
 }
 
 // If it had no rivals, the campaign would select the shopper or hold them out.
-spec fn contends(
+pub spec fn contends(
   state: State,
   shopper: Shopper,
   id: Text,
@@ -113,7 +134,7 @@ spec fn contends(
       or has_room(state, shopper.id, id, campaign, now))
 }
 
-spec fn is_best(
+pub spec fn is_best(
   state: State,
   shopper: Shopper,
   id: Text,

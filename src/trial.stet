@@ -8,7 +8,35 @@ import ./choice { Candidate, Verdict }
 // one does so first.
 pub type Fate = judged(Verdict) | outranked
 
+// The totals that a trial has. `removed` is the sum for all of its conditions.
+pub type Heading = opted_out | removed | contact_limit | outranked | held_out | selected
+
+pub spec fn Fate.heading(self) -> Heading {
+  match self {
+    :judged(:opted_out) => :opted_out
+    :judged(:unmet(_) | :waiting(_)) => :removed
+    :judged(:contact_limit) => :contact_limit
+    :outranked => :outranked
+    :judged(:held_out) => :held_out
+    :judged(:eligible(_)) => :selected
+  }
+}
+
+pub spec fn heading_in(lineup: Lineup, rank: Size, candidate: Candidate) -> Heading? {
+  opaque
+
+  entry = try lineup.entries.get(rank)
+  if candidate.opted_out { return :opted_out }
+  if not candidate.is_in_audience(entry) { return :removed }
+  is_held = choice.is_held_out(candidate.id, lineup.policy, entry)
+  if not is_held and not candidate.is_below_limits(lineup.policy, entry) { return :contact_limit }
+  if not candidate.passes_over(lineup, rank) { return :outranked }
+  if is_held { :held_out } else { :selected }
+}
+
 pub fn fate_of(lineup: Lineup, rank: Size, candidate: Candidate) -> Fate {
+  claim result.heading() == heading_in(lineup, rank, candidate)
+
   verdict = choice.judge(lineup.policy, lineup.entries[rank], candidate)
   if verdict is not :eligible(_) | :held_out { return :judged(verdict) }
   match choice.decide(lineup, candidate).decision {
@@ -35,21 +63,34 @@ pub data Trial is Json {
   selected: Int = 0,
 }
 
-spec fn Trial.excluded(self) -> Int {
-  @opted_out
-    + @conditions.sum(condition => condition.removed)
-    + @contact_limit
-    + @outranked
-    + @held_out
+pub spec fn Trial.excluded(self) -> Int {
+  @opted_out + @total(:removed) + @contact_limit + @outranked + @held_out
+}
+
+pub spec fn Trial.total(self, heading: Heading) -> Int {
+  match heading {
+    :opted_out => @opted_out
+    :removed => @conditions.sum(condition => condition.removed)
+    :contact_limit => @contact_limit
+    :outranked => @outranked
+    :held_out => @held_out
+    :selected => @selected
+  }
 }
 
 pub fn Trial.new(steps: [Step], fates: [Fate]) -> Trial {
   claim result.submitted == fates.size
   claim result.selected + result.excluded() == fates.size
+  claim every heading: Heading {
+    result.total(heading) == fates.count(fate => fate.heading() == heading)
+  }
 
   var trial = Trial { submitted: fates.size, conditions: conditions_of(steps) }
   for done, fate in fates {
     invariant trial.selected + trial.excluded() == done
+    invariant every heading: Heading {
+      trial.total(heading) == fates[..done].count(counted => counted.heading() == heading)
+    }
 
     match fate {
       :judged(:opted_out) => trial.opted_out += 1

@@ -123,3 +123,46 @@ proof fn new_contacts_keep_limits(
     one_more_keeps_limit(limit, before.contacts, after.contacts, (key, sent), only)
   }
 }
+
+proof fn heading_is_right(
+  state: State,
+  shopper: Shopper,
+  id: Text,
+  lineup: Lineup,
+  rank: Size,
+  candidate: Candidate,
+) {
+  require state.has_lineup(lineup, id), state.has_candidate(candidate, shopper, lineup)
+  require rank < lineup.entries.size, lineup.entries[rank].id == id
+  require every better in lineup.entries[..rank] { better.id != id }
+
+  spec tried = lineup.entries[rank].campaign.value
+  claim trial.heading_in(lineup, rank, candidate)
+    == promises.heading_for(state, shopper, id, tried, candidate.as_of, candidate.now)
+
+  (as_of, now) = (candidate.as_of, candidate.now)
+  prove every entry in lineup.entries {
+    candidate.is_below_limits(lineup.policy, entry)
+      == promises.has_room(state, shopper.id, entry.id, entry.campaign.value, now)
+  }
+
+  prove every (other, stored) in state.campaigns.entries() {
+    if stored.active {
+      any entry in lineup.entries { entry.id == other and identical(entry.campaign, stored) }
+    }
+  }
+
+  prove if candidate.passes_over(lineup, rank) {
+    promises.is_best(state, shopper, id, tried, as_of, now)
+  }
+
+  prove every better in lineup.entries[..rank] {
+    if promises.is_best(state, shopper, id, tried, as_of, now) {
+      not promises.contends(state, shopper, better.id, better.campaign.value, as_of, now)
+    }
+  }
+
+  prove if promises.is_best(state, shopper, id, tried, as_of, now) {
+    candidate.passes_over(lineup, rank)
+  }
+}
