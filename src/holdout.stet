@@ -8,7 +8,16 @@ pub type Percent = Int where 0 <= it <= 100
 pub const retailer_group = ""
 
 pub fn is_member(group: Str, percent: Percent, shopper: Str) -> Bool {
+  claim if percent == 0 { not result }
+  claim if percent == 100 { result }
+
   percent > 0 and bucket(group, shopper) < percent
+}
+
+pub proof fn raising_keeps_members(group: Str, percent: Percent, raised: Percent, shopper: Str) {
+  require percent <= raised
+
+  claim if is_member(group, percent, shopper) { is_member(group, raised, shopper) }
 }
 
 // Changing this would move shoppers in and out of every group, and spoil running comparisons.

@@ -56,6 +56,20 @@ pub spec fn Report.adds_up(self) -> Bool {
   @decisions.size == @submitted
     and @selected == @decisions.count(line => line.campaign is not none)
     and @selected + @excluded.total() == @submitted
+    and every outcome: Outcome {
+      @total(outcome) == @decisions.count(line => line.outcome == outcome)
+    }
+}
+
+spec fn Report.total(self, outcome: Outcome) -> Int {
+  match outcome {
+    :selected => @selected
+    :opted_out => @excluded.opted_out
+    :no_match => @excluded.no_match
+    :waiting => @excluded.waiting
+    :held_out => @excluded.held_out
+    :contact_limit => @excluded.contact_limit
+  }
 }
 
 spec fn Excluded.total(self) -> Int {

@@ -29,6 +29,10 @@ pub fn add_routes(edit router: http.Router<Text>) {
 }
 
 fn decide(sender: Sender, request: Request, batch: Batch) -> Response {
+  // The claims on `commit` need a plan that was made for its batch.
+  claim before dispatch.Plan.new(_, planned, _) { identical(planned, batch) }
+  claim before dispatch.commit(_, committed, _, _, _) { identical(committed, batch) }
+
   now = Clock.now()
   plan = database.read(request, state => dispatch.Plan(state, batch, now))
   database.write(request, sender.caller, (state, tx) => {
