@@ -1,0 +1,203 @@
+// Compares the whole server with a model of NOTES.md, which checks what no claim reaches: that the
+// routes hand the proved code the right data and times. The model counts in whole hours.
+import json
+import random
+import server/scenarios { Reply, power_loss, start, wait }
+import ./audience { Step, Wait }
+import ./campaign { Campaign, Policy }
+import ./limits { Limit }
+import ./scenes { batch_of, marketer, save_campaign, sender, shopper, with_server }
+
+const shopper_ids: List<Text> = ["an", "ann", "bo"]
+const offer_ids: List<Text> = ["boots", "hats", "sale"]
+const actions: List<Text> = ["view", "cart"]
+
+// No period is a multiple of a pause, so it doesn't matter that requests take a few milliseconds.
+const pause_hours = 13
+const wait_hours = 30
+
+data Cap { contacts: Int, days: Int }
+
+// What a campaign and the policy both have. A holdout group here is everybody or nobody.
+data Terms { caps: List<Cap> = [], holds_out: Bool = false }
+
+data Offer { id: Text, is_active: Bool, priority: Int, action: Text, has_wait: Bool, terms: Terms }
+
+// A shopper who did one thing, at hour 0.
+data Visit { shopper: Text, action: Text, opted_out: Bool }
+
+data Touch { shopper: Text, offer: Text, hour: Int }
+data Answered { visits: List<Visit>, hour: Int, reply: Text }
+
+data Model {
+  hour: Int = 0,
+  policy: Terms = Terms {},
+  offers: Map<Text, Offer> = Map(),
+  opt_outs: Set<Text> = Set(),
+  touches: List<Touch> = [],
+  answered: List<Answered> = [],  // A batch's key is its position.
+}
+
+fn Model.is_full(self, terms: Terms, counts: fn(Touch) -> Bool) -> Bool {
+  terms.caps.any(cap => {
+    @touches.count(touch => counts(touch) and @hour < touch.hour + 24 * cap.days) >= cap.contacts
+  })
+}
+
+// What the offer would make of the shopper if it had no rivals.
+fn Model.outcome(self, offer: Offer, visit: Visit) -> Text {
+  if offer.action != visit.action { return "no_match" }
+  if offer.has_wait and @hour < wait_hours { return "waiting" }
+  if @policy.holds_out or offer.terms.holds_out { return "held_out" }
+  is_limited = @is_full(@policy, touch => touch.shopper == visit.shopper)
+    or @is_full(offer.terms, touch => touch.shopper == visit.shopper and touch.offer == offer.id)
+  if is_limited { "contact_limit" } else { "selected" }
+}
+
+// The outcome, and the offer that selects the shopper or holds them out.
+fn Model.decision(self, visit: Visit) -> (Text, Text?) {
+  if visit.opted_out or @opt_outs.has(visit.shopper) { return ("opted_out", none) }
+  active = @offers.values().filter(offer => offer.is_active)
+  winner = active
+    .filter(offer => @outcome(offer, visit) is "selected" | "held_out")
+    .min_by(offer => (-offer.priority, offer.id[..]))
+  if winner is some(offer) { return (@outcome(offer, visit), offer.id) }
+  for reason in ["contact_limit", "waiting"] {
+    if active.any(offer => @outcome(offer, visit) == reason) { return (reason, none) }
+  }
+
+  ("no_match", none)
+}
+
+fn send(visits: [Visit], key: Int) -> Reply {
+  shoppers = visits.map(visit => shopper(visit.shopper, "{visit.action}@0", visit.opted_out))
+  sender().with_header("idempotency-key", "{key}").post("/decisions", batch_of(shoppers))
+}
+
+fn Model.submit(edit self, visits: [Visit], key: Int) -> Answered {
+  reply = send(visits, key)
+  for index, visit in visits {
+    (outcome, offer) = @decision(visit)
+    expect reply.text_at("decisions.{index}.outcome") == outcome
+    if visit.opted_out { @opt_outs.add(visit.shopper) }
+    id = offer else continue
+    if outcome == "held_out" {
+      expect reply.text_at("decisions.{index}.held_out_of") == id
+    } else {
+      expect reply.text_at("decisions.{index}.campaign") == id
+      @touches.push(Touch { shopper: visit.shopper, offer: id, hour: @hour })
+    }
+  }
+
+  Answered { visits, hour: @hour, reply: reply.body }
+}
+
+fn Model.retry(edit self, key: Int) {
+  first = @answered[key]
+  if @hour < first.hour + 24 {
+    expect send(first.visits, key).body == first.reply
+  } else {
+    @answered[key] = @submit(first.visits, key)
+  }
+}
+
+fn Terms.limits(self) -> List<Limit> {
+  @caps.map(cap => Limit { contacts: cap.contacts, per: :days(cap.days) })
+}
+
+fn Terms.percent(self) -> Int {
+  if @holds_out { 100 } else { 0 }
+}
+
+fn Model.save_policy(edit self, terms: Terms) {
+  policy = Policy { limits: terms.limits(), holdout_percent: terms.percent() }
+  expect marketer().put("/policy", json.encode(policy)).status() == 200
+  @policy = terms
+}
+
+fn Model.save_offer(edit self, offer: Offer) {
+  no_purchase = Wait { action: "purchase", within: :hours(wait_hours) }
+  step = Step { action: offer.action, then_no: if offer.has_wait { [no_purchase] } else { [] } }
+  save_campaign(offer.id, json.encode(Campaign {
+    active: offer.is_active,
+    priority: offer.priority,
+    audience: [step],
+    limits: offer.terms.limits(),
+    holdout_percent: offer.terms.percent(),
+  }))
+
+  @offers[offer.id] = offer
+}
+
+fn draw(edit rng: random.Rng, texts: [Text]) -> Text { texts[rng.below(texts.size)] }
+
+fn draw_terms(edit rng: random.Rng) -> Terms {
+  caps =
+    List.filled_by(rng.below(3), _ => Cap { contacts: 1 + rng.below(3), days: 1 + rng.below(3) })
+  Terms { caps, holds_out: rng.below(8) == 0 }
+}
+
+fn draw_offer(edit rng: random.Rng, id: Text) -> Offer {
+  Offer {
+    id,
+    is_active: rng.below(5) > 0,
+    priority: rng.below(2),
+    action: draw(edit rng, actions),
+    has_wait: rng.below(3) == 0,
+    terms: draw_terms(edit rng),
+  }
+}
+
+fn draw_visits(edit rng: random.Rng) -> List<Visit> {
+  var ids = copy shopper_ids
+  rng.shuffle(edit ids)
+  ids.map(id => Visit {
+    shopper: id,
+    action: draw(edit rng, actions),
+    opted_out: rng.below(20) == 0,
+  })
+}
+
+fn Model.take_step(edit self, edit rng: random.Rng) {
+  (who, id) = (draw(edit rng, shopper_ids), draw(edit rng, offer_ids))
+  match rng.below(20) {
+    0 => @save_policy(draw_terms(edit rng))
+    1..=2 => @save_offer(draw_offer(edit rng, id))
+    3 => {
+      status = marketer().delete("/campaigns/{id}").status()
+      expect status == if @offers.swap_remove(id) is none { 404 } else { 204 }
+    }
+    4 => {
+      expect marketer().put("/shoppers/{who}/opt-out", "").status() == 204
+      @opt_outs.add(who)
+    }
+    5..=7 => {
+      expect sender().delete("/shoppers/{who}/opt-out").status() == 204
+      _ = @opt_outs.swap_remove(who)
+    }
+    8..=9 => {
+      wait(pause_hours * 1h, jumps: 1)
+      @hour += pause_hours
+    }
+    10 => {
+      power_loss()
+      start([])
+    }
+    11..=13 if not @answered.is_empty() => @retry(rng.below(@answered.size))
+    else => @answered.push(@submit(draw_visits(edit rng), @answered.size))
+  }
+}
+
+test "the server agrees with a plain model" (seed: u64) with scenarios {
+  set_time_limit(120s)
+  with_server(() => {
+    var rng = random.new(seed), model = Model {}
+    for id in offer_ids { model.save_offer(draw_offer(edit rng, id)) }
+    for _ in 0..60 { model.take_step(edit rng) }
+    for id in shopper_ids {
+      record = sender().get("/shoppers/{id}")
+      expect record.int_at("contacts.size") == model.touches.count(touch => touch.shopper == id)
+      expect (record.json_at("opted_out_since") != "null") == model.opt_outs.has(id)
+    }
+  })
+}
