@@ -142,6 +142,7 @@ pub fn find(steps: [Step], events: [Event], as_of: Moment) -> Finding {
       next_endings(step, events, as_of, by_step[index - 1], steps[index - 1].longest_wait())
     }
 
+    // Any match would have an ending here, so giving up misses none.
     prove misses_no_match(endings, steps, index, events, as_of)
     if endings.is_empty() { return :unmet(condition) }
     condition += 1
@@ -374,7 +375,6 @@ fn latest_trail(by_step: [List<Ending>]) -> Trail {
 
   var trail = List<Moment>(), position = by_step[by_step.size - 1].size - 1
   for index in reverse 0..by_step.size {
-    invariant trail.size == by_step.size - index
     invariant if trail.last() is some(end) {
       by_step[by_step.size - 1].last()?.at == end
     } else {

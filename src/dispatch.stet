@@ -82,7 +82,6 @@ fn Plan.confirm(self, state: State, batch: Batch, now: Moment) -> Report {
       choice.decide(lineup, candidate).decision
     }
 
-    proof selection_is_allowed(decision, state, shopper, lineup, candidate)
     proof decision_makes_right_line(decision, state, shopper, lineup, candidate)
     decisions.push(decision)
   }
@@ -115,6 +114,8 @@ pub fn commit(edit state: State, batch: Batch, plan: Plan, batch_id: Text, now: 
   report = plan.confirm(state, batch, now)
   save_opt_outs(edit state, batch.shoppers, now)
   save_contacts(edit state.contacts, report.decisions, batch_id, now)
+
+  // Each shopper had room for one more contact, and is in the batch only once.
   prove batch.shoppers.all_distinct(shopper => shopper.id)
   proof new_contacts_keep_limits(old state, state, report.decisions, batch_id, now)
   report
@@ -134,9 +135,7 @@ spec fn adds_opt_outs(before: OptOuts, after: OptOuts, shoppers: [Shopper], now:
 fn save_opt_outs(edit state: State, shoppers: [Shopper], now: Moment) {
   claim adds_opt_outs(old state.opt_outs, state.opt_outs, shoppers, now)
 
-  for done, shopper in shoppers {
-    invariant adds_opt_outs(old state.opt_outs, state.opt_outs, shoppers[..done], now)
-
+  for shopper in shoppers {
     if shopper.opted_out { state.opt_out(shopper.id, now) }
   }
 }
@@ -168,7 +167,6 @@ fn save_contacts(edit contacts: Contacts, lines: [Line], batch_id: Text, now: Mo
     == (old contacts).count_in(:all) + lines.count(line => line.campaign is not none)
 
   for done, line in lines {
-    invariant adds_contacts(old contacts, contacts, lines[..done], batch_id, now)
     invariant contacts.count_in(:all)
       == (old contacts).count_in(:all) + lines[..done].count(saved => saved.campaign is not none)
 

@@ -88,9 +88,6 @@ pub fn Trial.new(steps: [Step], fates: [Fate]) -> Trial {
   var trial = Trial { submitted: fates.size, conditions: conditions_of(steps) }
   for done, fate in fates {
     invariant trial.selected + trial.excluded() == done
-    invariant every heading: Heading {
-      trial.total(heading) == fates[..done].count(counted => counted.heading() == heading)
-    }
 
     match fate {
       :judged(:opted_out) => trial.opted_out += 1

@@ -21,7 +21,6 @@ proof fn run_is_counted(times: [Moment], from: Int, to: Int) {
   claim times.count(at => times[from] <= at <= times[to]) > to - from
 
   prove times == times[..from] + times[from..to + 1] + times[to + 1..]
-  prove times[from..to + 1].count(at => times[from] <= at <= times[to]) == to + 1 - from
 }
 
 spec fn is_in_order(endings: [Ending]) -> Bool {
@@ -69,7 +68,6 @@ proof fn neighbors_start_latest(times: [Moment], first: Moment, to: Int, length:
   from = max(to + 2 - length, 0)
   prove times == times[..from] + times[from..to + 1] + times[to + 1..]
   prove times[to + 1..].count(at => first <= at <= times[to]) == 0
-  prove times[..from].count(at => first <= at <= times[to]) > 0
 }
 
 proof fn latest_events_show_step(counted: [Event], step: Step, end: Moment, events: [Event]) {

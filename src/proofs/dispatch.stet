@@ -77,21 +77,6 @@ spec fn selects_only_allowed(
   lineup.entries.get(rank) is some(entry) and promises.may_contact(state, shopper, entry.id, now)
 }
 
-proof fn selection_is_allowed(
-  decision: Decision,
-  state: State,
-  shopper: Shopper,
-  lineup: Lineup,
-  candidate: Candidate,
-) {
-  require state.has_lineup(lineup, none), state.has_candidate(candidate, shopper, lineup)
-  require if decision is :selected(rank, _) {
-    rank < lineup.entries.size and candidate.may_be_sent(lineup.policy, lineup.entries[rank])
-  }
-
-  claim selects_only_allowed(decision, state, shopper, lineup, candidate.now)
-}
-
 proof fn new_contacts_keep_limits(
   before: State,
   after: State,

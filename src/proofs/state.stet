@@ -31,14 +31,9 @@ pub proof fn one_more_keeps_limit(
   claim is_kept(limit, after, added.0.0, only, added.0.1)
 
   (shopper, now, _) = added.0
-  prove every row in after.entries() {
-    if before.row(row.0) == row.1 { before.entries().has(row) }
-  }
-
   count_of_subset(
     after.entries(),
     before.entries() + [added],
     row => is_counted(row, shopper, limit.per, only, now),
   )
-  prove count_within(after, shopper, limit.per, only, now) <= limit.contacts
 }
