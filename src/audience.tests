@@ -68,6 +68,12 @@ test "an event at either end of a wait breaks it, and one outside doesn't" {
   expect outcome([left_cart], "purchase@{each(2, 76)} cart@3") == "cart@3"
 }
 
+test "a wait is broken only by an event that has its attributes" {
+  steps = [Step { ..cart, then_no: [Wait { ..no_purchase, attributes: boots }] }]
+  expect outcome(steps, "cart@3 {each("purchase/hats", "purchase", "view/boots")}@4") == "cart@3"
+  expect outcome(steps, "cart@3 purchase/boots@4") == "unmet 1"
+}
+
 test "a wait that's already broken isn't waiting" {
   expect outcome([left_cart], "cart@90 purchase@91") == "unmet 1"
 }
