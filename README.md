@@ -105,27 +105,53 @@ during the batch, it also decides the batch again.
 
 ## What's proved and what's tested
 
-Proved, for every call that returns, and trusting the store:
-- Nobody who opted out, in the batch or earlier, is selected. Nor is anyone in the retailer's holdout
-  group, or in that of the campaign that's chosen. Which ids fall in a group is only tested.
-- In every match, each wait's whole period has passed since an event of its step, and nothing in the
-  history broke it. Comparing an event's action and attributes, and a period's length, are only tested.
-- A shopper is selected only if each limit has room among the contacts that were found, and a contact
-  that has room overfills no period. Saving and finding the contacts is only tested.
-- When a shopper is decided, a campaign that they could get loses only to one whose priority is at
-  least as high, which selects them or holds them out.
-- Each shopper has one decision, and the counts add up to the number submitted, in trials too.
+The rules are numbered as in NOTES.md. Proofs are about calls that return, and they trust the store.
 
-Checked on every write: no contact is saved for someone who opted out or is held out, and none is
-changed or removed.
+**Proved of a batch,** by the data as it stands when the batch is saved (src/promises.stet and
+`dispatch.commit`):
+- Nobody is selected who opted out, in the batch or earlier, or who is in the retailer's holdout group
+  or the chosen campaign's (rules 1 and 2). That campaign is active.
+- Each limit of the policy and of that campaign has room, among all of the saved contacts (4).
+- The history fits the audience: the steps are in order, often enough and in time, and each wait is
+  unbroken and over by `as_of`. The events shown make up such a match (3 and 6).
+- No match is missed. A shopper who can get a campaign gets the one with the highest priority, unless
+  they're held out of it or of a higher one that they match. A tie goes to the first id (5).
+- Each shopper has one line. Each count is the number of lines with its outcome, and they add up to
+  the number submitted (7).
+- The batch's opt-outs are saved, with one contact for each selection. No other opt-out or contact
+  changes, and nor does a campaign or the policy.
 
-Only tested:
-- The order, counts and periods of steps, that no match is missed, which events are shown, and which
-  condition removes a shopper. These are compared with a model that tries every choice of events.
-- That the routes hand the right data to the proved code, and their JSON, roles and refusals.
-- Batches that overlap, retries, keeping and erasing their replies, crashes and disk failures, in
-  simulation.
-- On the built program, the largest batches (test/largest.py), and that a full batch is decided about
-  as quickly whatever came before it (test/night.py and test/any_night.py).
-- Data from an earlier version, and a day of 110,000 keys. These scripts are in slow/, and are run by
-  hand, as in `PROGRAM=$PWD/tmp/main PORT=8090 slow/upgrade.py`.
+**Proved of a trial:** each shopper is counted once, by those same terms, as `opted_out`, `removed`,
+`contact_limit`, `outranked`, `held_out` or `selected`.
+
+**Proved of every route and job,** including any that's added later (`State.rules` in src/state.stet):
+- No contact is saved for someone who opted out or is held out, and none is changed or removed.
+- A new contact is dated now, and overfills no period of the limits that are then in force.
+- A kept reply isn't changed or removed for a day, by the server's clock (9).
+
+Those are also checked on every write, apart from the one about dates and limits.
+
+**Only checked at run time:** only the campaign system lifts an opt-out, there are at most 1,000
+campaigns, and a batch repeats no shopper, nor an event's id in one history.
+
+**Where the proofs stop.** All of this is only tested:
+- A batch is searched before it's saved, and the proofs of rules 3, 5 and 6 assume that the search was
+  of that batch. The route is proved to pass the same batch to both steps, but not to hand on the
+  search's result, or to give the search the right time. The same goes for a trial's inputs.
+- Which ids fall in a holdout group. It's proved only that 0% is nobody, 100% is everybody, and raising
+  the percentage keeps the members.
+- That a step or a wait compares events with its own action and attributes. The comparison is proved.
+- Whether a shopper with no match is `waiting` or `no_match`, and which condition removes them in a
+  trial. That the reply shows the latest match, though the search is proved to find it.
+- That a reply is kept in the first place, that a retry gets it back whole, and that it's erased (9).
+- The routes' JSON, roles and refusals, and that a batch is decided in time (8).
+
+**The tests** have examples, and also:
+- Compare the search with a model that tries every choice of events (src/audience_model.tests).
+- Compare the whole server with a plain model, over random edits, opt-outs, batches, retries and power
+  failures (src/server_model.tests).
+- Simulate batches that overlap, crashes, disk failures and a clock that's set back.
+- Send the built program the largest batches (test/largest.py), and check that a full batch is decided
+  about as quickly whatever came before it (test/night.py and test/any_night.py).
+- Try data from an earlier version, and a day of 110,000 keys. These scripts are in slow/, and are run
+  by hand, as in `PROGRAM=$PWD/tmp/main PORT=8090 slow/upgrade.py`.
