@@ -189,6 +189,18 @@ test "a clock that was a day fast doesn't get a retry decided again" with scenar
   })
 }
 
+test "a retry gets the first reply though the clock was set back past its as_of" with scenarios {
+  with_boots(() => {
+    dated = batch_of([shopper("ann")])
+      .replace(`{"shoppers"`, `{"as_of":"2027-03-01T09:00:00Z","shoppers"`)
+    mailer = sender().with_header("idempotency-key", "monday")
+    first = mailer.post("/decisions", dated)
+    expect first.int_at("selected") == 1
+    move_clock(-1m)
+    expect mailer.post("/decisions", dated).body == first.body
+  })
+}
+
 test "retries that overlap all get the one reply" with scenarios {
   with_boots(() => {
     replies = simulate(only: [], () => tasks.map_index(3, _ => submit_with_key()))
