@@ -37,7 +37,7 @@ pub Replies is store.Tables
 
 pub fn Replies.new() -> Replies { Replies {} }
 
-spec fn Replies.is_owed(self, id: ReplyId, now: Moment) -> Bool {
+pub spec fn Replies.is_owed(self, id: ReplyId, now: Moment) -> Bool {
   @parts.row((id, 0)) is some(first) and now < first.expires - margin
 }
 

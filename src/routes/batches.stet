@@ -29,23 +29,33 @@ pub fn add_routes(edit router: http.Router<Text>) {
 }
 
 fn decide(sender: Sender, request: Request, batch: Batch) -> Response {
+  decide_once(sender, request, batch, reply_id(sender, request))
+}
+
+// Decides the batch, unless this is a retry. `id` is none if the request has no key.
+fn decide_once(sender: Sender, request: Request, batch: Batch, id: ReplyId?) -> Response {
   // The claims on `commit` need a plan that was made for its batch.
   claim before dispatch.Plan.new(_, planned, _) { identical(planned, batch) }
   claim before dispatch.commit(_, committed, _, _, _) { identical(committed, batch) }
+
+  // A search can fail or run out of time, so none stands between a sender and a reply that's owed.
+  claim before dispatch.Plan.new(searched, _, at) {
+    not (id is some(kept) and searched.replies.is_owed(kept, at))
+  }
 
   now = Clock.now()
   plan = database.read(request, state => dispatch.Plan(state, batch, now))
   database.write(request, sender.caller, (state, tx) => {
     body = json.encode(dispatch.commit(edit state, batch, plan, tx.new_id(), tx.now))
-    if reply_id(sender, request) is some(id) { state.replies.keep(id, body, tx.now) }
+    if id is some(kept) { state.replies.keep(kept, body, tx.now) }
 
     // The store then remembers the key but not the reply, and fails a retry with already_done.
     tx.mark_response_secret()
     http.json(200, body)
   }) catch e {
     if e.client_code() != "already_done" { fail e }
-    id = reply_id(sender, request) else panic("a retry has a key")
-    body = database.read(request, state => state.replies.get(id)) else fail e
+    kept = id else panic("a retry has a key")
+    body = database.read(request, state => state.replies.get(kept)) else fail e
     http.json(200, body).as_repeat()
   }
 }
