@@ -48,15 +48,17 @@ pub fn Replies.owes(self, id: ReplyId, now: Moment) -> Bool {
   @parts.read((id, 0), first => now < first.expires - margin) else false
 }
 
+pub fn key_reused() -> error.Error {
+  error.conflict("That key was used less than a day ago.", code: "key_reused")
+}
+
 // Replaces an earlier reply once its day is over, since its key may then be used again.
 pub fn Replies.keep(edit self, id: ReplyId, body: Str, now: Moment) {
   claim @changes_only(old self, id, now)
   claim fails == (old self).is_owed(id, now)
 
   // The store lets this through if it forgot the key, and the clock was then set back.
-  if @owes(id, now) {
-    fail error.conflict("That key was used less than a day ago.", code: "key_reused")
-  }
+  if @owes(id, now) { fail key_reused() }
 
   @remove(id, now)
   expires = now + retry_period + margin

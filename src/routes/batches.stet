@@ -5,10 +5,10 @@ import server/jobs
 import server/verbs { Verbs }
 import ../access { Sender }
 import ../batch { Batch }
-import ../dispatch
+import ../dispatch { Plan }
 import ../id { Id }
 import ../replies { ReplyId }
-import ../state { database }
+import ../state { State, database }
 import ../trial { Trial }
 
 pub fn add_routes(edit router: http.Router<Text>) {
@@ -35,18 +35,21 @@ fn decide(sender: Sender, request: Request, batch: Batch) -> Response {
 // Decides the batch, unless this is a retry. `id` is none if the request has no key.
 fn decide_once(sender: Sender, request: Request, batch: Batch, id: ReplyId?) -> Response {
   // The claims on `commit` need a plan that was made for its batch.
-  claim before dispatch.Plan.new(_, planned, _) { identical(planned, batch) }
+  claim before Plan.new(_, planned, _) { identical(planned, batch) }
   claim before dispatch.commit(_, committed, _, _, _) { identical(committed, batch) }
 
   // A search can fail or run out of time, so none stands between a sender and a reply that's owed.
-  claim before dispatch.Plan.new(searched, _, at) {
+  claim before Plan.new(searched, _, at) {
     not (id is some(kept) and searched.replies.is_owed(kept, at))
   }
 
   now = Clock.now()
-  plan = database.read(request, state => dispatch.Plan(state, batch, now))
+  plan = database.read(request, state => plan_unless_owed(state, batch, id, now))
   database.write(request, sender.caller, (state, tx) => {
-    body = json.encode(dispatch.commit(edit state, batch, plan, tx.new_id(), tx.now))
+    // A retry gets here only if the store has forgotten its key. Either its day has just ended, or
+    // the clock was set back into that day.
+    ready = plan else plan_unless_owed(state, batch, id, tx.now) else fail replies.key_reused()
+    body = json.encode(dispatch.commit(edit state, batch, ready, tx.new_id(), tx.now))
     if id is some(kept) { state.replies.keep(kept, body, tx.now) }
 
     // The store then remembers the key but not the reply, and fails a retry with already_done.
@@ -58,6 +61,11 @@ fn decide_once(sender: Sender, request: Request, batch: Batch, id: ReplyId?) -> 
     body = database.read(request, state => state.replies.get(kept)) else fail e
     http.json(200, body).as_repeat()
   }
+}
+
+fn plan_unless_owed(state: State, batch: Batch, id: ReplyId?, now: Moment) -> Plan? {
+  if id is some(kept) and state.replies.owes(kept, now) { return none }
+  Plan(state, batch, now)
 }
 
 fn reply_id(sender: Sender, request: Request) -> ReplyId? {
