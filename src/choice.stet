@@ -171,15 +171,15 @@ pub fn decide(lineup: Lineup, candidate: Candidate) -> Draft {
   Draft { decision: if is_waiting { :waiting } else { :no_match } }
 }
 
-// Keeps an earlier decision from this lineup, unless the shopper's opt-out has since changed, or a
-// limit that mattered has been reached or has lapsed.
-pub fn confirm(earlier: Draft, lineup: Lineup, candidate: Candidate) -> Decision {
-  claim if result is :selected(rank, _) {
+// Brings an earlier decision from this lineup up to date, or returns none if that takes a search:
+// the shopper's opt-out has been lifted, or a limit that mattered has been reached or has lapsed.
+pub fn confirm(earlier: Draft, lineup: Lineup, candidate: Candidate) -> Decision? {
+  claim if result is some(:selected(rank, _)) {
     rank < lineup.entries.size and candidate.may_be_sent(lineup.policy, lineup.entries[rank])
   }
 
   claim if earlier.is_for(lineup, candidate.id, candidate.events, candidate.as_of) {
-    is_right(result, lineup, candidate)
+    if result is some(decision) { is_right(decision, lineup, candidate) }
   }
 
   if candidate.opted_out { return :opted_out }
@@ -189,5 +189,5 @@ pub fn confirm(earlier: Draft, lineup: Lineup, candidate: Candidate) -> Decision
   is_stale = is_barred
     or earlier.decision is :opted_out
     or candidate.has_room_for_any(lineup, earlier.at_limit)
-  if is_stale { decide(lineup, candidate).decision } else { earlier.decision }
+  if is_stale { none } else { earlier.decision }
 }

@@ -43,14 +43,51 @@ pub fn Plan.new(state: State, batch: Batch, now: Moment) -> Plan {
   Plan { lineup, as_of, drafts }
 }
 
-// Reports the plan's decisions, after making again any that the data has overtaken.
-fn Plan.confirm(self, state: State, batch: Batch, now: Moment) -> Report {
-  claim result.submitted == batch.shoppers.size and result.adds_up()
-  claim every index, shopper in batch.shoppers {
-    promises.is_allowed(result.decisions[index], state, shopper, now)
+// Searches again for the shoppers whose decisions the data has overtaken.
+pub fn Plan.revised(self, state: State, batch: Batch, now: Moment) -> Plan {
+  claim result.as_of == @as_of
+  claim if @is_for(batch) { result.is_for(batch) }
+
+  lineup = state.lineup()
+  is_same_lineup = lineup == @lineup
+  var drafts = List<Draft>()
+  for index, shopper in batch.shoppers {
+    invariant drafts.size == index
+    invariant if @is_for(batch) {
+      every done in 0..index {
+        drafts[done].is_for(lineup, batch.shoppers[done].id, batch.shoppers[done].events, @as_of)
+      }
+    }
+
+    candidate = state.candidate(shopper, lineup, @as_of, now)
+    draft = @drafts[index]
+    if is_same_lineup and choice.confirm(draft, lineup, candidate) is not none {
+      proof choice.draft_suits_equal_lineup(
+        draft, @lineup, lineup, candidate.id, candidate.events, candidate.as_of,
+      )
+      drafts.push(draft)
+    } else {
+      drafts.push(choice.decide(lineup, candidate))
+    }
   }
 
-  claim if @is_for(batch) {
+  Plan { lineup, as_of: @as_of, drafts }
+}
+
+// The data has changed since the plan was made, so that a shopper has to be searched again.
+pub data Overtaken {}
+
+// Reports the plan's decisions, after making again any that the data has overtaken.
+fn Plan.confirm(self, state: State, batch: Batch, now: Moment, may_search: Bool) -> Report {
+  claim if may_search { succeeds }
+  claim if succeeds { result.submitted == batch.shoppers.size and result.adds_up() }
+  claim if succeeds {
+    every index, shopper in batch.shoppers {
+      promises.is_allowed(result.decisions[index], state, shopper, now)
+    }
+  }
+
+  claim if succeeds and @is_for(batch) {
     every index, shopper in batch.shoppers {
       promises.is_right(result.decisions[index], state, shopper, @as_of, now)
     }
@@ -72,16 +109,18 @@ fn Plan.confirm(self, state: State, batch: Batch, now: Moment) -> Report {
     }
 
     candidate = state.candidate(shopper, lineup, @as_of, now)
-    decision = if is_same_lineup {
+    confirmed = if is_same_lineup {
       draft = @drafts[index]
       proof choice.draft_suits_equal_lineup(
         draft, @lineup, lineup, candidate.id, candidate.events, candidate.as_of,
       )
       choice.confirm(draft, lineup, candidate)
     } else {
-      choice.decide(lineup, candidate).decision
+      none
     }
 
+    if confirmed is none and not may_search { fail Overtaken {} }
+    decision = confirmed else choice.decide(lineup, candidate).decision
     proof decision_makes_right_line(decision, state, shopper, lineup, candidate)
     decisions.push(decision)
   }
@@ -89,29 +128,53 @@ fn Plan.confirm(self, state: State, batch: Batch, now: Moment) -> Report {
   Report(lineup, batch.shoppers, decisions)
 }
 
-// Records the batch's contacts and opt-outs.
-pub fn commit(edit state: State, batch: Batch, plan: Plan, batch_id: Text, now: Moment) -> Report {
-  claim result.submitted == batch.shoppers.size and result.adds_up()
-  claim every index, shopper in batch.shoppers {
-    promises.is_allowed(result.decisions[index], old state, shopper, now)
+// Records the batch's contacts and opt-outs. Unless it may search, it fails if the plan has been
+// overtaken.
+pub fn commit(
+  edit state: State,
+  batch: Batch,
+  plan: Plan,
+  batch_id: Text,
+  now: Moment,
+  may_search: Bool,
+) -> Report {
+  claim if may_search { succeeds }
+  claim if not may_search { choice.decide never called }
+  claim if fails { identical(state, old state) }
+  claim if succeeds { result.submitted == batch.shoppers.size and result.adds_up() }
+  claim if succeeds {
+    every index, shopper in batch.shoppers {
+      promises.is_allowed(result.decisions[index], old state, shopper, now)
+    }
   }
 
-  claim if plan.is_for(batch) {
+  claim if succeeds and plan.is_for(batch) {
     every index, shopper in batch.shoppers {
       promises.is_right(result.decisions[index], old state, shopper, plan.as_of, now)
     }
   }
 
-  claim adds_opt_outs(old state.opt_outs, state.opt_outs, batch.shoppers, now)
-  claim adds_contacts(old state.contacts, state.contacts, result.decisions, batch_id, now)
-  claim state.contacts.count_in(:all) == (old state).contacts.count_in(:all) + result.selected
-  claim identical(state, State { ..old state, opt_outs: state.opt_outs, contacts: state.contacts })
-  claim keeps_limits(old state.contacts, state, now)
-  claim every line in result.decisions {
-    line.campaign is none or state.opt_outs.row(line.shopper) is none
+  claim if succeeds {
+    adds_opt_outs(old state.opt_outs, state.opt_outs, batch.shoppers, now)
   }
 
-  report = plan.confirm(state, batch, now)
+  claim if succeeds {
+    adds_contacts(old state.contacts, state.contacts, result.decisions, batch_id, now)
+  }
+
+  claim if succeeds {
+    state.contacts.count_in(:all) == (old state).contacts.count_in(:all) + result.selected
+  }
+
+  claim identical(state, State { ..old state, opt_outs: state.opt_outs, contacts: state.contacts })
+  claim keeps_limits(old state.contacts, state, now)
+  claim if succeeds {
+    every line in result.decisions {
+      line.campaign is none or state.opt_outs.row(line.shopper) is none
+    }
+  }
+
+  report = plan.confirm(state, batch, now, may_search)
   save_opt_outs(edit state, batch.shoppers, now)
   save_contacts(edit state.contacts, report.decisions, batch_id, now)
 

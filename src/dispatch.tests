@@ -16,7 +16,13 @@ fn outcome(earlier: fn(edit State), meanwhile: fn(edit State)) -> Text {
   batch = Batch { shoppers: [Shopper { id: "ann", opted_out: false, events: history("view@1") }] }
   plan = Plan(state, batch, hour(2))
   meanwhile(edit state)
-  line = commit(edit state, batch, plan, "batch", hour(3)).decisions[0]
+
+  // A revised plan needs no further search, and gives the same answer.
+  var other = copy state
+  revised = plan.revised(state, batch, hour(3))
+  report = commit(edit state, batch, plan, "batch", hour(3), may_search: true)
+  expect commit(edit other, batch, revised, "batch", hour(3), may_search: false) == report
+  line = report.decisions[0]
   line.campaign else line.outcome.name
 }
 

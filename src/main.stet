@@ -3,6 +3,7 @@
 // data.
 
 import cores
+import semaphore
 import settings
 import system
 import server/config
@@ -43,16 +44,18 @@ fn main() {
       Log.line("couldn't compact the data, so it may be slow: {e}")
     }
 
-    cores.each(config.core_count(port), _ => {
-      http.serve(
-        host,
-        port,
-        http_config,
-        request => tokens.sign_in(request),
-        http.coded_errors,
-        add_routes,
-        store: database.upkeep(),
-      )
-    })
+    with batches.Revisions = semaphore.Semaphore.new(1) {
+      cores.each(config.core_count(port), _ => {
+        http.serve(
+          host,
+          port,
+          http_config,
+          request => tokens.sign_in(request),
+          http.coded_errors,
+          add_routes,
+          store: database.upkeep(),
+        )
+      })
+    }
   }
 }

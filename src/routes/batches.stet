@@ -1,7 +1,11 @@
 // The routes that take a batch of shoppers' histories.
+import error
 import json
+import semaphore
+import tasks
 import server/http { Request, Response, SignedIn }
 import server/jobs
+import server/saved_state { Tx }
 import server/verbs { Verbs }
 import ../access { Sender }
 import ../batch { Batch }
@@ -10,6 +14,10 @@ import ../id { Id }
 import ../replies { ReplyId }
 import ../state { State, database }
 import ../trial { Trial }
+
+// Batches that were overtaken are revised and saved one at a time, or they'd overtake each other
+// again, and an opt-out would wait for all of their searches.
+pub locked port Revisions = semaphore.Semaphore
 
 pub fn add_routes(edit router: http.Router<Text>) {
   // A body is read in one stretch, which `cpu` limits. The slowest takes about 300 ms.
@@ -36,7 +44,8 @@ fn decide(sender: Sender, request: Request, batch: Batch) -> Response {
 fn decide_once(sender: Sender, request: Request, batch: Batch, id: ReplyId?) -> Response {
   // The claims on `commit` need a plan that was made for its batch.
   claim before Plan.new(_, planned, _) { identical(planned, batch) }
-  claim before dispatch.commit(_, committed, _, _, _) { identical(committed, batch) }
+  claim before Plan.revised(_, _, planned, _) { identical(planned, batch) }
+  claim before dispatch.commit(_, committed, _, _, _, _) { identical(committed, batch) }
 
   // A search can fail or run out of time, so none stands between a sender and a reply that's owed.
   claim before Plan.new(searched, _, at) {
@@ -45,22 +54,57 @@ fn decide_once(sender: Sender, request: Request, batch: Batch, id: ReplyId?) -> 
 
   now = Clock.now()
   plan = database.read(request, state => plan_unless_owed(state, batch, id, now))
+  if save(sender, request, batch, id, plan, may_search: false) is some(reply) { return reply }
+
+  // The data has overtaken the plan. Revising it outside the change keeps no opt-out waiting. The
+  // second try searches if it has to, so that a batch can't be overtaken for ever.
+  semaphore.with_permit(Revisions, () => {
+    later = Clock.now()
+    revised = database.read(request, state => plan.map(made => made.revised(state, batch, later)))
+    save(sender, request, batch, id, revised, may_search: true) else panic("it may search")
+  }) catch tasks.CancelReason(_) {
+    fail error.unavailable("a batch ran out of time while others were revised")
+  }
+}
+
+// Saves the batch, or gives a retry its first reply. Returns none if it would have to search, and
+// may not.
+fn save(
+  sender: Sender,
+  request: Request,
+  batch: Batch,
+  id: ReplyId?,
+  plan: Plan?,
+  may_search: Bool,
+) -> Response? {
   database.write(request, sender.caller, (state, tx) => {
     // A retry gets here only if the store has forgotten its key. Either its day has just ended, or
     // the clock was set back into that day.
+    if plan is none and not may_search { fail put_off(edit tx) }
     ready = plan else plan_unless_owed(state, batch, id, tx.now) else fail replies.key_reused()
-    body = json.encode(dispatch.commit(edit state, batch, ready, tx.new_id(), tx.now))
+    report = dispatch.commit(edit state, batch, ready, tx.new_id(), tx.now, may_search) catch _ {
+      fail put_off(edit tx)
+    }
+
+    body = json.encode(report)
     if id is some(kept) { state.replies.keep(kept, body, tx.now) }
 
     // The store then remembers the key but not the reply, and fails a retry with already_done.
     tx.mark_response_secret()
     http.json(200, body)
   }) catch e {
+    if e.client_code() == "put_off" { return none }
     if e.client_code() != "already_done" { fail e }
     kept = id else panic("a retry has a key")
     body = database.read(request, state => state.replies.get(kept)) else fail e
     http.json(200, body).as_repeat()
   }
+}
+
+// Failing with this ends a write, and leaves the request free to make another.
+fn put_off(edit tx: Tx) -> error.Error {
+  tx.rollback()
+  error.conflict(code: "put_off")
 }
 
 fn plan_unless_owed(state: State, batch: Batch, id: ReplyId?, now: Moment) -> Plan? {

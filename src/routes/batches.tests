@@ -209,6 +209,18 @@ test "retries that overlap all get the one reply" with scenarios {
   })
 }
 
+test "batches that overtake each other are all decided, and each keeps its reply" with scenarios {
+  with_boots(() => {
+    for id in ["sale", "socks"] { save_campaign(id, boots) }
+    keys: List<Text> = ["a", "b", "c", "c"]
+    replies = simulate(only: [], () => tasks.map(keys, key => submit_with_key(key)))
+    chosen = replies[..3].map(reply => reply.text_at("decisions.0.campaign"))
+    expect chosen.sorted() == ["boots", "sale", "socks"]
+    for index, key in keys { expect submit_with_key(key).body == replies[index].body }
+    expect sender().get("/shoppers/ann").int_at("contacts.size") == 3
+  })
+}
+
 test "a key stands for one batch from one sender" with scenarios {
   with_boots(() => {
     first = submit_with_key()
