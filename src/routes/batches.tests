@@ -61,6 +61,19 @@ test "a wait has to be over by the clock, and by the time of the histories" with
   })
 }
 
+test "a batch and a trial both end a wait by the server's clock, to the second" with scenarios {
+  sim.set_max_delay(0ms)
+  with_boots(() => {
+    expect outcome_for(shopper("ann")) == "selected"  // Her contact tells the server's time.
+    bo = shopper("bo", fresh_cart)
+    wait_ends = bo.events[2].at + day * 3
+    (offset, selected) = each((-1s, 0), (0s, 1))
+    move_clock(wait_ends + offset - last_contact())
+    expect marketer().post("/campaigns/boots/trial", batch_of([bo])).int_at("selected") == selected
+    expect submit([bo]).int_at("selected") == selected
+  })
+}
+
 test "an opt-out is remembered, however it came" with scenarios {
   with_boots(() => {
     expect outcome_for(shopper("ann", opted_out: true)) == "opted_out"
