@@ -16,6 +16,24 @@ test "a caller needs a known token" {
   })
 }
 
+test "nothing that's stored is shown without a token" {
+  with_server(() => {
+    for path in ["/campaigns", "/campaigns/boots", "/policy", "/shoppers/ann"] {
+      expect anonymous().get(path).status() == 401
+    }
+
+    expect anonymous().post("/campaigns/boots/trial", batch_of([])).status() == 401
+  })
+}
+
+test "the server won't start if a sender has a marketer's name or token" {
+  marketers = "MARKETER_TOKENS=mia:marketer-token-for-tests"
+  shared = each("mia:sender-token-for-tests", "mailer:marketer-token-for-tests")
+  scenarios.run(main, autostart: false, settings: [marketers, "SENDER_TOKENS={shared}"], () => {
+    expect scenarios.start_command("").wait_for_exit(10s) == 2
+  })
+}
+
 // Sends requests that work, for the search to vary.
 fn set_up(name: Str) -> Customer {
   save_campaign(name, boots)

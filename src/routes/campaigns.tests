@@ -30,6 +30,16 @@ test "a campaign can be replaced and removed" with scenarios {
   })
 }
 
+test "campaigns come in pages" with scenarios {
+  with_server(() => {
+    for number in 0..=100 { save_campaign(number.zero_pad(3), boots) }
+    first = sender().get("/campaigns")
+    last = sender().get("/campaigns?from={first.text_at("next")}")
+    expect first.text_at("campaigns.99.id") == "099"
+    expect last.text_at("campaigns.0.id") == "100" and last.json_at("next") == "null"
+  })
+}
+
 test "only a marketer changes campaigns and the policy" with scenarios {
   with_server(() => {
     save_campaign("boots", boots)

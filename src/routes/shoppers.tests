@@ -43,3 +43,14 @@ test "a shopper's record has their contacts, latest first, and their first opt-o
     expect record.text_at("opted_out_since").starts_with("2027-03-17")
   })
 }
+
+test "a shopper's contacts come in pages" {
+  with_server(() => {
+    save_campaign("boots", boots.replace(`"contacts":1`, `"contacts":101`))
+    for _ in 0..101 { expect outcome_for(scenes.shopper("ann")) == "selected" }
+    first = sender().get("/shoppers/ann")
+    last = sender().get("/shoppers/ann?from={first.text_at("next")}")
+    expect first.int_at("contacts.size") == 100
+    expect last.int_at("contacts.size") == 1 and last.json_at("next") == "null"
+  })
+}
