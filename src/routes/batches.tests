@@ -261,3 +261,15 @@ test "a reply outlasts a crash, and is erased once no retry can get it" with sce
     expect sender().get("/shoppers/ann").int_at("contacts.size") == 1
   })
 }
+
+test "a full disk refuses a new batch, but not a retry or an opt-out" with scenarios {
+  with_boots(() => {
+    first = submit_with_key()
+    wait(1m)  // The store sets some space aside.
+    scenarios.main_host().edit_disk(disk => disk.free_bytes = 0)
+    expect submit_with_key("tuesday", "bo").status() == 507
+    wait(1m)
+    expect submit_with_key().body == first.body
+    expect marketer().put("/shoppers/bo/opt-out", "").status() == 204
+  })
+}
