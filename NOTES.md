@@ -1,7 +1,17 @@
 # Notes
 
 ## Open questions
-None.
+- **Should a held-out shopper who is also at a limit count as `held_out`?** Today they do, while anyone
+  else at that limit counts as `contact_limit`. So the held-out include people who couldn't have been
+  contacted, which skews the comparison. The alternative is to look at the limits first.
+- **Should `as_of` be required?** Without it a history is taken to be complete up to now. If such a batch
+  is delayed, or is sent again after a refusal, a wait can end with a purchase missing from it.
+- **How many contacts must a shopper be able to have (rule 8)?** A batch reads all of them within the
+  longest limit of any active campaign, so one "once ever" limit has it read every one. Going by
+  README.md's times, full batches would begin to get 503 at 1,000 to 2,000 contacts a shopper. The
+  alternative is an index by campaign, which takes more disk and an upgrade of the data.
+- **Must rule 9 hold if the clock jumps a day ahead and is set back?** Today it doesn't (see the last
+  rule below). The alternative is to keep replies for longer, each with a hash of its request.
 
 ## Rules that must always hold
 1. A shopper who opted out is never selected.
@@ -47,5 +57,6 @@ None.
 - A batch that repeats a shopper, or an event's id in one history, is refused. A refused batch saves
   nothing, not even its opt-outs.
 - An idempotency key belongs to its sender. Using it for another request within the day gets 409
-  `key_reused`. So does a retry, if the clock ran past the key's day and was then set back into it.
-  An empty key is no key.
+  `key_reused`. An empty key is no key.
+- If the clock runs past a key's day and is then set back into it, a retry gets `key_reused`. But if it
+  ran past 25 hours, the reply is gone, and the retry is a new batch, within the limits.

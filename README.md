@@ -93,6 +93,7 @@ limit on the number of batches or keys, but each kept reply takes disk space unt
 | The same with random ids | 0.2 s at first, and up to 1 s among 5 million shoppers |
 | 16 MB against 1,000 campaigns like the one above | 1 to 3 s |
 | Shoppers who each have 200 contacts within the longest limit's period | 2 s, in proportion to that number |
+| Shoppers at a limit of 100 contacts, who each match 1,000 campaigns | 5 s |
 
 In the runs of 500, the server used up to 200 MB of memory and 1 GB of disk, and no opt-out waited
 more than half a second. The first start on data from an earlier version compacts it, at about a
@@ -100,8 +101,11 @@ second for each million contacts.
 
 **A batch that takes too long** gets 503 and saves nothing, so split it. It has a minute in all. Other
 writes wait for its last step, which gets only 10 seconds if any are waiting. That step reads the
-shoppers' contacts again and saves the new ones. If a marketer changed an active campaign or the policy
-during the batch, it also decides the batch again.
+shoppers' contacts again and saves the new ones.
+
+If a marketer's change, another batch, a lapsed limit or a lifted opt-out overtakes a batch's decisions,
+those shoppers are searched again. Such batches take turns, and other writes don't wait for that search.
+Only if a batch is overtaken a second time does its last step search too.
 
 ## What's proved and what's tested
 
@@ -120,6 +124,7 @@ The rules are numbered as in NOTES.md. Proofs are about calls that return, and t
   the number submitted (7).
 - The batch's opt-outs are saved, with one contact for each selection. No other opt-out or contact
   changes, and nor does a campaign or the policy.
+- It isn't searched afresh while its key has a reply that's under a day old (9).
 
 **Proved of a trial:** each shopper is counted once, by those same terms, as `opted_out`, `removed`,
 `contact_limit`, `outranked`, `held_out` or `selected`.
@@ -136,7 +141,7 @@ campaigns, and a batch repeats no shopper, nor an event's id in one history.
 
 **Where the proofs stop.** All of this is only tested:
 - A batch is searched before it's saved, and the proofs of rules 3, 5 and 6 assume that the search was
-  of that batch. The route is proved to pass the same batch to both steps, but not to hand on the
+  of that batch. The route is proved to pass the same batch to each step, but not to hand on the
   search's result, or to give the search the right time. The same goes for a trial's inputs.
 - Which ids fall in a holdout group. It's proved only that 0% is nobody, 100% is everybody, and raising
   the percentage keeps the members.
@@ -153,5 +158,6 @@ campaigns, and a batch repeats no shopper, nor an event's id in one history.
 - Simulate batches that overlap, crashes, disk failures and a clock that's set back.
 - Send the built program the largest batches (test/largest.py), and check that a full batch is decided
   about as quickly whatever came before it (test/night.py and test/any_night.py).
+- Check that an opt-out doesn't wait for a crowd of batches to be searched again (test/crowd.py).
 - Try data from an earlier version, and a day of 110,000 keys. These scripts are in slow/, and are run
   by hand, as in `PROGRAM=$PWD/tmp/main PORT=8090 slow/upgrade.py`.
