@@ -124,7 +124,7 @@ The rules are numbered as in NOTES.md. Proofs are about calls that return, and t
   the number submitted (7).
 - The batch's opt-outs are saved, with one contact for each selection. No other opt-out or contact
   changes, and nor does a campaign or the policy.
-- It isn't searched afresh while its key has a reply that's under a day old (9).
+- Its first search is skipped if its key has a reply that's under a day old (9).
 
 **Proved of a trial:** each shopper is counted once, by those same terms, as `opted_out`, `removed`,
 `contact_limit`, `outranked`, `held_out` or `selected`.
@@ -148,7 +148,8 @@ campaigns, and a batch repeats no shopper, nor an event's id in one history.
 - That a step or a wait compares events with its own action and attributes. The comparison is proved.
 - Whether a shopper with no match is `waiting` or `no_match`, and which condition removes them in a
   trial. That the reply shows the latest match, though the search is proved to find it.
-- That a reply is kept in the first place, that a retry gets it back whole, and that it's erased (9).
+- That a reply is kept in the first place, under the request's key, that a retry gets it back whole, and
+  that it's erased (9).
 - The routes' JSON, roles and refusals, and that a batch is decided in time (8).
 
 **The tests** have examples, and also:

@@ -132,6 +132,7 @@ pub fn find(steps: [Step], events: [Event], as_of: Moment) -> Finding {
       }
     }
 
+    // Every match passes through one of the latest endings, which is why none is missed.
     invariant if by_step.last() is some(latest) {
       is_in_order(latest) and misses_no_match(latest, steps, index - 1, events, as_of)
     }
