@@ -95,9 +95,7 @@ pub spec fn Candidate.is_in_audience(self, entry: Entry) -> Bool {
 // Each campaign that's ranked before `end` doesn't match the shopper, or has no room for them.
 pub spec fn Candidate.passes_over(self, lineup: Lineup, end: Int) -> Bool {
   every rank, entry in lineup.entries {
-    if rank < end and @is_in_audience(entry) {
-      not is_held_out(@id, lineup.policy, entry) and not @is_below_limits(lineup.policy, entry)
-    }
+    if rank < end and @is_in_audience(entry) { not @is_below_limits(lineup.policy, entry) }
   }
 }
 
@@ -114,6 +112,7 @@ pub spec fn is_right(decision: Decision, lineup: Lineup, candidate: Candidate) -
     :held_out(rank) => lineup.entries.get(rank) is some(entry)
       and is_held_out(candidate.id, lineup.policy, entry)
       and candidate.is_in_audience(entry)
+      and candidate.is_below_limits(lineup.policy, entry)
       and candidate.passes_over(lineup, rank)
     :contact_limit => candidate.passes_over(lineup, lineup.entries.size)
       and any entry in lineup.entries { candidate.is_in_audience(entry) }
@@ -122,17 +121,18 @@ pub spec fn is_right(decision: Decision, lineup: Lineup, candidate: Candidate) -
   }
 }
 
-// The audience comes before the holdout, so that those who are reported as held out can be compared
-// with those who are contacted.
+// The audience and the limits come before the holdout, so that those who are reported as held out
+// can be compared with those who are contacted.
 pub fn judge(policy: Policy, entry: Entry, candidate: Candidate) -> Verdict {
   claim (result is :opted_out) == candidate.opted_out
   claim match result {
     :opted_out => true
     :unmet(_) | :waiting(_) => not candidate.is_in_audience(entry)
-    :held_out => candidate.is_in_audience(entry) and is_held_out(candidate.id, policy, entry)
-    :contact_limit => candidate.is_in_audience(entry)
-      and not is_held_out(candidate.id, policy, entry)
-      and not candidate.is_below_limits(policy, entry)
+    :held_out => candidate.is_in_audience(entry)
+      and candidate.is_below_limits(policy, entry)
+      and is_held_out(candidate.id, policy, entry)
+    :contact_limit =>
+      candidate.is_in_audience(entry) and not candidate.is_below_limits(policy, entry)
     :eligible(trail) => candidate.may_be_sent(policy, entry)
       and audience.is_match(entry.campaign.audience, trail, candidate.events, candidate.as_of)
   }
@@ -141,8 +141,8 @@ pub fn judge(policy: Policy, entry: Entry, candidate: Candidate) -> Verdict {
   match audience.find(entry.campaign.audience, candidate.events, candidate.as_of) {
     :unmet(condition) => :unmet(condition)
     :waiting(condition) => :waiting(condition)
-    :matched(_) if is_held_out(candidate.id, policy, entry) => :held_out
     :matched(_) if not candidate.has_room(policy, entry) => :contact_limit
+    :matched(_) if is_held_out(candidate.id, policy, entry) => :held_out
     :matched(trail) => :eligible(trail)
   }
 }
@@ -155,7 +155,7 @@ pub fn decide(lineup: Lineup, candidate: Candidate) -> Draft {
   var at_limit = List<Size>(), is_waiting = false
   for rank, entry in lineup.entries {
     invariant candidate.passes_over(lineup, rank)
-      and lists_matches(at_limit, rank, lineup, candidate.id, candidate.events, candidate.as_of)
+      and lists_matches(at_limit, rank, lineup, candidate.events, candidate.as_of)
 
     match judge(lineup.policy, entry, candidate) {
       :eligible(trail) => return Draft { decision: :selected(rank, trail), at_limit }
@@ -183,11 +183,14 @@ pub fn confirm(earlier: Draft, lineup: Lineup, candidate: Candidate) -> Decision
   }
 
   if candidate.opted_out { return :opted_out }
-  is_barred = earlier.decision is :selected(rank, _)
-    and (is_held_out(candidate.id, lineup.policy, lineup.entries[rank])
-      or not candidate.has_room(lineup.policy, lineup.entries[rank]))
-  is_stale = is_barred
-    or earlier.decision is :opted_out
-    or candidate.has_room_for_any(lineup, earlier.at_limit)
-  if is_stale { none } else { earlier.decision }
+  is_stale = match earlier.decision {
+    :selected(rank, _) => is_held_out(candidate.id, lineup.policy, lineup.entries[rank])
+      or not candidate.has_room(lineup.policy, lineup.entries[rank])
+    :held_out(rank) => not candidate.has_room(lineup.policy, lineup.entries[rank])
+    :opted_out => true
+    :contact_limit | :waiting | :no_match => false
+  }
+
+  if is_stale or candidate.has_room_for_any(lineup, earlier.at_limit) { return none }
+  earlier.decision
 }

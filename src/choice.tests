@@ -70,6 +70,17 @@ test "a campaign's holdout group gets no lower campaign in its place" {
   expect outcome([low(), for_viewers("boots", 5, holdout_percent: 53)]) == "boots"
 }
 
+test "a campaign with no room is passed over, even for someone in a holdout group" {
+  boots = for_viewers("boots", 5, [daily], holdout_percent: 100)
+  expect outcome([low(), boots], sent: ["boots"]) == "low"
+  expect outcome([boots], sent: ["boots"]) == "contact_limit"
+
+  everybody = Policy { ..open_policy, holdout_percent: 100 }
+  expect outcome([low(), high()], everybody, sent: ["high"]) == "held out of low"
+  expect outcome([low(), high()], Policy { ..everybody, limits: [daily] }, sent: ["another"])
+    == "contact_limit"
+}
+
 test "the reason for none comes from the campaign that came closest" {
   expect outcome([for_buyers(), not_yet(), high()], sent: ["high"]) == "contact_limit"
   expect outcome([for_buyers(), not_yet()]) == "waiting"

@@ -65,6 +65,30 @@ test "a limit that lapses during a batch no longer counts" {
   ) == "high"
 }
 
+fn hold_out_of_high(edit state: State) {
+  state.campaigns.put("high", for_viewers("high", 2, [daily], holdout_percent: 100).campaign)
+}
+
+test "a shopper isn't held out if another batch uses up their limit first" {
+  expect outcome(
+    state => {
+      hold_out_of_high(edit state)
+      state.policy.limits = [daily]
+    },
+    state => state.contacts.insert(("ann", hour(2), "other"), Sent { campaign: "low" }),
+  ) == "contact_limit"
+}
+
+test "a shopper is held out of a campaign whose limit lapses during a batch" {
+  expect outcome(
+    state => {
+      hold_out_of_high(edit state)
+      contact_yesterday(edit state)
+    },
+    _ => {},
+  ) == "held_out"
+}
+
 test "an opt-out that's lifted during a batch no longer counts" {
   expect outcome(state => state.opt_out("ann", hour(0)), state => state.opt_outs.remove("ann"))
     == "high"

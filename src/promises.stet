@@ -45,6 +45,7 @@ pub spec fn is_right(
     :held_out => line.held_out_of is some(id)
       and state.campaigns.row(id) is some(chosen)
       and matches(shopper, chosen.value, as_of)
+      and has_room(state, shopper.id, id, chosen.value, now)
       and is_held_out(state, shopper.id, id, chosen.value)
       and is_best(state, shopper, id, chosen.value, as_of, now)
     :contact_limit => matches_any(state, shopper, as_of)
@@ -69,10 +70,9 @@ pub spec fn heading_for(
 
   if has_opted_out(state, shopper) { return :opted_out }
   if not audience.has_match(tried.audience, shopper.events, as_of) { return :removed }
-  is_held = is_held_out(state, shopper.id, id, tried)
-  if not is_held and not has_room(state, shopper.id, id, tried, now) { return :contact_limit }
+  if not has_room(state, shopper.id, id, tried, now) { return :contact_limit }
   if not is_best(state, shopper, id, tried, as_of, now) { return :outranked }
-  if is_held { :held_out } else { :selected }
+  if is_held_out(state, shopper.id, id, tried) { :held_out } else { :selected }
 }
 
 spec fn is_consistent(line: Line) -> Bool {
@@ -129,9 +129,7 @@ pub spec fn contends(
   as_of: Moment,
   now: Moment,
 ) -> Bool {
-  matches(shopper, campaign, as_of)
-    and (is_held_out(state, shopper.id, id, campaign)
-      or has_room(state, shopper.id, id, campaign, now))
+  matches(shopper, campaign, as_of) and has_room(state, shopper.id, id, campaign, now)
 }
 
 pub spec fn is_best(

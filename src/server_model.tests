@@ -48,10 +48,10 @@ fn Model.is_full(self, terms: Terms, counts: fn(Touch) -> Bool) -> Bool {
 fn Model.outcome(self, offer: Offer, visit: Visit) -> Text {
   if offer.action != visit.action { return "no_match" }
   if offer.has_wait and @hour < wait_hours { return "waiting" }
-  if @policy.holds_out or offer.terms.holds_out { return "held_out" }
   is_limited = @is_full(@policy, touch => touch.shopper == visit.shopper)
     or @is_full(offer.terms, touch => touch.shopper == visit.shopper and touch.offer == offer.id)
-  if is_limited { "contact_limit" } else { "selected" }
+  if is_limited { return "contact_limit" }
+  if @policy.holds_out or offer.terms.holds_out { "held_out" } else { "selected" }
 }
 
 // The outcome, and the offer that selects the shopper or holds them out.

@@ -28,10 +28,9 @@ pub spec fn heading_in(lineup: Lineup, rank: Size, candidate: Candidate) -> Head
   entry = try lineup.entries.get(rank)
   if candidate.opted_out { return :opted_out }
   if not candidate.is_in_audience(entry) { return :removed }
-  is_held = choice.is_held_out(candidate.id, lineup.policy, entry)
-  if not is_held and not candidate.is_below_limits(lineup.policy, entry) { return :contact_limit }
+  if not candidate.is_below_limits(lineup.policy, entry) { return :contact_limit }
   if not candidate.passes_over(lineup, rank) { return :outranked }
-  if is_held { :held_out } else { :selected }
+  if choice.is_held_out(candidate.id, lineup.policy, entry) { :held_out } else { :selected }
 }
 
 pub fn fate_of(lineup: Lineup, rank: Size, candidate: Candidate) -> Fate {

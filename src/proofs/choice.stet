@@ -1,12 +1,11 @@
 // What `confirm` may assume of a draft. None of it depends on opt-outs, contacts or the clock.
 part of choice
 
-// `ranks` are those before `end` whose audiences match, and none of them holds the shopper out.
+// `ranks` are those before `end` whose audiences match.
 spec fn lists_matches(
   ranks: [Size],
   end: Int,
   lineup: Lineup,
-  shopper: Str,
   events: [Event],
   as_of: Moment,
 ) -> Bool {
@@ -16,7 +15,7 @@ spec fn lists_matches(
   }
     and every rank, entry in lineup.entries {
       if rank < end and audience.has_match(entry.campaign.audience, events, as_of) {
-        ranks.has(rank) and not is_held_out(shopper, lineup.policy, entry)
+        ranks.has(rank)
       }
     }
 }
@@ -34,13 +33,13 @@ pub spec fn Draft.is_for(
     :selected(rank, trail) => lineup.entries.get(rank) is some(entry)
       and not is_held_out(shopper, lineup.policy, entry)
       and audience.is_match(entry.campaign.audience, trail, events, as_of)
-      and lists_matches(@at_limit, rank, lineup, shopper, events, as_of)
+      and lists_matches(@at_limit, rank, lineup, events, as_of)
     :held_out(rank) => lineup.entries.get(rank) is some(entry)
       and is_held_out(shopper, lineup.policy, entry)
       and audience.has_match(entry.campaign.audience, events, as_of)
-      and lists_matches(@at_limit, rank, lineup, shopper, events, as_of)
+      and lists_matches(@at_limit, rank, lineup, events, as_of)
     :contact_limit | :waiting | :no_match => (@decision is :contact_limit) == (@at_limit.size > 0)
-      and lists_matches(@at_limit, lineup.entries.size, lineup, shopper, events, as_of)
+      and lists_matches(@at_limit, lineup.entries.size, lineup, events, as_of)
     :opted_out => true
   }
 }
