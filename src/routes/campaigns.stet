@@ -26,6 +26,10 @@ data CampaignReply is Json { id: Text, campaign: format.Flat<Campaign> }
 data CampaignPage { campaigns: List<CampaignReply>, next: Text? }
 CampaignPage is Json { writes_null = true }
 
+// A body may have the `id` that GET shows, so that a marketer can put back what they fetched.
+data CampaignBody { id: Text?, campaign: format.Flat<Campaign> }
+CampaignBody is Json { null_is_none = false }
+
 data Position is http.Query { from: Text = "" }
 
 fn CampaignReply.new(take id: Text, take campaign: Campaign) -> CampaignReply {
@@ -44,7 +48,12 @@ fn show(_: SignedIn<Text>, request: Request, id: Id) -> CampaignReply {
   CampaignReply(id, error.found(database.read(request, state => state.campaigns.get(id))).value)
 }
 
-fn save(marketer: Marketer, request: Request, id: Id, campaign: Campaign) -> Response {
+fn save(marketer: Marketer, request: Request, id: Id, body: CampaignBody) -> Response {
+  if body.id is some(given) and given != id {
+    fail error.with_field(error.bad_request("must be the one in the path"), "id")
+  }
+
+  campaign = body.campaign.value
   database.write(request, marketer.caller, (state, _) => {
     is_new = not state.campaigns.has(id)
     state.campaigns.put(id, Frozen.of(campaign))

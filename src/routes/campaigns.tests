@@ -66,3 +66,38 @@ test "a mistake in a campaign is refused by name" with scenarios {
     expect blamed(`"holdout_percent":0,`, "") == "holdout_percent"
   })
 }
+
+test "a fetched campaign can be put back, but only under its own id" with scenarios {
+  with_server(() => {
+    save_campaign("boots", boots)
+    edited = marketer().get("/campaigns/boots").body.replace(`"priority":10`, `"priority":7`)
+    expect marketer().put("/campaigns/boots", edited).status() == 200
+    fetched = marketer().get("/campaigns/boots")
+    expect fetched.int_at("priority") == 7 and fetched.body == edited
+
+    refused = marketer().put("/campaigns/Boots", edited)
+    expect refused.status() == 400 and refused.text_at("field") == "id"
+    expect marketer().get("/campaigns/Boots").status() == 404
+  })
+}
+
+test "a new campaign may have its id too, however the path escapes it" with scenarios {
+  with_server(() => {
+    body = boots.replace(`"active"`, `"id":"a+b@c","active"`)
+    expect marketer().put("/campaigns/{each("a+b@c", "a%2Bb%40c")}", body).status() == 201
+  })
+}
+
+test "any other id or unknown field is refused, and changes nothing" with scenarios {
+  with_server(() => {
+    save_campaign("boots", boots)
+    before = marketer().get("/campaigns").body
+    for id in [`"hats"`, `"Boots"`, `"boots "`, `""`, "null", "7"] {
+      expect blamed(`"priority":10`, `"priority":7,"id":` + id) == "id"
+    }
+
+    expect blamed(`"priority":10`, `"priority":7,"id":"boots","name":"Boots"`) == "name"
+    expect blamed(`"priority":10`, `"priority":7,"campaign":{}`) == "campaign"
+    expect marketer().get("/campaigns").body == before
+  })
+}
