@@ -1,9 +1,9 @@
-// What a reply promises about each shopper, which is rules 1 to 6 of NOTES.md. It's stated in terms
-// of the stored data and the submitted history, and `dispatch.commit` is proved to keep it.
-// `dispatch.run_trial` is proved to count by the same terms.
+// What a reply promises about each shopper, which is rules 1 to 6 and 10 of NOTES.md. It's stated
+// in terms of the stored data and the submitted history, and `dispatch.commit` is proved to keep
+// it. `dispatch.run_trial` is proved to count by the same terms.
 import ./audience { Trail }
 import ./batch { Shopper }
-import ./campaign { Campaign }
+import ./campaign { Campaign, Policy }
 import ./holdout
 import ./report { Line }
 import ./state { State, count_within }
@@ -145,4 +145,54 @@ pub spec fn is_best(
       chosen.priority > rival.priority or (chosen.priority == rival.priority and id <= rival_id)
     }
   }
+}
+
+// `open` is the same data, but with nobody in any holdout group.
+pub spec fn is_without_holdouts(open: State, state: State) -> Bool {
+  identical(open.opt_outs, state.opt_outs)
+    and identical(open.contacts, state.contacts)
+    and identical(open.policy, Policy { ..state.policy, holdout_percent: 0 })
+    and every id: Text {
+      match state.campaigns.row(id) {
+        some(stored) => open.campaigns.row(id) is some(opened)
+          and identical(opened.value, Campaign { ..stored.value, holdout_percent: 0 })
+        none => open.campaigns.row(id) is none
+      }
+    }
+}
+
+// Rule 10. The holdout groups take away the campaign that a shopper would have got, and name it.
+// They change nothing else about who gets which.
+pub proof fn held_out_would_have_got_it(
+  line: Line,
+  state: State,
+  otherwise: Line,
+  open: State,
+  shopper: Shopper,
+  as_of: Moment,
+  now: Moment,
+) {
+  require is_without_holdouts(open, state)
+  require is_right(line, state, shopper, as_of, now), is_right(otherwise, open, shopper, as_of, now)
+
+  claim line.held_out_of == if line.campaign is none { otherwise.campaign } else { none }
+  claim (line.outcome is :held_out) == (line.held_out_of is not none)
+  claim line.campaign is none or line.campaign == otherwise.campaign
+}
+
+// The same goes for a trial.
+pub proof fn held_out_would_have_been_selected(
+  state: State,
+  open: State,
+  shopper: Shopper,
+  id: Text,
+  tried: Campaign,
+  as_of: Moment,
+  now: Moment,
+) {
+  require is_without_holdouts(open, state)
+
+  spec heading = heading_for(state, shopper, id, tried, as_of, now)
+  claim heading_for(open, shopper, id, Campaign { ..tried, holdout_percent: 0 }, as_of, now)
+    == if heading is :held_out { :selected } else { heading }
 }
