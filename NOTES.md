@@ -1,5 +1,10 @@
 # Notes
 
+## Open questions
+- **Must a campaign of nearly 64 KiB fit when it's put back?** GET adds its `id` and writes out its
+  defaults, which is up to about 4 KiB more. If that takes it past 64 KiB, the PUT gets 413, like any
+  body of that size. The alternative is to allow a larger body, and limit the stored campaign instead.
+
 ## Rules that must always hold
 1. A shopper who opted out is never selected.
 2. Nobody in the retailer's holdout group gets any campaign, and nobody in a campaign's group gets that

@@ -42,7 +42,9 @@ The last reply is:
                     "events": [[{"id": "1", …}, {"id": "2", …}], [{"id": "3", …}]]}]}
 
 A selection counts as a contact, so send each batch with its own `Idempotency-Key`. For a day, a
-retry with that key gets the first reply, and isn't counted again.
+retry with that key gets the first reply, and isn't counted again (rule 9 in NOTES.md). That day goes
+by the server's clock. If the clock jumps past 25 hours, the reply is lost even if it's then set back,
+and a retry is decided as a new batch, within the limits.
 
 ## Routes
 
@@ -63,6 +65,13 @@ if one is at fault.
 
 **A campaign** needs all five fields above. The highest `priority` wins. Its `limits` count its own
 contacts, and the policy's count every campaign's. A period is in `minutes`, `hours` or `days`.
+To edit one, GET it, change a field and PUT it back. The body's `id` is optional, and has to be exactly
+the one in the path.
+
+**Limits come before holdout groups,** so that the held-out can be compared with the selected. The first
+campaign by priority that a shopper matches, and that has room under its limits and the policy's,
+settles it. If they're in its holdout group or the retailer's, they're `held_out` of it, and otherwise
+they get it. If none that they match has room, they're `contact_limit`.
 
 **An audience** is a list of steps that happened in that order, with anything else in between.
 
@@ -74,8 +83,10 @@ contacts, and the policy's count every campaign's. A period is in `minutes`, `ho
 | `within` | How soon they follow the previous step and its waits. On the first step, how recent they are |
 | `then_no` | Waits. Each has an `action`, perhaps with `attributes`, that mustn't happen `within` a period of the step's last event |
 
-**A batch** may have events in any order. If its histories were exported earlier, give that time as
-`as_of`, and a wait then has to be over by that time. It can't be in the future.
+**A batch** may have events in any order. Its `as_of` is when its histories were exported, and a wait
+has to be over by that time. It can't be in the future. It's optional, but **senders should always give
+it.** Without it the histories are taken to be complete up to now, so a delayed batch can end a wait on
+a history that lacks the purchase.
 
 **A trial** has the campaign compete as if it were active. It counts each shopper once: as
 `opted_out`, as `removed` by one of the `conditions`, or as `contact_limit`, `outranked`, `held_out`
@@ -84,6 +95,7 @@ or `selected`. A condition's `waiting` is how many of its removed are still in a
 **Sizes.** A batch has up to 10,000 shoppers and 16 MiB. There can be 1,000 campaigns of 64 KiB, each
 with 10 limits and 20 steps, and 10 waits to a step. A batch may use up to 1 GiB of memory. There's no
 limit on the number of batches or keys, but each kept reply takes disk space until 25 hours are up.
+GET adds a campaign's `id` and defaults, and they count toward the 64 KiB when it's put back.
 
 **Times.** These were measured with full batches, each with its own key.
 
@@ -92,8 +104,8 @@ limit on the number of batches or keys, but each kept reply takes disk space unt
 | 500 batches of new shoppers like Ann, against the campaign above | 0.1 to 0.3 s, from first to last |
 | The same with random ids | 0.2 s at first, and up to 1 s among 5 million shoppers |
 | 16 MB against 1,000 campaigns like the one above | 1 to 3 s |
-| Shoppers who each have 200 contacts within the longest limit's period | 2 s, in proportion to that number |
-| Shoppers at a limit of 100 contacts, who each match 1,000 campaigns | 5 s |
+| Shoppers who each have 200 contacts within the longest limit's period | 2 to 3 s |
+| Shoppers at a limit of 100 contacts, who each match 1,000 campaigns, in a holdout group or not | 5 to 10 s |
 
 In the runs of 500, the server used up to 200 MB of memory and 1 GB of disk, and no opt-out waited
 more than half a second. The first start on data from an earlier version compacts it, at about a
@@ -102,6 +114,13 @@ second for each million contacts.
 **A batch that takes too long** gets 503 and saves nothing, so split it. It has a minute in all. Other
 writes wait for its last step, which gets only 10 seconds if any are waiting. That step reads the
 shoppers' contacts again and saves the new ones.
+
+**Rule 8 has a ceiling.** There's no index by campaign, so a batch reads all of its shoppers' contacts
+within the longest limit of the policy or of any active campaign. One "once ever" limit, such as 1 in
+100,000 days, has every contact read, whichever campaign made it. We estimate that full batches begin to
+get 503 at 1,000 to 2,000 such contacts a shopper, or from about 600 if they're at a limit and each
+match 1,000 campaigns. Those figures aren't measured. They assume that the time grows in proportion
+from the table's last two rows, which were measured at 200 and 100 contacts.
 
 If a marketer's change, another batch, a lapsed limit or a lifted opt-out overtakes a batch's decisions,
 those shoppers are searched again. Such batches take turns, and other writes don't wait for that search.
@@ -118,8 +137,10 @@ The rules are numbered as in NOTES.md. Proofs are about calls that return, and t
 - Each limit of the policy and of that campaign has room, among all of the saved contacts (4).
 - The history fits the audience: the steps are in order, often enough and in time, and each wait is
   unbroken and over by `as_of`. The events shown make up such a match (3 and 6).
-- No match is missed. A shopper who can get a campaign gets the one with the highest priority, unless
-  they're held out of it or of a higher one that they match. A tie goes to the first id (5).
+- No match is missed. Of the campaigns that a shopper matches and that have room, they get the one with
+  the highest priority, unless they opted out or are held out of it. A tie goes to the first id (5).
+- A shopper is reported as held out of a campaign exactly when they don't get it, but would have if
+  every holdout were 0%. Anyone who is selected would have got the same campaign (10).
 - Each shopper has one line. Each count is the number of lines with its outcome, and they add up to
   the number submitted (7).
 - The batch's opt-outs are saved, with one contact for each selection. No other opt-out or contact
@@ -127,7 +148,8 @@ The rules are numbered as in NOTES.md. Proofs are about calls that return, and t
 - Its first search is skipped if its key has a reply that's under a day old (9).
 
 **Proved of a trial:** each shopper is counted once, by those same terms, as `opted_out`, `removed`,
-`contact_limit`, `outranked`, `held_out` or `selected`.
+`contact_limit`, `outranked`, `held_out` or `selected`. If every holdout were 0%, the `held_out` would
+be `selected`, and nobody else would move (10).
 
 **Proved of every route and job,** including any that's added later (`State.rules` in src/state.stet):
 - No contact is saved for someone who opted out or is held out, and none is changed or removed.
@@ -140,8 +162,8 @@ Those are also checked on every write, apart from the one about dates and limits
 campaigns, and a batch repeats no shopper, nor an event's id in one history.
 
 **Where the proofs stop.** All of this is only tested:
-- A batch is searched before it's saved, and the proofs of rules 3, 5 and 6 assume that the search was
-  of that batch. The route is proved to pass the same batch to each step, but not to hand on the
+- A batch is searched before it's saved, and the proofs of rules 3, 5, 6 and 10 assume that the search
+  was of that batch. The route is proved to pass the same batch to each step, but not to hand on the
   search's result, or to give the search the right time. The same goes for a trial's inputs.
 - Which ids fall in a holdout group. It's proved only that 0% is nobody, 100% is everybody, and raising
   the percentage keeps the members.
