@@ -1,9 +1,7 @@
 # Notes
 
 ## Open questions
-- **Must a campaign of nearly 64 KiB fit when it's put back?** GET adds its `id` and writes out its
-  defaults, which is up to about 4 KiB more. If that takes it past 64 KiB, the PUT gets 413, like any
-  body of that size. The alternative is to allow a larger body, and limit the stored campaign instead.
+None.
 
 ## Rules that must always hold
 1. A shopper who opted out is never selected.
@@ -15,12 +13,17 @@
 6. A shopper is selected only if their history fits the audience, and the events shown are the ones
    that fit.
 7. Selected and excluded counts add up to the number submitted.
-8. An ordinary batch within the limits is decided, whatever batches came before it. So no row on disk
-   may be large (src/replies.stet says why).
+8. An ordinary batch within the limits is decided, whatever batches came before it, even if it enrolls
+   or settles all of its shoppers. So no row on disk may be large (src/replies.stet says why).
 9. For a day, by the server's clock, a retry gets the first reply. That needn't survive a jump of the
    clock past 25 hours.
 10. A shopper is reported as held out of a campaign exactly when they'd have got it but for the holdout
     groups.
+11. A campaign's results count each enrolled shopper exactly once, and nobody else, through overlaps,
+    retries and crashes. Their group and date never change, and nor does a settled status.
+12. Nobody is settled before their window has ended, and only an event in that window converts them.
+13. Goals change no decision, and no reply to a batch or a trial.
+14. Once anyone is enrolled in a campaign, its id's goal is fixed.
 
 ## Other rules
 - The first campaign by priority that a shopper matches, and that has room, settles it. If they're in its
@@ -58,3 +61,11 @@
   `key_reused`. An empty key is no key.
 - If the clock runs past a key's day and is then set back into it, a retry gets `key_reused`. But if it
   ran past 25 hours, the reply is gone, and the retry is a new batch, within the limits.
+- A shopper is enrolled the first time that a saved batch selects them for, or holds them out of, a
+  campaign that has a goal when it's saved. Trials, refused batches and retries enroll and settle nobody.
+- A window begins just after the enrollment, and includes its end. The first saved batch that has the
+  shopper, with an `as_of` at or after that end, settles it, whatever it decides for them.
+- Two goals are the same if they have the same action, the same attributes in any order, and periods of
+  equal length. GET shows the goal as it was last written.
+- A campaign with no goal leaves the field out. A null gets 400 with `field` "goal".
+- A campaign that's removed with nobody enrolled loses its goal, and its results then get 404.
