@@ -12,6 +12,7 @@ import ./holdout
 import ./limits { Limit }
 import ./period { Period }
 import ./replies { Replies }
+import ./results { Results }
 
 pub data OptOut { since: Moment }
 pub data Sent { campaign: Text }
@@ -28,6 +29,7 @@ pub type State {
   // By shopper, time and batch. This only grows, so it's on disk.
   pub contacts: store.Table<(Text, Moment, Text), Sent, store.OnDisk> = store.Table(),
   pub replies: Replies = Replies(),
+  pub results: Results = Results(),
   pub has_been_compacted: Bool = false,
 }
 
@@ -214,7 +216,8 @@ pub spec fn is_kept(
 pub State is saved_state.Stored {
   fn rules(before: State, after: State, edit tx: Tx) {
     // A new table won't compile until it's listed here. Give it a rule, or write `name: _`.
-    State { policy, campaigns, opt_outs, contacts, replies, has_been_compacted: _ } = after
+    State { policy, campaigns, opt_outs, contacts, replies, results: _, has_been_compacted: _ } =
+      after
 
     // The limits are counted from these rows.
     only_adds_contacts = contacts.all_old_rows(before.contacts, _ => false)

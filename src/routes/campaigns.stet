@@ -6,8 +6,9 @@ import server/http { Request, Response, SignedIn }
 import server/verbs { Verbs }
 import ../access { Marketer }
 import ../campaign { Campaign, Policy }
+import ../goal { Goal }
 import ../id { Id }
-import ../state { database }
+import ../state { State, database }
 
 pub fn add_routes(edit router: http.Router<Text>) {
   router.read("GET /campaigns", list)
@@ -22,30 +23,32 @@ pub fn add_routes(edit router: http.Router<Text>) {
   router.write("PUT /policy", save_policy)
 }
 
-data CampaignReply is Json { id: Text, campaign: format.Flat<Campaign> }
+data CampaignReply is Json { id: Text, campaign: format.Flat<Campaign>, goal: Goal? }
 data CampaignPage { campaigns: List<CampaignReply>, next: Text? }
 CampaignPage is Json { writes_null = true }
 
 // A body may have the `id` that GET shows, so that a marketer can put back what they fetched.
-data CampaignBody { id: Text?, campaign: format.Flat<Campaign> }
+data CampaignBody { id: Text?, campaign: format.Flat<Campaign>, goal: Goal? }
 CampaignBody is Json { null_is_none = false }
 
 data Position is http.Query { from: Text = "" }
 
-fn CampaignReply.new(take id: Text, take campaign: Campaign) -> CampaignReply {
-  CampaignReply { id, campaign: format.Flat(campaign) }
+fn CampaignReply.new(state: State, id: Text, take campaign: Campaign) -> CampaignReply {
+  CampaignReply { id, campaign: format.Flat(campaign), goal: state.results.goal_of(id) }
 }
 
 fn list(_: SignedIn<Text>, request: Request, position: Position) -> CampaignPage {
   database.read(request, state => {
     page = state.campaigns.all()
-      .page(position.from, 100, (id, row) => some(CampaignReply(id, row.value)))
+      .page(position.from, 100, (id, row) => some(CampaignReply(state, id, row.value)))
     CampaignPage { campaigns: page.items, next: page.next }
   })
 }
 
 fn show(_: SignedIn<Text>, request: Request, id: Id) -> CampaignReply {
-  CampaignReply(id, error.found(database.read(request, state => state.campaigns.get(id))).value)
+  database.read(request, state => {
+    CampaignReply(state, id, error.found(state.campaigns.get(id)).value)
+  })
 }
 
 fn save(marketer: Marketer, request: Request, id: Id, body: CampaignBody) -> Response {
@@ -56,8 +59,9 @@ fn save(marketer: Marketer, request: Request, id: Id, body: CampaignBody) -> Res
   campaign = body.campaign.value
   database.write(request, marketer.caller, (state, _) => {
     is_new = not state.campaigns.has(id)
+    state.results.set_goal(id, body.goal)
     state.campaigns.put(id, Frozen.of(campaign))
-    http.json_of(if is_new { 201 } else { 200 }, CampaignReply(id, campaign))
+    http.json_of(if is_new { 201 } else { 200 }, CampaignReply(state, id, campaign))
   })
 }
 
@@ -65,6 +69,7 @@ fn remove(marketer: Marketer, request: Request, id: Id) -> Response {
   database.write(request, marketer.caller, (state, _) => {
     if not state.campaigns.has(id) { fail error.not_found() }
     state.campaigns.remove(id)
+    state.results.set_goal(id, none)
     http.empty(204)
   })
 }

@@ -101,3 +101,27 @@ test "any other id or unknown field is refused, and changes nothing" with scenar
     expect marketer().get("/campaigns").body == before
   })
 }
+
+test "a goal is shown for as long as the campaign has one" with scenarios {
+  with_server(() => {
+    goal = `{"action":"purchase","attributes":{"category":"hats"},"within":{"days":7}}`
+    save_campaign("boots", boots.replace(`"active"`, `"goal":` + goal + `,"active"`))
+    expect sender().get("/campaigns/boots").json_at("goal") == goal
+    expect sender().get("/campaigns").json_at("campaigns.0.goal") == goal
+
+    save_campaign("boots", boots)
+    expect not sender().get("/campaigns/boots").contains("goal")
+  })
+}
+
+fn blamed_in_goal(goal: Str) -> Text { blamed(`"active"`, `"goal":` + goal + `,"active"`) }
+
+test "a goal is checked like a wait" with scenarios {
+  with_server(() => {
+    expect blamed_in_goal(`{"action":"purchase"}`) == "goal.within"
+    expect blamed_in_goal(`{"action":"","within":{"days":7}}`) == "goal.action"
+    expect blamed_in_goal(`{"action":"purchase","within":{"days":0}}`) == "goal.within.days"
+    expect blamed_in_goal(`{"action":"purchase","within":{"days":7},"times":2}`) == "goal.times"
+    expect blamed_in_goal("null") == "goal"
+  })
+}
