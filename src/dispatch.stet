@@ -128,8 +128,8 @@ fn Plan.confirm(self, state: State, batch: Batch, now: Moment, may_search: Bool)
   Report(lineup, batch.shoppers, decisions)
 }
 
-// Records the batch's contacts and opt-outs. Unless it may search, it fails if the plan has been
-// overtaken.
+// Records the batch's contacts, opt-outs and results. Unless it may search, it fails if the plan
+// has been overtaken.
 pub fn commit(
   edit state: State,
   batch: Batch,
@@ -166,7 +166,13 @@ pub fn commit(
     state.contacts.count_in(:all) == (old state).contacts.count_in(:all) + result.selected
   }
 
-  claim identical(state, State { ..old state, opt_outs: state.opt_outs, contacts: state.contacts })
+  claim identical(state, State {
+    ..old state,
+    opt_outs: state.opt_outs,
+    contacts: state.contacts,
+    results: state.results,
+  })
+
   claim keeps_limits(old state.contacts, state, now)
   claim if succeeds {
     every line in result.decisions {
@@ -177,6 +183,7 @@ pub fn commit(
   report = plan.confirm(state, batch, now, may_search)
   save_opt_outs(edit state, batch.shoppers, now)
   save_contacts(edit state.contacts, report.decisions, batch_id, now)
+  state.results.enroll_all(report.decisions, state.policy.holdout_percent, now)
 
   // Each shopper had room for one more contact, and is in the batch only once.
   prove batch.shoppers.all_distinct(shopper => shopper.id)

@@ -14,12 +14,14 @@ import ./access
 import ./replies
 import ./routes/batches
 import ./routes/campaigns
+import ./routes/results
 import ./routes/shoppers
 import ./state { database }
 
 fn add_routes(edit router: http.Router<Text>) {
   batches.add_routes(edit router)
   campaigns.add_routes(edit router)
+  results.add_routes(edit router)
   shoppers.add_routes(edit router)
   router.health("/healthz", () => true)
 }

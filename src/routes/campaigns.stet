@@ -69,7 +69,7 @@ fn remove(marketer: Marketer, request: Request, id: Id) -> Response {
   database.write(request, marketer.caller, (state, _) => {
     if not state.campaigns.has(id) { fail error.not_found() }
     state.campaigns.remove(id)
-    state.results.set_goal(id, none)
+    state.results.drop_goal_unless_fixed(id)
     http.empty(204)
   })
 }

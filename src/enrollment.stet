@@ -1,0 +1,30 @@
+// A shopper's part in a campaign's comparison, and the counts of all who take part.
+import json { Json }
+
+pub type Group = contacted | held_out | retailer_held_out
+pub type Status = pending | converted | not_converted
+pub data Enrollment is Json { group: Group, enrolled_at: Moment, status: Status }
+
+pub data Counts { pending: Int = 0, converted: Int = 0, not_converted: Int = 0 }
+
+pub data Tally is Json {
+  contacted: Counts = Counts {},
+  held_out: Counts = Counts {},
+  retailer_held_out: Counts = Counts {},
+}
+
+fn Counts.add(edit self, status: Status, amount: Int) {
+  match status {
+    :pending => @pending += amount
+    :converted => @converted += amount
+    :not_converted => @not_converted += amount
+  }
+}
+
+pub fn Tally.add(edit self, group: Group, status: Status, amount: Int) {
+  match group {
+    :contacted => @contacted.add(status, amount)
+    :held_out => @held_out.add(status, amount)
+    :retailer_held_out => @retailer_held_out.add(status, amount)
+  }
+}

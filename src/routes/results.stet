@@ -1,0 +1,20 @@
+// The routes that show what a campaign gained over its holdout group.
+import error
+import server/http { Request, SignedIn }
+import server/verbs { Verbs }
+import ../enrollment { Enrollment, Tally }
+import ../id { Id }
+import ../state { database }
+
+pub fn add_routes(edit router: http.Router<Text>) {
+  router.read("GET /campaigns/:id/results", show)
+  router.read("GET /campaigns/:id/results/:shopper", show_enrollment)
+}
+
+fn show(_: SignedIn<Text>, request: Request, id: Id) -> Tally {
+  error.found(database.read(request, state => state.results.tally_of(id)))
+}
+
+fn show_enrollment(_: SignedIn<Text>, request: Request, id: Id, shopper: Id) -> Enrollment {
+  error.found(database.read(request, state => state.results.enrollments.get((shopper, id))))
+}
