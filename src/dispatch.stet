@@ -183,6 +183,7 @@ pub fn commit(
   report = plan.confirm(state, batch, now, may_search)
   save_opt_outs(edit state, batch.shoppers, now)
   save_contacts(edit state.contacts, report.decisions, batch_id, now)
+  state.results.settle_all(batch.shoppers, plan.as_of)
   state.results.enroll_all(report.decisions, state.policy.holdout_percent, now)
 
   // Each shopper had room for one more contact, and is in the batch only once.

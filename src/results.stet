@@ -2,7 +2,9 @@
 // campaigns, since they can outlast them, and no decision may depend on one.
 import error
 import server/store
+import ./batch { Shopper }
 import ./enrollment { Enrollment, Group, Tally }
+import ./event { Event }
 import ./goal { Goal }
 import ./holdout { Percent }
 import ./report { Line }
@@ -13,6 +15,10 @@ pub type Results {
 
   // By shopper and campaign.
   pub readonly enrollments: store.Table<(Text, Text), Enrollment, store.OnDisk> = store.Table(),
+
+  // The pending enrollments, by shopper, their window's end and campaign. So a batch reads only
+  // those that it settles.
+  windows: store.Table<(Text, Moment, Text), (), store.OnDisk> = store.Table(),
 
   // The counts of each campaign that has any enrollments, so that showing them reads only one row.
   tallies: store.Table<Text, Tally> = store.Table(),
@@ -63,9 +69,40 @@ fn group_of(line: Line, retailer_percent: Percent) -> Group {
 }
 
 fn Results.enroll(edit self, shopper: Text, campaign: Text, group: Group, now: Moment) {
-  var tally = @tally_of(campaign) else return
+  length = @goals.read(campaign, stored => stored.within.length()) else return
   if @enrollments.has((shopper, campaign)) { return }
   @enrollments.insert((shopper, campaign), Enrollment { group, enrolled_at: now, status: :pending })
+  @windows.put((shopper, now + length, campaign), ())
+
+  var tally = @tallies.get(campaign) else Tally {}
   tally.add(group, :pending, 1)
+  @tallies.put(campaign, tally)
+}
+
+// Settles each of these shoppers' pending enrollments whose window has ended by `as_of`.
+pub fn Results.settle_all(edit self, shoppers: [Shopper], as_of: Moment) {
+  for shopper in shoppers {
+    for window in @windows.all().under(shopper.id).through((shopper.id, as_of)).keys() {
+      @settle(window, shopper.events)
+    }
+  }
+}
+
+fn Results.settle(edit self, window: (Text, Moment, Text), events: [Event]) {
+  (shopper, _, campaign) = window
+  fixed = @goals.get(campaign) else panic("a goal outlasts its enrollments")
+  var enrolled = @enrollments.get((shopper, campaign)) else panic("a window has an enrollment")
+  enrolled.status = if fixed.is_met(enrolled.enrolled_at, events) {
+    :converted
+  } else {
+    :not_converted
+  }
+
+  @enrollments.put((shopper, campaign), enrolled)
+  @windows.remove(window)
+
+  var tally = @tallies.get(campaign) else panic("an enrollment is counted")
+  tally.add(enrolled.group, :pending, -1)
+  tally.add(enrolled.group, enrolled.status, 1)
   @tallies.put(campaign, tally)
 }

@@ -2,7 +2,8 @@ import json
 import sim
 import time
 import server/scenarios { Reply, anonymous, day, move_clock }
-import ../batch { Shopper }
+import ../batch { Batch, Shopper }
+import ../event { Event }
 import ../scenes {
   batch_of, marketer, outcome_for, save_campaign, sender, shopper, submit, with_server,
 }
@@ -150,5 +151,78 @@ test "a campaign that's removed with nobody enrolled has no results" {
   with_boots(boots, () => {
     expect marketer().delete("/campaigns/boots").status() == 204
     expect results_of().status() == 404
+  })
+}
+
+fn buyer(id: Str, times: [Moment], category: Str = "boots") -> Shopper {
+  attributes: Map<Text, Text> = Map.of_pairs([("category", category)])
+  purchases = times.map(at => Event { id: "{at}", action: "purchase", at, attributes })
+  Shopper { id, opted_out: false, events: with_cart(id).events + purchases }
+}
+
+fn submit_as_of(shoppers: [Shopper], as_of: Moment?) {
+  expect sender().post("/decisions", json.encode(Batch { shoppers, as_of })).status() == 200
+}
+
+test "a window leaves out its start and includes its end, and is settled once" {
+  with_boots(boots, () => {
+    ids: List<Text> = ["ann", "bob", "cy", "di", "ed"]
+    expect submit(ids.map(id => with_cart(id))).int_at("selected") == 5
+    began = enrollment_of("ann").enrolled_at
+    ends = began + day * 7
+    four = [
+      buyer("ann", [began]),
+      buyer("bob", [began + 1s, began + day]),
+      buyer("cy", [ends]),
+      buyer("di", [ends + 1s]),
+    ]
+
+    move_clock(day * 8)
+    submit_as_of(four, ends - 1s)
+    expect counts("contacted") == (5, 0, 0)
+
+    for shoppers in [copy four[..], [buyer("ann", [began + day]), with_cart("bob")]] {
+      submit_as_of(shoppers, each(none, some(ends)))
+      expect ids.map(id => enrollment_of(id).status)
+        == [:not_converted, :converted, :converted, :not_converted, :pending]
+      expect counts("contacted") == (1, 2, 2)
+    }
+  })
+}
+
+test "a shopper is settled though they opted out, and their campaigns are gone or inactive" {
+  with_boots(boots.replace("[]", `[{"contacts":1,"per":{"days":30}}]`), () => {
+    news = boots
+      .replace(`"priority":2`, `"priority":1`)
+      .replace(`"within":{"days":7}`, `"attributes":{"category":"hats"},"within":{"days":2}`)
+    save_campaign("news", news)
+    for id in ["boots", "news"] {
+      expect submit([with_cart("ann"), with_cart("bob")]).text_at("decisions.1.campaign") == id
+      move_clock(day)
+    }
+
+    expect marketer().put("/shoppers/ann/opt-out", "").status() == 204
+    expect marketer().delete("/campaigns/boots").status() == 204
+    save_campaign("news", news.replace("true", "false"))
+    move_clock(day * 5)
+    bought_at = enrollment_of("ann").enrolled_at + day * 2
+    reply = submit([buyer("ann", [bought_at], "hats"), buyer("bob", [bought_at], "boots")])
+    expect reply.text_at("decisions.0.outcome") == "opted_out"
+    expect reply.text_at("decisions.1.outcome") == "no_match"
+    expect counts("contacted", "boots") == (0, 2, 0) and counts("contacted", "news") == (0, 1, 1)
+  })
+}
+
+test "trials, retries and refused batches settle nobody" {
+  with_boots(boots.replace("days", "hours"), () => {
+    ann = batch_of([with_cart("ann")])
+    mailer = sender().with_header("idempotency-key", "monday")
+    first = mailer.post("/decisions", ann)
+    move_clock(8h)
+    expect mailer.post("/decisions", ann).body == first.body
+    expect mailer.post("/decisions", batch_of([with_cart("ann"), with_cart("bob")])).status() == 409
+    expect marketer().post("/campaigns/boots/trial", ann).status() == 200
+    expect counts("contacted") == (1, 0, 0)
+    expect sender().post("/decisions", ann).status() == 200 and counts("contacted") == (0, 0, 1)
   })
 }
