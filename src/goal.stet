@@ -1,5 +1,6 @@
 // What a campaign is meant to get shoppers to do.
 import json { Json }
+import ./enrollment { Status }
 import ./event { Attributes, Event, Name }
 import ./period { Period }
 
@@ -11,7 +12,10 @@ pub fn Goal.is_same_as(self, other: Goal) -> Bool {
     and @within.length() == other.within.length()
 }
 
-pub fn Goal.is_met(self, enrolled_at: Moment, events: [Event]) -> Bool {
-  length = @within.length()
-  events.any(event => 0s < event.at - enrolled_at <= length and event.fits(@action, @attributes))
+// What a history that's complete up to `as_of` makes of a pending enrollment.
+pub fn Goal.status_of(self, enrolled_at: Moment, events: [Event], as_of: Moment) -> Status {
+  ends = enrolled_at + @within.length()
+  if as_of < ends { return :pending }
+  is_met = events.any(event => enrolled_at < event.at <= ends and event.fits(@action, @attributes))
+  if is_met { :converted } else { :not_converted }
 }

@@ -33,9 +33,11 @@ fn main() {
   tokens = access.read_tokens()
   http_config = http.Config { max_body: 65_536, logged_params: ["id"] }
 
-  // A batch is decided however many came before it. Their keys are on disk.
+  // A batch is decided however many came before it. Their keys are on disk, and it may have
+  // to settle all that they enrolled.
   store_options = saved_state.Options {
     max_idempotency_keys_per_caller: system.no_limit,
+    max_change_bytes: system.no_limit,
     idempotency_key_ttl: replies.retry_period,
   }
 

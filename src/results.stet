@@ -9,19 +9,25 @@ import ./goal { Goal }
 import ./holdout { Percent }
 import ./report { Line }
 
+// A campaign gets a number at its first enrollment, which takes less room than its id.
+type Number = Int
+data Comparison { campaign: Text, tally: Tally = Tally {} }
+
+// One shopper's enrollments in a run of campaigns. A batch may settle many for each shopper, and a
+// row for each would take too long to save. One row for them all could grow too large.
+data Page { enrollments: Map<Number, Enrollment> = Map() }
+type PageKey = (Text, Int)
+
+const campaigns_per_page = 128
+
+fn page_key(shopper: Text, number: Number) -> PageKey { (shopper, number / campaigns_per_page) }
+
 pub type Results {
-  // By campaign. A goal may be too large for a row on disk.
-  pub readonly goals: store.Table<Text, Frozen<Goal>> = store.Table(),
-
-  // By shopper and campaign.
-  pub readonly enrollments: store.Table<(Text, Text), Enrollment, store.OnDisk> = store.Table(),
-
-  // The pending enrollments, by shopper, their window's end and campaign. So a batch reads only
-  // those that it settles.
-  windows: store.Table<(Text, Moment, Text), (), store.OnDisk> = store.Table(),
-
-  // The counts of each campaign that has any enrollments, so that showing them reads only one row.
-  tallies: store.Table<Text, Tally> = store.Table(),
+  // By campaign. A goal may be too large for a row on disk, or for a batch to save again.
+  goals: store.Table<Text, Frozen<Goal>> = store.Table(),
+  numbers: store.Table<Text, Number> = store.Table(),
+  comparisons: store.Table<Number, Comparison> = store.Table(),
+  pages: store.Table<PageKey, Page, store.OnDisk> = store.Table(),
 }
 
 pub Results is store.Tables
@@ -33,7 +39,7 @@ pub fn Results.goal_of(self, campaign: Text) -> Goal? {
 }
 
 pub fn Results.set_goal(edit self, campaign: Text, wanted: Goal?) {
-  if @tallies.has(campaign) and @goal_of(campaign) is some(fixed) {
+  if @numbers.has(campaign) and @goal_of(campaign) is some(fixed) {
     if not (wanted is some(other) and other.is_same_as(fixed)) {
       fail error.conflict("Shoppers are enrolled, so the goal can't change.", code: "goal_fixed")
     }
@@ -46,12 +52,18 @@ pub fn Results.set_goal(edit self, campaign: Text, wanted: Goal?) {
 }
 
 pub fn Results.drop_goal_unless_fixed(edit self, campaign: Text) {
-  if not @tallies.has(campaign) { @goals.remove(campaign) }
+  if not @numbers.has(campaign) { @goals.remove(campaign) }
 }
 
 pub fn Results.tally_of(self, campaign: Text) -> Tally? {
   if not @goals.has(campaign) { return none }
-  @tallies.get(campaign) else Tally {}
+  number = @numbers.get(campaign) else return Tally {}
+  @comparison(number).tally
+}
+
+pub fn Results.enrollment_of(self, shopper: Text, campaign: Text) -> Enrollment? {
+  number = try @numbers.get(campaign)
+  (try @pages.get(page_key(shopper, number))).enrollments.get(number)
 }
 
 // Enrolls those whom a batch selected or held out.
@@ -69,40 +81,53 @@ fn group_of(line: Line, retailer_percent: Percent) -> Group {
 }
 
 fn Results.enroll(edit self, shopper: Text, campaign: Text, group: Group, now: Moment) {
-  length = @goals.read(campaign, stored => stored.within.length()) else return
-  if @enrollments.has((shopper, campaign)) { return }
-  @enrollments.insert((shopper, campaign), Enrollment { group, enrolled_at: now, status: :pending })
-  @windows.put((shopper, now + length, campaign), ())
+  if not @goals.has(campaign) { return }
+  number = @numbers.get(campaign) else @begin_comparison(campaign)
+  key = page_key(shopper, number)
+  var page = @pages.get(key) else Page {}
+  if page.enrollments.has(number) { return }
+  page.enrollments[number] = Enrollment { group, enrolled_at: now, status: :pending }
+  @pages.put(key, page)
 
-  var tally = @tallies.get(campaign) else Tally {}
-  tally.add(group, :pending, 1)
-  @tallies.put(campaign, tally)
+  var comparison = @comparison(number)
+  comparison.tally.add(group, :pending, 1)
+  @comparisons.put(number, comparison)
+}
+
+fn Results.begin_comparison(edit self, campaign: Text) -> Number {
+  number = @comparisons.size()
+  @numbers.insert(campaign, number)
+  @comparisons.insert(number, Comparison { campaign })
+  number
+}
+
+fn Results.comparison(self, number: Number) -> Comparison {
+  @comparisons.get(number) else panic("a comparison is never removed")
 }
 
 // Settles each of these shoppers' pending enrollments whose window has ended by `as_of`.
 pub fn Results.settle_all(edit self, shoppers: [Shopper], as_of: Moment) {
   for shopper in shoppers {
-    for window in @windows.all().under(shopper.id).through((shopper.id, as_of)).keys() {
-      @settle(window, shopper.events)
+    for (key, page) in @pages.all().under(shopper.id).to_list() {
+      @settle_page(key, page, shopper.events, as_of)
     }
   }
 }
 
-fn Results.settle(edit self, window: (Text, Moment, Text), events: [Event]) {
-  (shopper, _, campaign) = window
-  fixed = @goals.get(campaign) else panic("a goal outlasts its enrollments")
-  var enrolled = @enrollments.get((shopper, campaign)) else panic("a window has an enrollment")
-  enrolled.status = if fixed.is_met(enrolled.enrolled_at, events) {
-    :converted
-  } else {
-    :not_converted
+fn Results.settle_page(edit self, key: PageKey, page: Page, events: [Event], as_of: Moment) {
+  var settled = copy page
+  for number, enrolled in page.enrollments {
+    if enrolled.status is not :pending { continue }
+    var comparison = @comparison(number)
+    fixed = @goals.get(comparison.campaign) else panic("a goal outlasts its enrollments")
+    status = fixed.status_of(enrolled.enrolled_at, events, as_of)
+    if status is :pending { continue }
+
+    settled.enrollments[number] = Enrollment { ..enrolled, status }
+    comparison.tally.add(enrolled.group, :pending, -1)
+    comparison.tally.add(enrolled.group, status, 1)
+    @comparisons.put(number, comparison)
   }
 
-  @enrollments.put((shopper, campaign), enrolled)
-  @windows.remove(window)
-
-  var tally = @tallies.get(campaign) else panic("an enrollment is counted")
-  tally.add(enrolled.group, :pending, -1)
-  tally.add(enrolled.group, enrolled.status, 1)
-  @tallies.put(campaign, tally)
+  if settled != page { @pages.put(key, settled) }
 }

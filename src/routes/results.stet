@@ -16,5 +16,5 @@ fn show(_: SignedIn<Text>, request: Request, id: Id) -> Tally {
 }
 
 fn show_enrollment(_: SignedIn<Text>, request: Request, id: Id, shopper: Id) -> Enrollment {
-  error.found(database.read(request, state => state.results.enrollments.get((shopper, id))))
+  error.found(database.read(request, state => state.results.enrollment_of(shopper, id)))
 }
