@@ -28,3 +28,13 @@ pub fn Tally.add(edit self, group: Group, status: Status, amount: Int) {
     :retailer_held_out => @retailer_held_out.add(status, amount)
   }
 }
+
+fn Counts.settled(self) -> Int { @converted + @not_converted }
+
+// The retailer's group stays out of this, since they miss every other campaign too.
+pub fn Tally.lift_per_10000(self) -> Int? {
+  (contacted, held_out) = (i128(@contacted.settled()), i128(@held_out.settled()))
+  if contacted == 0 or held_out == 0 { return none }
+  gain = @contacted.converted * held_out - @held_out.converted * contacted
+  Int((10_000 * gain).div_round(contacted * held_out, :half_up) else panic("neither is 0"))
+}

@@ -1,9 +1,10 @@
 import json
 import sim
 import time
-import server/scenarios { Reply, anonymous, day, move_clock }
+import server/scenarios { Reply, anonymous, day, kill, move_clock, start }
 import ../batch { Batch, Shopper }
 import ../event { Event }
+import ../report { Line }
 import ../scenes {
   batch_of, marketer, outcome_for, save_campaign, sender, shopper, submit, with_server,
 }
@@ -224,5 +225,57 @@ test "trials, retries and refused batches settle nobody" {
     expect marketer().post("/campaigns/boots/trial", ann).status() == 200
     expect counts("contacted") == (1, 0, 0)
     expect sender().post("/decisions", ann).status() == 200 and counts("contacted") == (0, 0, 1)
+  })
+}
+
+fn lift() -> Text { results_of().json_at("lift_per_10000") }
+
+test "a full batch is enrolled and settled, and its lift outlasts a crash" {
+  set_time_limit(120s)
+  with_boots(holding_out(10), () => {
+    expect marketer().put("/policy", `{"limits":[],"holdout_percent":5}`).status() == 200
+    carts = List.filled_by(10_000, number => with_cart("s{number}"))
+    expect marketer().post("/campaigns/boots/trial", batch_of(carts)).status() == 200
+    expect all_counts() == nobody and lift() == "null"
+
+    lines = json.decode<List<Line>>(submit(carts).json_at("decisions"))
+    enrolled = all_counts()
+    expect enrolled == [(8_489, 0, 0), (1_002, 0, 0), (509, 0, 0)] and lift() == "null"
+
+    bought_at = enrollment_of("s0").enrolled_at + day
+    later = List.filled_by(10_000, number => {
+      one_in = if lines[number].outcome is :selected { 5 } else { 10 }
+      if number % one_in == 0 { buyer("s{number}", [bought_at]) } else { carts[number] }
+    })
+
+    move_clock(day * 2)
+    expect submit(later).status() == 200 and all_counts() == enrolled
+    move_clock(day * 5)
+    expect submit(later).status() == 200
+    expect all_counts() == [(0, 1_702, 6_787), (0, 105, 897), (0, 49, 460)] and lift() == "957"
+
+    before = results_of().body
+    kill()
+    start([])
+    expect results_of().body == before
+  })
+}
+
+test "there's no lift until both groups have someone settled" {
+  with_boots(holding_out(100), () => {
+    var shoppers = List.filled_by(32, number => with_cart("s{number}"))
+    expect submit(shoppers).int_at("excluded.held_out") == 32
+    save_campaign("boots", boots)
+    move_clock(day)
+    expect outcome_for(with_cart("ann")) == "selected"
+
+    shoppers[0] = buyer("s0", [enrollment_of("s0").enrolled_at + day * 2])
+    shoppers.push(with_cart("ann"))
+    move_clock(day * 6)
+    expect submit(shoppers).status() == 200
+    expect all_counts() == [(1, 0, 0), (0, 1, 31), (0, 0, 0)] and lift() == "null"
+    move_clock(day)
+    expect submit(shoppers).status() == 200
+    expect counts("contacted") == (0, 0, 1) and lift() == "-313"
   })
 }
