@@ -1,3 +1,5 @@
+import ./enrollment { Counts, Tally }
+import ./goal { Goal }
 import ./samples { daily, for_viewers, history, hour }
 
 // The campaign that Ann gets, or else why not, if this happens between the plan and its commit.
@@ -99,4 +101,44 @@ test "an opt-out that arrives during a batch comes before any other reason" {
     state => state.policy.holdout_percent = 100,
     state => state.opt_out("ann", hour(2)),
   ) == "opted_out"
+}
+
+const purchase = Goal { action: "purchase", within: :days(7) }
+
+fn just_ann(words: Str) -> Batch {
+  Batch { shoppers: [Shopper { id: "ann", opted_out: false, events: history(words) }] }
+}
+
+// Searches all of the batches, and only then saves them.
+fn overlap(edit state: State, batches: [Batch], now: Moment) {
+  plans = batches.map(batch => Plan(state, batch, now))
+  for index, batch in batches {
+    _ = commit(edit state, batch, plans[index], "{index}", now, may_search: false)
+  }
+}
+
+test "of two batches that overlap, the first to be saved enrolls or settles a shopper" {
+  var state = State {}
+  state.campaigns.put("boots", for_viewers("boots", 1, holdout_percent: 100).campaign)
+  state.results.set_goal("boots", purchase)
+  (viewed, bought) = (just_ann("view@-1"), just_ann("view@-1 purchase@24"))
+  overlap(edit state, [viewed, viewed], hour(0))
+  expect state.results.tally_of("boots") == Tally { held_out: Counts { pending: 1 } }
+
+  (batches, held_out) = each(
+    ([bought, viewed], Counts { converted: 1 }),
+    ([viewed, bought], Counts { not_converted: 1 }),
+  )
+  overlap(edit state, batches, hour(8 * 24))
+  expect state.results.tally_of("boots") == Tally { held_out }
+}
+
+test "a goal that's added during a batch counts, and the enrollment is dated when it's saved" {
+  var state = State {}
+  state.campaigns.put("boots", for_viewers("boots", 1).campaign)
+  batch = just_ann("view@1")
+  plan = Plan(state, batch, hour(2))
+  state.results.set_goal("boots", purchase)
+  _ = commit(edit state, batch, plan, "batch", hour(3), may_search: false)
+  expect state.results.enrollment_of("ann", "boots")?.enrolled_at == hour(3)
 }

@@ -37,6 +37,8 @@ test "the server won't start if a sender has a marketer's name or token" {
 // Sends requests that work, for the search to vary.
 fn set_up(name: Str) -> Customer {
   save_campaign(name, boots)
+  goal = `"goal":{"action":"purchase","within":{"minutes":1}}`
+  save_campaign("{name}-measured", boots.replace(`"priority":10`, `"priority":11,` + goal))
   expect marketer().post("/campaigns/{name}/trial", batch_of([shopper(name)])).status() == 200
   expect outcome_for(shopper(name)) == "selected"
   Customer { people: [marketer(), sender()] }

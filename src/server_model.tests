@@ -1,12 +1,14 @@
 // Compares the whole server with a model of NOTES.md, which checks what no claim reaches: that the
 // routes hand the proved code the right data and times. The model counts in whole hours.
-import json
+import format
+import json { Json }
 import random
 import server/scenarios { Reply, power_loss, start, wait }
 import ./audience { Step, Wait }
 import ./campaign { Campaign, Policy }
+import ./goal { Goal }
 import ./limits { Limit }
-import ./scenes { batch_of, marketer, save_campaign, sender, shopper, with_server }
+import ./scenes { batch_of, marketer, sender, shopper, with_server }
 
 const shopper_ids: List<Text> = ["an", "ann", "bo"]
 const offer_ids: List<Text> = ["boots", "hats", "sale"]
@@ -21,12 +23,23 @@ data Cap { contacts: Int, days: Int }
 // What a campaign and the policy both have. A holdout group here is everybody or nobody.
 data Terms { caps: List<Cap> = [], holds_out: Bool = false }
 
-data Offer { id: Text, is_active: Bool, priority: Int, action: Text, has_wait: Bool, terms: Terms }
+data Offer {
+  id: Text,
+  is_active: Bool,
+  priority: Int,
+  action: Text,
+  has_wait: Bool,
+  terms: Terms,
+  goal_hours: Int?,
+}
 
-// A shopper who did one thing, at hour 0.
-data Visit { shopper: Text, action: Text, opted_out: Bool }
+data OfferBody is Json { campaign: format.Flat<Campaign>, goal: Goal? }
+
+// A shopper who did one thing, at hour 0, and who orders at some hour. Every goal is an order.
+data Visit { shopper: Text, action: Text, opted_out: Bool, order_hour: Int }
 
 data Touch { shopper: Text, offer: Text, hour: Int }
+data Member { shopper: Text, offer: Text, group: Text, hour: Int, goal_hours: Int, status: Text }
 data Answered { visits: List<Visit>, hour: Int, reply: Text }
 
 data Model {
@@ -35,6 +48,7 @@ data Model {
   offers: Map<Text, Offer> = Map(),
   opt_outs: Set<Text> = Set(),
   touches: List<Touch> = [],
+  members: List<Member> = [],
   answered: List<Answered> = [],  // A batch's key is its position.
 }
 
@@ -70,8 +84,61 @@ fn Model.decision(self, visit: Visit) -> (Text, Text?) {
 }
 
 fn send(visits: [Visit], key: Int) -> Reply {
-  shoppers = visits.map(visit => shopper(visit.shopper, "{visit.action}@0", visit.opted_out))
+  shoppers = visits.map(visit => {
+    shopper(visit.shopper, "{visit.action}@0 order@{visit.order_hour}", visit.opted_out)
+  })
+
   sender().with_header("idempotency-key", "{key}").post("/decisions", batch_of(shoppers))
+}
+
+fn Model.enroll(edit self, who: Text, offer: Text, outcome: Str) {
+  goal_hours = @offers[offer].goal_hours else return
+  if @members.any(member => member.shopper == who and member.offer == offer) { return }
+  group = match outcome {
+    "selected" => "contacted"
+    _ if @policy.holds_out => "retailer_held_out"
+    else => "held_out"
+  }
+
+  @members.push(Member { shopper: who, offer, group, hour: @hour, goal_hours, status: "pending" })
+}
+
+fn Model.settle(edit self, visit: Visit) {
+  for edit member in @members {
+    ends = member.hour + member.goal_hours
+    if member.shopper == visit.shopper and member.status == "pending" and @hour >= ends {
+      member.status = if member.hour < visit.order_hour <= ends {
+        "converted"
+      } else {
+        "not_converted"
+      }
+    }
+  }
+}
+
+fn Model.check_results(self, id: Text) {
+  members = @members.filter(member => member.offer == id)
+  for who in shopper_ids {
+    shown = sender().get("/campaigns/{id}/results/{who}")
+    if members.first_where(member => member.shopper == who) is some(found) {
+      expect shown.text_at("group") == found.group and shown.text_at("status") == found.status
+    } else {
+      expect shown.status() == 404
+    }
+  }
+
+  counts = sender().get("/campaigns/{id}/results")
+  if members.is_empty() and @offers.get(id)?.goal_hours is none {
+    expect counts.status() == 404
+    return
+  }
+
+  for group in ["contacted", "held_out", "retailer_held_out"] {
+    for status in ["pending", "converted", "not_converted"] {
+      expect counts.int_at("{group}.{status}")
+        == members.count(member => member.group == group and member.status == status)
+    }
+  }
 }
 
 fn Model.submit(edit self, visits: [Visit], key: Int) -> Answered {
@@ -80,7 +147,9 @@ fn Model.submit(edit self, visits: [Visit], key: Int) -> Answered {
     (outcome, offer) = @decision(visit)
     expect reply.text_at("decisions.{index}.outcome") == outcome
     if visit.opted_out { @opt_outs.add(visit.shopper) }
+    @settle(visit)
     id = offer else continue
+    @enroll(visit.shopper, id, outcome)
     if outcome == "held_out" {
       expect reply.text_at("decisions.{index}.held_out_of") == id
     } else {
@@ -118,15 +187,22 @@ fn Model.save_policy(edit self, terms: Terms) {
 fn Model.save_offer(edit self, offer: Offer) {
   no_purchase = Wait { action: "purchase", within: :hours(wait_hours) }
   step = Step { action: offer.action, then_no: if offer.has_wait { [no_purchase] } else { [] } }
-  save_campaign(offer.id, json.encode(Campaign {
+  campaign = format.Flat(Campaign {
     active: offer.is_active,
     priority: offer.priority,
     audience: [step],
     limits: offer.terms.limits(),
     holdout_percent: offer.terms.percent(),
-  }))
+  })
 
-  @offers[offer.id] = offer
+  goal = offer.goal_hours.map(hours => Goal { action: "order", within: :hours(hours) })
+  reply = marketer().put("/campaigns/{offer.id}", json.encode(OfferBody { campaign, goal }))
+  if @members.any(member => member.offer == offer.id and member.goal_hours != offer.goal_hours) {
+    expect reply.text_at("error") == "goal_fixed"
+  } else {
+    expect reply.text_at("id") == offer.id
+    @offers[offer.id] = offer
+  }
 }
 
 fn draw(edit rng: random.Rng, texts: [Text]) -> Text { texts[rng.below(texts.size)] }
@@ -145,16 +221,18 @@ fn draw_offer(edit rng: random.Rng, id: Text) -> Offer {
     action: draw(edit rng, actions),
     has_wait: rng.below(3) == 0,
     terms: draw_terms(edit rng),
+    goal_hours: [none, some(5), some(20), some(20), some(20)][rng.below(5)],
   }
 }
 
-fn draw_visits(edit rng: random.Rng) -> List<Visit> {
+fn draw_visits(edit rng: random.Rng, hour: Int) -> List<Visit> {
   var ids = copy shopper_ids
   rng.shuffle(edit ids)
   ids.map(id => Visit {
     shopper: id,
     action: draw(edit rng, actions),
     opted_out: rng.below(20) == 0,
+    order_hour: hour - rng.below(30),
   })
 }
 
@@ -184,7 +262,7 @@ fn Model.take_step(edit self, edit rng: random.Rng) {
       start([])
     }
     11..=13 if not @answered.is_empty() => @retry(rng.below(@answered.size))
-    else => @answered.push(@submit(draw_visits(edit rng), @answered.size))
+    else => @answered.push(@submit(draw_visits(edit rng, @hour), @answered.size))
   }
 }
 
@@ -194,6 +272,7 @@ test "the server agrees with a plain model" (seed: u64) with scenarios {
     var rng = random.new(seed), model = Model {}
     for id in offer_ids { model.save_offer(draw_offer(edit rng, id)) }
     for _ in 0..60 { model.take_step(edit rng) }
+    for id in offer_ids { model.check_results(id) }
     for id in shopper_ids {
       record = sender().get("/shoppers/{id}")
       expect record.int_at("contacts.size") == model.touches.count(touch => touch.shopper == id)

@@ -1,5 +1,6 @@
 import json
 import sim
+import tasks
 import time
 import server/scenarios { Reply, anonymous, day, kill, move_clock, start }
 import ../batch { Batch, Shopper }
@@ -277,5 +278,69 @@ test "there's no lift until both groups have someone settled" {
     move_clock(day)
     expect submit(shoppers).status() == 200
     expect counts("contacted") == (0, 0, 1) and lift() == "-313"
+  })
+}
+
+fn submit_with_key(key: Str, one: Shopper) -> Reply {
+  sender().with_header("idempotency-key", key).post("/decisions", batch_of([one]))
+}
+
+test "whatever fails, a shopper is enrolled once and settled once" {
+  set_time_limit(120s)
+  with_server(() => {
+    save_campaign("boots", boots)
+    is_settling = each(false, true)
+    if is_settling {
+      expect outcome_for(with_cart("ann")) == "selected"
+      move_clock(day * 8)
+    }
+
+    _ = simulate(() => submit_with_key("monday", with_cart("ann")))
+    expect submit_with_key("monday", with_cart("ann")).status() == 200
+    expect counts("contacted") == if is_settling { (0, 0, 1) } else { (1, 0, 0) }
+  })
+}
+
+test "batches and retries that overlap count a shopper once" {
+  with_server(() => {
+    save_campaign("boots", holding_out(100))
+    expect outcome_for(with_cart("ann")) == "held_out"
+    move_clock(day * 8)
+    both = batch_of([with_cart("ann"), with_cart("bob")])
+    keys: List<Text> = ["a", "b", "b"]
+    statuses = simulate(only: [], () => tasks.map(keys, key => {
+      sender().with_header("idempotency-key", key).post("/decisions", both).status()
+    }))
+
+    expect statuses == [200, 200, 200] and counts("held_out") == (1, 0, 1)
+  })
+}
+
+test "a clock that's set back reopens no window, and ends none early" {
+  with_boots(boots, () => {
+    expect outcome_for(with_cart("ann")) == "selected"
+    move_clock(day * 400)
+    expect submit([with_cart("ann"), with_cart("bob")]).status() == 200
+    move_clock(day * -390)
+    bought_at = enrollment_of("ann").enrolled_at + day
+    expect submit([buyer("ann", [bought_at]), buyer("bob", [bought_at])]).status() == 200
+    expect counts("contacted") == (1, 0, 1)
+  })
+}
+
+test "goals change no reply to a batch or a trial" {
+  var replies = List<Text>()
+  shoppers = List.filled_by(20, number => shopper("s{number}", "cart@-1 purchase@{number * 20}"))
+  with_boots(holding_out(50).replace(usual_goal, ""), () => {
+    // The first batch has no goal, the second enrolls, the third settles, and the last does
+    // neither.
+    for _ in 0..4 {
+      trial = marketer().post("/campaigns/boots/trial", batch_of(shoppers))
+      replies.push_unique(trial.body + submit(shoppers).body)
+      save_campaign("boots", holding_out(50))
+      move_clock(day * 8)
+    }
+
+    expect replies.size == 1 and lift() != "null"
   })
 }
