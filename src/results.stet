@@ -107,6 +107,9 @@ fn Results.comparison(self, number: Number) -> Comparison {
 
 // Settles each of these shoppers' pending enrollments whose window has ended by `as_of`.
 pub fn Results.settle_all(edit self, shoppers: [Shopper], as_of: Moment) {
+  // The walks would slow a batch by a tenth, even with no pages to find.
+  if @comparisons.size() == 0 { return }
+
   for shopper in shoppers {
     for (key, page) in @pages.all().under(shopper.id).to_list() {
       @settle_page(key, page, shopper.events, as_of)
