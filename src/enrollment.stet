@@ -33,8 +33,24 @@ fn Counts.settled(self) -> Int { @converted + @not_converted }
 
 // The retailer's group stays out of this, since they miss every other campaign too.
 pub fn Tally.lift_per_10000(self) -> Int? {
+  claim (result is none) == (@contacted.settled() == 0 or @held_out.settled() == 0)
+  claim if result is some(lift) and @contacted.settled() > 0 and @held_out.settled() > 0 {
+    is_rounded(
+      lift,
+      10_000
+        * (@contacted.converted * @held_out.settled() - @held_out.converted * @contacted.settled()),
+      @contacted.settled() * @held_out.settled(),
+    )
+  }
+
   (contacted, held_out) = (i128(@contacted.settled()), i128(@held_out.settled()))
   if contacted == 0 or held_out == 0 { return none }
   gain = @contacted.converted * held_out - @held_out.converted * contacted
   Int((10_000 * gain).div_round(contacted * held_out, :half_up) else panic("neither is 0"))
+}
+
+// `whole` is the nearest to `top / bottom`, and a half goes away from zero.
+spec fn is_rounded(whole: Int, top: Int, bottom: Int) -> Bool {
+  excess = 2 * (whole * bottom - top)
+  if top >= 0 { -bottom < excess <= bottom } else { -bottom <= excess < bottom }
 }
