@@ -166,6 +166,18 @@ pub fn commit(
     state.contacts.count_in(:all) == (old state).contacts.count_in(:all) + result.selected
   }
 
+  claim if (old state).results.is_valid() { state.results.is_valid() }
+  claim if succeeds and (old state).results.is_valid() {
+    state.results.records(
+      old state.results,
+      batch.shoppers,
+      result.decisions,
+      state.policy.holdout_percent,
+      plan.as_of,
+      now,
+    )
+  }
+
   claim identical(state, State {
     ..old state,
     opt_outs: state.opt_outs,
@@ -183,8 +195,9 @@ pub fn commit(
   report = plan.confirm(state, batch, now, may_search)
   save_opt_outs(edit state, batch.shoppers, now)
   save_contacts(edit state.contacts, report.decisions, batch_id, now)
-  state.results.settle_all(batch.shoppers, plan.as_of)
-  state.results.enroll_all(report.decisions, state.policy.holdout_percent, now)
+  state.results.record(
+    batch.shoppers, report.decisions, state.policy.holdout_percent, plan.as_of, now,
+  )
 
   // Each shopper had room for one more contact, and is in the batch only once.
   prove batch.shoppers.all_distinct(shopper => shopper.id)

@@ -1,5 +1,7 @@
 // Campaigns' goals, and who was enrolled to measure them. Goals are kept here and not in their
 // campaigns, since they can outlast them, and no decision may depend on one.
+part proofs/results
+
 import error
 import server/store
 import ./batch { Shopper }
@@ -62,13 +64,48 @@ pub fn Results.tally_of(self, campaign: Text) -> Tally? {
 }
 
 pub fn Results.enrollment_of(self, shopper: Text, campaign: Text) -> Enrollment? {
+  claim result == @enrolled(shopper, campaign)
+
   number = try @numbers.get(campaign)
   (try @pages.get(page_key(shopper, number))).enrollments.get(number)
 }
 
+// Settles a batch's shoppers, and then enrolls them. There's a line for each, in the same order.
+pub fn Results.record(
+  edit self,
+  shoppers: [Shopper],
+  lines: [Line],
+  retailer_percent: Percent,
+  as_of: Moment,
+  now: Moment,
+) {
+  proved require shoppers.all_distinct(shopper => shopper.id) and lines.size == shoppers.size
+  proved require every index, shopper in shoppers { lines[index].shopper == shopper.id }
+
+  claim if (old self).is_valid() { @is_valid() }
+  claim if (old self).is_valid() {
+    @records(old self, shoppers, lines, retailer_percent, as_of, now)
+  }
+
+  @settle_all(shoppers, as_of)
+  @enroll_all(lines, retailer_percent, now)
+}
+
 // Enrolls those whom a batch selected or held out.
-pub fn Results.enroll_all(edit self, lines: [Line], retailer_percent: Percent, now: Moment) {
-  for line in lines {
+fn Results.enroll_all(edit self, lines: [Line], retailer_percent: Percent, now: Moment) {
+  claim identical(@goals, old @goals)
+  claim if (old self).is_valid() { @is_valid() }
+  claim if (old self).is_valid() and lines.all_distinct(line => line.shopper) {
+    @enrolls(old self, lines, retailer_percent, now)
+  }
+
+  for done, line in lines {
+    invariant identical(@goals, old @goals)
+    invariant if (old self).is_valid() { @is_valid() }
+    invariant if (old self).is_valid() and lines.all_distinct(one => one.shopper) {
+      @enrolls(old self, lines[..done], retailer_percent, now)
+    }
+
     campaign = line.campaign else line.held_out_of else continue
     @enroll(line.shopper, campaign, group_of(line, retailer_percent), now)
   }
@@ -81,6 +118,21 @@ fn group_of(line: Line, retailer_percent: Percent) -> Group {
 }
 
 fn Results.enroll(edit self, shopper: Text, campaign: Text, group: Group, now: Moment) {
+  claim identical(@goals, old @goals)
+  claim if (old self).is_valid() { @is_valid() }
+  claim if (old self).is_valid() {
+    every id: Text {
+      every other: Text {
+        was = (old self).enrolled(id, other)
+        if was is none and id == shopper and other == campaign and @goal(campaign) is not none {
+          @enrolled(id, other) == Enrollment { group, enrolled_at: now, status: :pending }
+        } else {
+          @enrolled(id, other) == was
+        }
+      }
+    }
+  }
+
   if not @goals.has(campaign) { return }
   number = @numbers.get(campaign) else @begin_comparison(campaign)
   key = page_key(shopper, number)
@@ -106,20 +158,104 @@ fn Results.comparison(self, number: Number) -> Comparison {
 }
 
 // Settles each of these shoppers' pending enrollments whose window has ended by `as_of`.
-pub fn Results.settle_all(edit self, shoppers: [Shopper], as_of: Moment) {
+fn Results.settle_all(edit self, shoppers: [Shopper], as_of: Moment) {
+  claim identical(@goals, old @goals)
+  claim if (old self).is_valid() { @is_valid() }
+  claim if (old self).is_valid() and shoppers.all_distinct(shopper => shopper.id) {
+    @settles(old self, shoppers, as_of)
+  }
+
   // The walks would slow a batch by a tenth, even with no pages to find.
   if @comparisons.size() == 0 { return }
 
-  for shopper in shoppers {
-    for (key, page) in @pages.all().under(shopper.id).to_list() {
-      @settle_page(key, page, shopper.events, as_of)
+  for done, shopper in shoppers {
+    invariant identical(@goals, old @goals)
+    invariant if (old self).is_valid() { @is_valid() }
+    invariant if (old self).is_valid() and shoppers.all_distinct(one => one.id) {
+      @settles(old self, shoppers[..done], as_of)
     }
+
+    @settle(shopper, as_of)
+  }
+}
+
+fn Results.settle(edit self, shopper: Shopper, as_of: Moment) {
+  claim identical(@goals, old @goals)
+  claim if (old self).is_valid() { @is_valid() }
+  claim if (old self).is_valid() {
+    every id: Text {
+      every campaign: Text {
+        @enrolled(id, campaign)
+          == if id == shopper.id {
+            (old self).settled(shopper, campaign, as_of)
+          } else {
+            (old self).enrolled(id, campaign)
+          }
+      }
+    }
+  }
+
+  rows = @pages.all().under(shopper.id).to_list()
+  for done, (key, page) in rows {
+    invariant identical(@goals, old @goals) and identical(@numbers, old @numbers)
+    invariant if (old self).is_valid() { @is_valid() }
+    invariant every other: PageKey {
+      identical(@pages.row(other), (old self).pages.row(other))
+        or rows[..done].any(row => row.0 == other)
+    }
+
+    invariant if (old self).is_valid() {
+      every row in rows[..done] {
+        @pages.row(row.0) is some(saved)
+          and (old self).settles_page(row.1, saved, shopper.events, as_of)
+      }
+    }
+
+    @settle_page(key, page, shopper.events, as_of)
   }
 }
 
 fn Results.settle_page(edit self, key: PageKey, page: Page, events: [Event], as_of: Moment) {
+  proved require identical(@pages.row(key), some(page))
+
+  claim identical(@goals, old @goals) and identical(@numbers, old @numbers)
+  claim every other: PageKey {
+    other == key or identical(@pages.row(other), (old self).pages.row(other))
+  }
+
+  claim if (old self).is_valid() { @is_valid() }
+  claim if (old self).is_valid() {
+    @pages.row(key) is some(saved) and (old self).settles_page(page, saved, events, as_of)
+  }
+
   var settled = copy page
   for number, enrolled in page.enrollments {
+    invariant identical(self, Results { ..old self, comparisons: @comparisons })
+    invariant every other: Number {
+      @comparisons.row(other)?.campaign == (old self).comparisons.row(other)?.campaign
+    }
+
+    invariant every other: Number {
+      if _rest.has(other) {
+        settled.enrollments.get(other) == page.enrollments.get(other)
+      } else {
+        true
+      }
+    }
+
+    invariant every other: Number {
+      settled.enrollments.has(other) == page.enrollments.has(other)
+    }
+
+    invariant if (old self).is_valid() {
+      every campaign: Text {
+        if @numbers.row(campaign) is some(other) and not _rest.has(other) {
+          settled.enrollments.get(other)
+            == after_history(page.enrollments.get(other), @goal(campaign), events, as_of)
+        }
+      }
+    }
+
     if enrolled.status is not :pending { continue }
     var comparison = @comparison(number)
     fixed = @goals.get(comparison.campaign) else panic("a goal outlasts its enrollments")

@@ -216,8 +216,7 @@ pub spec fn is_kept(
 pub State is saved_state.Stored {
   fn rules(before: State, after: State, edit tx: Tx) {
     // A new table won't compile until it's listed here. Give it a rule, or write `name: _`.
-    State { policy, campaigns, opt_outs, contacts, replies, results: _, has_been_compacted: _ } =
-      after
+    State { policy, campaigns, opt_outs, contacts, replies, results, has_been_compacted: _ } = after
 
     // The limits are counted from these rows.
     only_adds_contacts = contacts.all_old_rows(before.contacts, _ => false)
@@ -258,6 +257,11 @@ pub State is saved_state.Stored {
       replies.preserves(before.replies, tx.now) and replies.saves_for_a_day(before.replies, tx.now),
     )
     proved require kept_replies
+
+    // This is never run either, since it's about rows that the change didn't touch.
+    if not tx.skips_proof {
+      proved require if before.results.is_valid() { results.is_valid() }
+    }
 
     tx.guard_rule(
       "there are at most 1,000 campaigns",

@@ -1,0 +1,145 @@
+// The terms in which the claims about results are stated.
+part of results
+
+pub spec fn Results.goal(self, campaign: Text) -> Goal? {
+  stored = try @goals.row(campaign)
+  stored.value
+}
+
+pub spec fn Results.enrolled(self, shopper: Text, campaign: Text) -> Enrollment? {
+  number = try @numbers.row(campaign)
+  page = try @pages.row((shopper, number / campaigns_per_page))
+  page.enrollments.get(number)
+}
+
+// The tables agree with each other.
+pub spec fn Results.is_valid(self) -> Bool {
+  opaque
+
+  every campaign: Text {
+    if @numbers.row(campaign) is some(number) {
+      @comparisons.row(number)?.campaign == campaign and @goals.row(campaign) is not none
+    }
+  }
+    and every key: PageKey {
+      every number: Number {
+        if @pages.row(key) is some(page) and page.enrollments.has(number) {
+          key.1 == number / campaigns_per_page and @comparisons.row(number) is not none
+        }
+      }
+    }
+}
+
+// A new server starts like this, and so does data from before there were goals.
+pub proof fn new_results_are_valid() { claim Results().is_valid() }
+
+// What a saved batch does. Its shoppers' enrollments are what their histories make of them, and a
+// line adds one where there was none. Nobody else's has changed, and nor has a goal.
+pub spec fn Results.records(
+  self,
+  before: Results,
+  shoppers: [Shopper],
+  lines: [Line],
+  retailer_percent: Percent,
+  as_of: Moment,
+  now: Moment,
+) -> Bool {
+  opaque
+
+  identical(@goals, before.goals)
+    and lines.size == shoppers.size
+    and every index, shopper in shoppers {
+      every campaign: Text {
+        @enrolled(shopper.id, campaign)
+          == (before.settled(shopper, campaign, as_of)
+            else before.fresh(lines[index], campaign, retailer_percent, now))
+      }
+    }
+    and @changes_only(before, shoppers)
+}
+
+spec fn Results.changes_only(self, before: Results, shoppers: [Shopper]) -> Bool {
+  every id: Text {
+    every campaign: Text {
+      @enrolled(id, campaign) == before.enrolled(id, campaign)
+        or any shopper in shoppers { shopper.id == id }
+    }
+  }
+}
+
+// Each line's shopper is enrolled in its campaign, if that has a goal and they weren't already.
+// Nobody else is, and no enrollment has changed.
+spec fn Results.enrolls(
+  self,
+  before: Results,
+  lines: [Line],
+  retailer_percent: Percent,
+  now: Moment,
+) -> Bool {
+  every line in lines {
+    every campaign: Text {
+      @enrolled(line.shopper, campaign)
+        == (before.enrolled(line.shopper, campaign)
+          else before.fresh(line, campaign, retailer_percent, now))
+    }
+  }
+    and every id: Text {
+      every campaign: Text {
+        @enrolled(id, campaign) == before.enrolled(id, campaign)
+          or any line in lines { line.shopper == id }
+      }
+    }
+}
+
+// The enrollment that a line makes in this campaign, if it's the shopper's first.
+spec fn Results.fresh(
+  self,
+  line: Line,
+  campaign: Text,
+  retailer_percent: Percent,
+  now: Moment,
+) -> Enrollment? {
+  if @goal(campaign) is none or (line.campaign else line.held_out_of) != campaign { return none }
+  group: Group = if line.campaign is not none {
+    :contacted
+  } else if holdout.is_member(holdout.retailer_group, retailer_percent, line.shopper) {
+    :retailer_held_out
+  } else {
+    :held_out
+  }
+
+  Enrollment { group, enrolled_at: now, status: :pending }
+}
+
+// Each of these shoppers' enrollments is what their history makes of it, and no other has changed.
+spec fn Results.settles(self, before: Results, shoppers: [Shopper], as_of: Moment) -> Bool {
+  every shopper in shoppers {
+    every campaign: Text {
+      @enrolled(shopper.id, campaign) == before.settled(shopper, campaign, as_of)
+    }
+  } and @changes_only(before, shoppers)
+}
+
+spec fn Results.settled(self, shopper: Shopper, campaign: Text, as_of: Moment) -> Enrollment? {
+  after_history(@enrolled(shopper.id, campaign), @goal(campaign), shopper.events, as_of)
+}
+
+spec fn after_history(
+  was: Enrollment?,
+  fixed: Goal?,
+  events: [Event],
+  as_of: Moment,
+) -> Enrollment? {
+  enrolled = try was
+  if enrolled.status is not :pending { return enrolled }
+  Enrollment { ..enrolled, status: (try fixed).status_of(enrolled.enrolled_at, events, as_of) }
+}
+
+spec fn Results.settles_page(self, was: Page, saved: Page, events: [Event], as_of: Moment) -> Bool {
+  every campaign: Text {
+    if @numbers.row(campaign) is some(number) {
+      saved.enrollments.get(number)
+        == after_history(was.enrollments.get(number), @goal(campaign), events, as_of)
+    }
+  }
+}
