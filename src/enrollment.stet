@@ -21,6 +21,20 @@ fn Counts.add(edit self, status: Status, amount: Int) {
   }
 }
 
+pub spec fn Tally.count(self, group: Group, status: Status) -> Int {
+  counts = match group {
+    :contacted => @contacted
+    :held_out => @held_out
+    :retailer_held_out => @retailer_held_out
+  }
+
+  match status {
+    :pending => counts.pending
+    :converted => counts.converted
+    :not_converted => counts.not_converted
+  }
+}
+
 pub fn Tally.add(edit self, group: Group, status: Status, amount: Int) {
   match group {
     :contacted => @contacted.add(status, amount)

@@ -5,7 +5,7 @@ part proofs/results
 import error
 import server/store
 import ./batch { Shopper }
-import ./enrollment { Enrollment, Group, Tally }
+import ./enrollment { Enrollment, Group, Status, Tally }
 import ./event { Event }
 import ./goal { Goal }
 import ./holdout { Percent }
@@ -58,6 +58,15 @@ pub fn Results.drop_goal_unless_fixed(edit self, campaign: Text) {
 }
 
 pub fn Results.tally_of(self, campaign: Text) -> Tally? {
+  claim (result is none) == (@goal(campaign) is none)
+  claim if @is_valid() and result is some(tally) {
+    every group: Group {
+      every status: Status {
+        tally.count(group, status) == @headcount(campaign, group, status)
+      }
+    }
+  }
+
   if not @goals.has(campaign) { return none }
   number = @numbers.get(campaign) else return Tally {}
   @comparison(number).tally
@@ -252,6 +261,15 @@ fn Results.settle_page(edit self, key: PageKey, page: Page, events: [Event], as_
         if @numbers.row(campaign) is some(other) and not _rest.has(other) {
           settled.enrollments.get(other)
             == after_history(page.enrollments.get(other), @goal(campaign), events, as_of)
+        }
+      }
+    }
+
+    invariant every other: Number {
+      every group: Group {
+        every status: Status {
+          @counted(other, group, status) - (old self).counted(other, group, status)
+            == settled.count(other, group, status) - page.count(other, group, status)
         }
       }
     }

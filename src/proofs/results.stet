@@ -12,6 +12,23 @@ pub spec fn Results.enrolled(self, shopper: Text, campaign: Text) -> Enrollment?
   page.enrollments.get(number)
 }
 
+// How many shoppers are enrolled in the campaign with this group and status. A shopper has just one
+// page on which the campaign can be.
+spec fn Results.headcount(self, campaign: Text, group: Group, status: Status) -> Int {
+  number = @numbers.row(campaign) else return 0
+  @pages.sum(page => page.count(number, group, status))
+}
+
+spec fn Page.count(self, number: Number, group: Group, status: Status) -> Int {
+  enrolled = @enrollments.get(number) else return 0
+  if enrolled.group == group and enrolled.status == status { 1 } else { 0 }
+}
+
+spec fn Results.counted(self, number: Number, group: Group, status: Status) -> Int {
+  comparison = @comparisons.row(number) else return 0
+  comparison.tally.count(group, status)
+}
+
 // The tables agree with each other.
 pub spec fn Results.is_valid(self) -> Bool {
   opaque
@@ -25,6 +42,13 @@ pub spec fn Results.is_valid(self) -> Bool {
       every number: Number {
         if @pages.row(key) is some(page) and page.enrollments.has(number) {
           key.1 == number / campaigns_per_page and @comparisons.row(number) is not none
+        }
+      }
+    }
+    and every number: Number {
+      every group: Group {
+        every status: Status {
+          @counted(number, group, status) == @pages.sum(page => page.count(number, group, status))
         }
       }
     }
