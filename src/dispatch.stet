@@ -166,7 +166,10 @@ pub fn commit(
     state.contacts.count_in(:all) == (old state).contacts.count_in(:all) + result.selected
   }
 
-  claim if (old state).results.is_valid() { state.results.is_valid() }
+  claim if (old state).results.is_valid() {
+    state.results.is_valid() and state.results.preserves(old state.results, now)
+  }
+
   claim if succeeds and (old state).results.is_valid() {
     state.results.records(
       old state.results,

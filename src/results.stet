@@ -91,7 +91,7 @@ pub fn Results.record(
   proved require shoppers.all_distinct(shopper => shopper.id) and lines.size == shoppers.size
   proved require every index, shopper in shoppers { lines[index].shopper == shopper.id }
 
-  claim if (old self).is_valid() { @is_valid() }
+  claim if (old self).is_valid() { @is_valid() and @preserves(old self, now) }
   claim if (old self).is_valid() {
     @records(old self, shoppers, lines, retailer_percent, as_of, now)
   }

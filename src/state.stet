@@ -258,9 +258,10 @@ pub State is saved_state.Stored {
     )
     proved require kept_replies
 
-    // This is never run either, since it's about rows that the change didn't touch.
+    // These are never run either, since they're about rows that the change didn't touch.
     if not tx.skips_proof {
       proved require if before.results.is_valid() { results.is_valid() }
+      proved require if before.results.is_valid() { results.preserves(before.results, tx.now) }
     }
 
     tx.guard_rule(

@@ -54,6 +54,34 @@ pub spec fn Results.is_valid(self) -> Bool {
     }
 }
 
+// Rules 11 and 14, for any change. An enrollment begins as pending, dated now. It's never lost, its
+// goal stays the same, and only a pending status can change.
+pub spec fn Results.preserves(self, before: Results, now: Moment) -> Bool {
+  opaque
+
+  every shopper: Text {
+    every campaign: Text {
+      match (before.enrolled(shopper, campaign), @enrolled(shopper, campaign)) {
+        (none, none) => true
+        (none, some(new)) => new.status is :pending and new.enrolled_at == now
+        (some(_), none) => false
+        (some(was), some(kept)) => kept.group == was.group
+          and kept.enrolled_at == was.enrolled_at
+          and (was.status is :pending or kept.status == was.status)
+          and @keeps_goal(before, campaign)
+      }
+    }
+  }
+}
+
+spec fn Results.keeps_goal(self, before: Results, campaign: Text) -> Bool {
+  before.goal(campaign) is some(was)
+    and @goal(campaign) is some(kept)
+    and kept.action == was.action
+    and kept.attributes == was.attributes
+    and kept.within.length() == was.within.length()
+}
+
 // A new server starts like this, and so does data from before there were goals.
 pub proof fn new_results_are_valid() { claim Results().is_valid() }
 
