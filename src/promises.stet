@@ -196,3 +196,21 @@ pub proof fn held_out_would_have_been_selected(
   claim heading_for(open, shopper, id, Campaign { ..tried, holdout_percent: 0 }, as_of, now)
     == if heading is :held_out { :selected } else { heading }
 }
+
+// Rule 13. What's promised of a batch or a trial is the same, whatever the goals and enrollments.
+pub proof fn goals_change_no_decision(
+  line: Line,
+  state: State,
+  other: State,
+  shopper: Shopper,
+  id: Text,
+  tried: Campaign,
+  as_of: Moment,
+  now: Moment,
+) {
+  require identical(other, State { ..state, results: other.results })
+
+  claim is_right(line, other, shopper, as_of, now) == is_right(line, state, shopper, as_of, now)
+  claim heading_for(other, shopper, id, tried, as_of, now)
+    == heading_for(state, shopper, id, tried, as_of, now)
+}
