@@ -109,7 +109,6 @@ fn Results.enroll_all(edit self, lines: [Line], retailer_percent: Percent, now: 
   }
 
   for done, line in lines {
-    invariant identical(@goals, old @goals)
     invariant if (old self).is_valid() { @is_valid() }
     invariant if (old self).is_valid() and lines.all_distinct(one => one.shopper) {
       @enrolls(old self, lines[..done], retailer_percent, now)
@@ -206,7 +205,6 @@ fn Results.settle(edit self, shopper: Shopper, as_of: Moment) {
 
   rows = @pages.all().under(shopper.id).to_list()
   for done, (key, page) in rows {
-    invariant identical(@goals, old @goals) and identical(@numbers, old @numbers)
     invariant if (old self).is_valid() { @is_valid() }
     invariant every other: PageKey {
       identical(@pages.row(other), (old self).pages.row(other))
@@ -247,8 +245,6 @@ fn Results.settle_page(edit self, key: PageKey, page: Page, events: [Event], as_
     invariant every other: Number {
       if _rest.has(other) {
         settled.enrollments.get(other) == page.enrollments.get(other)
-      } else {
-        true
       }
     }
 

@@ -131,6 +131,7 @@ proof fn heading_is_right(
       == promises.has_room(state, shopper.id, entry.id, entry.campaign.value, now)
   }
 
+  // The lineup has every rival, so passing over those that rank higher is the same as being best.
   prove every (other, stored) in state.campaigns.entries() {
     if stored.active {
       any entry in lineup.entries { entry.id == other and identical(entry.campaign, stored) }
