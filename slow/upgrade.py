@@ -1,5 +1,6 @@
 #!/usr/bin/env python3
-"""Data from the last version that kept a reply in one row still opens, and slows no batch."""
+"""Data from the last version that kept a reply in one row still opens, slows no batch, and can
+take goals."""
 import os
 import pathlib
 import subprocess
@@ -9,7 +10,7 @@ import tempfile
 PROJECT = pathlib.Path(__file__).resolve().parent.parent
 sys.path.append(str(PROJECT / "test"))
 from service import MAX_SHOPPERS, SENDER, about_as_long_as, call, left_cart, server, store_boots
-from service import timed_call
+from service import MARKETER, encode, timed_call
 
 OLD_VERSION = "35cb8f7"
 
@@ -39,3 +40,11 @@ with tempfile.TemporaryDirectory() as folder:
         report, seconds = send(2, "second")
         assert report["selected"] == 9_999 and report["excluded"]["opted_out"] == 1
         assert seconds <= longest, f"a batch took {seconds:.1f} s, over {longest:.1f}"
+
+        boots = call(MARKETER, "GET", "/campaigns/boots")
+        assert "goal" not in boots
+        goal = dict(action="purchase", within={"days": 7})
+        call(MARKETER, "PUT", "/campaigns/boots", encode(boots | dict(goal=goal)))
+        send(3, "third")
+        assert call(SENDER, "GET", "/campaigns/boots/results")["contacted"]["pending"] == 10_000
+        call(SENDER, "GET", "/campaigns/boots/results/b1-0", status=404)

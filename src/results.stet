@@ -20,6 +20,7 @@ data Comparison { campaign: Text, tally: Tally = Tally {} }
 data Page { enrollments: Map<Number, Enrollment> = Map() }
 type PageKey = (Text, Int)
 
+// Saved pages are found by this, so it can't change.
 const campaigns_per_page = 128
 
 fn page_key(shopper: Text, number: Number) -> PageKey { (shopper, number / campaigns_per_page) }
