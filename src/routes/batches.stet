@@ -56,8 +56,8 @@ fn decide_once(sender: Sender, request: Request, batch: Batch, id: ReplyId?) -> 
   plan = database.read(request, state => plan_unless_owed(state, batch, id, now))
   if save(sender, request, batch, id, plan, may_search: false) is some(reply) { return reply }
 
-  // The data has overtaken the plan. Revising it outside the change keeps no opt-out waiting. The
-  // second try searches if it has to, so that a batch can't be overtaken for ever.
+  // The data has usually overtaken the plan. Revising it outside the change keeps no opt-out
+  // waiting. The second try searches if it has to, so that a batch can't be overtaken for ever.
   semaphore.with_permit(Revisions, () => {
     later = Clock.now()
     revised = database.read(request, state => plan.map(made => made.revised(state, batch, later)))
@@ -67,8 +67,8 @@ fn decide_once(sender: Sender, request: Request, batch: Batch, id: ReplyId?) -> 
   }
 }
 
-// Saves the batch, or gives a retry its first reply. Returns none if it would have to search, and
-// may not.
+// Saves the batch, or gives a retry its first reply. Unless it may search, it returns none if it
+// would have to, or if it lost a read.
 fn save(
   sender: Sender,
   request: Request,
@@ -93,12 +93,19 @@ fn save(
     tx.mark_response_secret()
     http.json(200, body)
   }) catch e {
-    if e.client_code() == "put_off" { return none }
+    if e.client_code() == "put_off" or (is_lost_read(e) and not may_search) { return none }
     if e.client_code() != "already_done" { fail e }
     kept = id else panic("a retry has a key")
     body = database.read(request, state => state.replies.get(kept)) else fail e
     http.json(200, body).as_repeat()
   }
+}
+
+// After a large merge of its files, the store drops the old ones from under a change that goes a
+// second without reading. That's worth another try, unlike a change that took too long, and only
+// the reason tells them apart.
+fn is_lost_read(e: error.Error) -> Bool {
+  e.had_no_effect() and "{e.reason}".starts_with("saved rows weren't read in time")
 }
 
 // Failing with this ends a write, and leaves the request free to make another.

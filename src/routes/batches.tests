@@ -1,7 +1,10 @@
 import sim
+import system
 import tasks
 import time
+import server/saved_state_disk
 import server/scenarios { Reply, count_files_containing, day, kill, move_clock, start, wait }
+import server/store
 import ../scenes {
   batch_of, boots, left_cart, marketer, outcome_for, save_campaign, second_sender, sender, shopper,
   submit, with_server,
@@ -272,4 +275,22 @@ test "a full disk refuses a new batch, but not a retry or an opt-out" with scena
     expect submit_with_key().body == first.body
     expect marketer().put("/shoppers/bo/opt-out", "").status() == 204
   })
+}
+
+// This would fail if the store reworded its error. No scene can lose a read in just one change.
+test "a read that the store gave up on is told from a change that took too long"
+    with Fs, Disk, FileInfo, FileControl = system.FakeDisk.new() {
+  var opened = saved_state_disk.open_in(database, "data")
+  opened.fail_reads("ann")
+  with saved_state.Store = edit opened {
+    var failures = List<error.Error>()
+    key: state.ContactKey = ("ann", Moment.epoch(), "batch")
+    _ = store.read_state(database.state(), state => state.contacts.has(key)) catch e {
+      failures.push(e)
+    }
+
+    expect failures.size == 1 and is_lost_read(failures[0])
+  }
+
+  expect not is_lost_read(error.unavailable("it took too long, so it wasn't saved"))
 }
