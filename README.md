@@ -3,6 +3,7 @@
 An HTTP service that picks at most one campaign for each shopper. Marketers store audiences, such as
 "viewed boots twice, then filled a cart, and bought nothing within three days". The campaign system
 submits shoppers' histories, and campaigns compete by priority, contact limits and holdout groups.
+A campaign with a goal shows what it gained over those who were held out.
 
 ## Running it
 
@@ -54,7 +55,9 @@ and a retry is decided as a new batch, within the limits.
 | `PUT /policy` | marketer | Sets the `limits` and `holdout_percent` that span all campaigns. At first there are none |
 | `GET /campaigns`, `/campaigns/:id`, `/policy` | either | Shows them |
 | `POST /campaigns/:id/trial` | either | Counts what would become of a batch, and saves nothing |
-| `POST /decisions` | sender | Decides a batch, and saves its contacts and opt-outs |
+| `POST /decisions` | sender | Decides a batch, saves its contacts and opt-outs, and enrolls and settles its shoppers |
+| `GET /campaigns/:id/results` | either | Counts those enrolled, and gives the lift |
+| `GET /campaigns/:id/results/:shopper` | either | Shows a shopper's `group`, `enrolled_at` and `status` |
 | `GET /shoppers/:id` | either | Shows a shopper's opt-out and contacts |
 | `PUT /shoppers/:id/opt-out` | either | Opts a shopper out |
 | `DELETE /shoppers/:id/opt-out` | sender | Lifts an opt-out |
@@ -63,8 +66,9 @@ and a retry is decided as a new batch, within the limits.
 A list comes in pages: pass its `next` as `?from=`. An error has `error` and `message`, and `field`
 if one is at fault.
 
-**A campaign** needs all five fields above. The highest `priority` wins. Its `limits` count its own
-contacts, and the policy's count every campaign's. A period is in `minutes`, `hours` or `days`.
+**A campaign** needs all five fields above, and may have a `goal`. The highest `priority` wins. Its
+`limits` count its own contacts, and the policy's count every campaign's. A period is in `minutes`,
+`hours` or `days`.
 To edit one, GET it, change a field and PUT it back. The body's `id` is optional, and has to be exactly
 the one in the path.
 
@@ -92,6 +96,37 @@ a history that lacks the purchase.
 `opted_out`, as `removed` by one of the `conditions`, or as `contact_limit`, `outranked`, `held_out`
 or `selected`. A condition's `waiting` is how many of its removed are still in an unbroken wait.
 
+## Results
+
+**A goal** is written like a wait, as in `"goal": {"action": "purchase", "within": {"days": 7}}`. The
+first saved batch that selects a shopper for the campaign, or holds them out of it, then enrolls them,
+by the server's clock. Their group is `contacted` if they're selected, `retailer_held_out` if they're in
+the retailer's holdout group, and otherwise `held_out`.
+
+**An enrollment is `pending`** until its window ends, `within` after its date, and a batch that has the
+shopper is saved with an `as_of` at or after that end. They're then `converted` if that batch's history
+has an event that fits the goal in the window, and otherwise `not_converted`. That's final, and happens
+even if they've opted out, or the campaign is inactive or removed.
+
+    {"contacted": {"pending": 0, "converted": 1702, "not_converted": 6787},
+     "held_out": {"pending": 0, "converted": 105, "not_converted": 897},
+     "retailer_held_out": {"pending": 0, "converted": 49, "not_converted": 460},
+     "lift_per_10000": 957}
+
+**The lift** is the share of the settled `contacted` who converted, minus that of the settled `held_out`,
+times 10,000. It's null until both have someone settled. The retailer's group stays out of it, since
+they miss every other campaign too. An id with neither a goal nor enrollments gets 404.
+
+The comparison has three limits:
+- **Senders must submit enrolled shoppers again,** with histories that cover the window. A shopper who
+  isn't submitted stays `pending`, and one whose history lacks the purchase is `not_converted` for good.
+- **Someone who's held out stays `held_out`,** even if they're contacted after a holdout is lowered. That
+  weakens the comparison.
+- **A fresh comparison takes a new campaign id.** Enrollments outlast edits and removal. Once anyone is
+  enrolled, a PUT with another goal, or none, gets 409 `goal_fixed` and stores nothing.
+
+## Sizes and times
+
 **Sizes.** A batch has up to 10,000 shoppers and 16 MiB. There can be 1,000 campaigns of 64 KiB, each
 with 10 limits and 20 steps, and 10 waits to a step. A batch may use up to 1 GiB of memory. There's no
 limit on the number of batches or keys, but each kept reply takes disk space until 25 hours are up.
@@ -106,21 +141,30 @@ GET adds a campaign's `id` and defaults, and they count toward the 64 KiB when i
 | 16 MB against 1,000 campaigns like the one above | 1 to 3 s |
 | Shoppers who each have 200 contacts within the longest limit's period | 2 to 3 s |
 | Shoppers at a limit of 100 contacts, who each match 1,000 campaigns, in a holdout group or not | 5 to 10 s |
+| 100 batches that enroll a million shoppers, and 100 that settle them | Up to 0.7 s |
+| Shoppers who are each enrolled for the 300th time | 2 to 3 s |
+| Shoppers who each have 300 enrollments to settle at once | 4 to 5 s |
 
 In the runs of 500, the server used up to 200 MB of memory and 1 GB of disk, and no opt-out waited
 more than half a second. The first start on data from an earlier version compacts it, at about a
-second for each million contacts.
+second for each million contacts. An earlier version can't open this one's data, so back up first.
+Results take under a millisecond, for ten enrolled or a million.
 
 **A batch that takes too long** gets 503 and saves nothing, so split it. It has a minute in all. Other
 writes wait for its last step, which gets only 10 seconds if any are waiting. That step reads the
-shoppers' contacts again and saves the new ones.
+shoppers' contacts again, saves the new ones, and enrolls and settles. If the store gives up on a read
+during that step, as it rarely does while merging its files, the step gets one more try.
 
 **Rule 8 has a ceiling.** There's no index by campaign, so a batch reads all of its shoppers' contacts
 within the longest limit of the policy or of any active campaign. One "once ever" limit, such as 1 in
 100,000 days, has every contact read, whichever campaign made it. We estimate that full batches begin to
 get 503 at 1,000 to 2,000 such contacts a shopper, or from about 600 if they're at a limit and each
 match 1,000 campaigns. Those figures aren't measured. They assume that the time grows in proportion
-from the table's last two rows, which were measured at 200 and 100 contacts.
+from the table's rows for 200 and 100 contacts.
+
+A batch also reads every enrollment that its shoppers have ever had. In proportion from the rows for 300,
+we estimate that full batches begin to get 503 at about 1,200 a shopper, or if each has about 600 to
+settle at once. A shopper gains at most one in a batch, and one for each campaign id.
 
 If a marketer's change, another batch, a lapsed limit or a lifted opt-out overtakes a batch's decisions,
 those shoppers are searched again. Such batches take turns, and other writes don't wait for that search.
@@ -145,18 +189,30 @@ The rules are numbered as in NOTES.md. Proofs are about calls that return, and t
   the number submitted (7).
 - The batch's opt-outs are saved, with one contact for each selection. No other opt-out or contact
   changes, and nor does a campaign or the policy.
+- It enrolls just those whom it selects for, or holds out of, a campaign with a goal, unless they're
+  enrolled in it already. Each is in the right group (11).
+- It settles just those pending enrollments of its shoppers whose windows have ended by `as_of`. Each is
+  `converted` exactly when the history has an event in the window that fits the goal (12).
 - Its first search is skipped if its key has a reply that's under a day old (9).
 
 **Proved of a trial:** each shopper is counted once, by those same terms, as `opted_out`, `removed`,
 `contact_limit`, `outranked`, `held_out` or `selected`. If every holdout were 0%, the `held_out` would
 be `selected`, and nobody else would move (10).
 
+**Proved of results:** the lift follows from the counts, rounded just once, with halves away from zero.
+All that's proved above about decisions and a trial's counts is the same, whatever the goals and
+enrollments are (13).
+
 **Proved of every route and job,** including any that's added later (`State.rules` in src/state.stet):
 - No contact is saved for someone who opted out or is held out, and none is changed or removed.
 - A new contact is dated now, and overfills no period of the limits that are then in force.
 - A kept reply isn't changed or removed for a day, by the server's clock (9).
+- Each of a campaign's counts is the number of shoppers who are enrolled with that group and status (11).
+- An enrollment begins as `pending`, dated now, and is never removed. Its group, its date and a settled
+  status never change, and nor does its campaign's goal (11 and 14).
 
-Those are also checked on every write, apart from the one about dates and limits.
+The first and the third are also checked on every write. The proofs about enrollments start from a server
+that has none, as a new or an upgraded one does.
 
 **Only checked at run time:** only the campaign system lifts an opt-out, there are at most 1,000
 campaigns, and a batch repeats no shopper, nor an event's id in one history.
@@ -172,15 +228,20 @@ campaigns, and a batch repeats no shopper, nor an event's id in one history.
   trial. That the reply shows the latest match, though the search is proved to find it.
 - That a reply is kept in the first place, under the request's key, that a retry gets it back whole, and
   that it's erased (9).
+- That a PUT stores the goal that it was given, and gets `goal_fixed` only if someone is enrolled.
+- That trials, retries and refused batches enroll and settle nobody, and that a batch settles by its own
+  `as_of`. That goals change no other part of a reply (13).
 - The routes' JSON, roles and refusals, and that a batch is decided in time (8).
+
+The second try after a lost read was checked by hand. Only telling that failure from others is tested.
 
 **The tests** have examples, and also:
 - Compare the search with a model that tries every choice of events (src/audience_model.tests).
-- Compare the whole server with a plain model, over random edits, opt-outs, batches, retries and power
-  failures (src/server_model.tests).
+- Compare the whole server with a plain model, over random edits, goals, opt-outs, batches, retries and
+  power failures (src/server_model.tests).
 - Simulate batches that overlap, crashes, disk failures and a clock that's set back.
 - Send the built program the largest batches (test/largest.py), and check that a full batch is decided
   about as quickly whatever came before it (test/night.py and test/any_night.py).
 - Check that an opt-out doesn't wait for a crowd of batches to be searched again (test/crowd.py).
-- Try data from an earlier version, and a day of 110,000 keys. These scripts are in slow/, and are run
-  by hand, as in `PROGRAM=$PWD/tmp/main PORT=8090 slow/upgrade.py`.
+- Try data from an earlier version, a day of 110,000 keys, and a million enrollments. These scripts are
+  in slow/, and are run by hand, as in `PROGRAM=$PWD/tmp/main PORT=8090 slow/upgrade.py`.
