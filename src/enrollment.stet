@@ -47,13 +47,14 @@ fn Counts.settled(self) -> Int { @converted + @not_converted }
 
 // The retailer's group stays out of this, since they miss every other campaign too.
 pub fn Tally.lift_per_10000(self) -> Int? {
-  claim (result is none) == (@contacted.settled() == 0 or @held_out.settled() == 0)
-  claim if result is some(lift) and @contacted.settled() > 0 and @held_out.settled() > 0 {
+  spec reached = @contacted.converted + @contacted.not_converted
+  spec spared = @held_out.converted + @held_out.not_converted
+  claim (result is none) == (reached == 0 or spared == 0)
+  claim if result is some(lift) and reached > 0 and spared > 0 {
     is_rounded(
       lift,
-      10_000
-        * (@contacted.converted * @held_out.settled() - @held_out.converted * @contacted.settled()),
-      @contacted.settled() * @held_out.settled(),
+      10_000 * (@contacted.converted * spared - @held_out.converted * reached),
+      reached * spared,
     )
   }
 
