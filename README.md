@@ -240,8 +240,9 @@ The second try after a lost read was checked by hand. Only telling that failure 
 - Compare the whole server with a plain model, over random edits, goals, opt-outs, batches, retries and
   power failures (src/server_model.tests).
 - Simulate batches that overlap, crashes, disk failures and a clock that's set back.
-- Send the built program the largest batches (test/largest.py), and check that a full batch is decided
-  about as quickly whatever came before it (test/night.py and test/any_night.py).
+- Send the built program the largest batches and goals (test/largest.py and test/largest_goals.py).
+- Check that a full batch is decided about as quickly whatever came before it (test/night.py and
+  test/any_night.py).
 - Check that an opt-out doesn't wait for a crowd of batches to be searched again (test/crowd.py).
 - Try data from an earlier version, a day of 110,000 keys, and a million enrollments. These scripts are
   in slow/, and are run by hand, as in `PROGRAM=$PWD/tmp/main PORT=8090 slow/upgrade.py`.

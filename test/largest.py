@@ -73,27 +73,8 @@ def slowest_to_read():
         assert call(SENDER, "POST", "/decisions", batch, key="wordy")["submitted"] == 1
 
 
-def largest_goals():
-    """One batch fixes the goals of all the campaigns, which are as large as they can be."""
-    goal = dict(action="purchase", attributes={"note": "x" * 65_200}, within={"days": 100_000})
-    shoppers = [shopper(n) | dict(id=f"new{n}", opted_out=False) for n in range(MAX_SHOPPERS)]
-    with server():
-        for number in range(MAX_CAMPAIGNS):
-            body = encode(campaign(f"c{number}") | dict(goal=goal))
-            call(MARKETER, "PUT", f"/campaigns/c{number}", body)
-        for key in ("enrolled", "enrolled-again"):
-            call(SENDER, "POST", "/decisions", encode({"shoppers": shoppers}), key=key)
-
-    with server():
-        assert call(MARKETER, "GET", "/campaigns")["campaigns"][-1]["goal"] == goal
-        for number in range(MAX_CAMPAIGNS):
-            results = call(MARKETER, "GET", f"/campaigns/c{number}/results")
-            assert results["contacted"]["pending"] + results["held_out"]["pending"] == 10
-
-
 if __name__ == "__main__":
     most_shoppers_and_campaigns()
     longest_history_and_audience()
     most_attributes()
     slowest_to_read()
-    largest_goals()
