@@ -1,10 +1,15 @@
 # Notes
 
 ## Open questions
-None.
+- Should a marketer be able to bring an opt-out's end forward? The ticket on breaks lets either role set
+  the end "sooner or later", but an end a second from now would lift any opt-out, against rule 15. So for
+  now a marketer's `until` gets 403 if the opt-out has a later end, or has none.
+- Should the sender's `until` give an end to an opt-out that had none? For now it does, since the sender
+  may lift that opt-out anyway. So a sender mustn't send a break for someone who has since left for good.
 
 ## Rules that must always hold
-1. A shopper who opted out is never selected.
+1. A shopper who opted out is never selected, until that's lifted or their break is over. That holds
+   even if a batch was under way when it began, or the server restarts.
 2. Nobody in the retailer's holdout group gets any campaign, and nobody in a campaign's group gets that
    campaign.
 3. "Didn't happen" stays unmet until its waiting period has ended.
@@ -24,6 +29,7 @@ None.
 12. Nobody is settled before their window has ended, and only an event in that window converts them.
 13. Goals change no decision, and no reply to a batch or a trial.
 14. Once anyone is enrolled in a campaign, its id's goal is fixed.
+15. Only the campaign system lifts an opt-out, or makes it end sooner.
 
 ## Other rules
 - The first campaign by priority that a shopper matches, and that has room, settles it. If they're in its
@@ -35,6 +41,11 @@ None.
 - A purchase after the waiting period doesn't spoil a match. A `within` on the first step keeps old
   matches out.
 - `"opted_out": false` lifts no opt-out. That takes a request of its own.
+- A break is an opt-out with an end, `until`, which has to be later than now. It's over at that very
+  moment, by the server's clock and not `as_of`. If the clock is set back before its end, it holds again.
+- An opt-out with no `until`, or `"opted_out": true` in a batch, is for good, even during a break.
+- Opting out again keeps `opted_out_since`, unless the earlier break was over.
+- A bad `until` gets its 400 before a marketer's 403. Neither stores anything.
 - A batch is decided by the campaigns, opt-outs, limits and contacts as they stand when it's saved.
 - A selection counts as a contact at once, whatever is delivered. Being held out isn't a contact.
 - Contacts are never deleted.
