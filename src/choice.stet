@@ -172,7 +172,7 @@ pub fn decide(lineup: Lineup, candidate: Candidate) -> Draft {
 }
 
 // Brings an earlier decision from this lineup up to date, or returns none if that takes a search:
-// the shopper's opt-out has been lifted, or a limit that mattered has been reached or has lapsed.
+// the shopper's opt-out is over, or a limit that mattered has been reached or has lapsed.
 pub fn confirm(earlier: Draft, lineup: Lineup, candidate: Candidate) -> Decision? {
   claim if result is some(:selected(rank, _)) {
     rank < lineup.entries.size and candidate.may_be_sent(lineup.policy, lineup.entries[rank])

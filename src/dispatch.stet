@@ -191,7 +191,7 @@ pub fn commit(
   claim keeps_limits(old state.contacts, state, now)
   claim if succeeds {
     every line in result.decisions {
-      line.campaign is none or state.opt_outs.row(line.shopper) is none
+      line.campaign is none or not state.is_opted_out(line.shopper, now)
     }
   }
 
@@ -208,11 +208,12 @@ pub fn commit(
   report
 }
 
-// Each of these shoppers who opted out has an opt-out, and nothing else has changed.
+// Each of these shoppers who opted out has an opt-out with no end, and nothing else has changed.
 spec fn adds_opt_outs(before: OptOuts, after: OptOuts, shoppers: [Shopper], now: Moment) -> Bool {
   every id: Text {
     if any shopper in shoppers { shopper.id == id and shopper.opted_out } {
-      after.row(id) == (before.row(id) else OptOut { since: now })
+      since = if before.row(id) is some(saved) and saved.holds_at(now) { saved.since } else { now }
+      after.row(id) == OptOut { since, until: none }
     } else {
       after.row(id) == before.row(id)
     }

@@ -96,6 +96,16 @@ test "an opt-out that's lifted during a batch no longer counts" {
     == "high"
 }
 
+test "a break that begins during a batch counts" {
+  expect after(state => state.opt_out("ann", hour(2), until: hour(7 * 24))) == "opted_out"
+}
+
+test "a break has to be over when the batch is saved, and needn't be when it's searched" {
+  expect outcome(state => state.opt_out("ann", hour(0), until: hour(3)), _ => {}) == "high"
+  expect outcome(state => state.opt_out("ann", hour(0), until: hour(3) + 1us), _ => {})
+    == "opted_out"
+}
+
 test "an opt-out that arrives during a batch comes before any other reason" {
   expect outcome(
     state => state.policy.holdout_percent = 100,

@@ -16,7 +16,7 @@ pub spec fn is_allowed(line: Line, state: State, shopper: Shopper, now: Moment) 
 }
 
 pub spec fn may_contact(state: State, shopper: Shopper, id: Text, now: Moment) -> Bool {
-  not has_opted_out(state, shopper)
+  not has_opted_out(state, shopper, now)
     and state.campaigns.row(id) is some(chosen)
     and chosen.active
     and not is_held_out(state, shopper.id, id, chosen.value)
@@ -35,7 +35,7 @@ pub spec fn is_right(
   opaque
 
   if line.shopper != shopper.id or not is_consistent(line) { return false }
-  if has_opted_out(state, shopper) { return line.outcome is :opted_out }
+  if has_opted_out(state, shopper, now) { return line.outcome is :opted_out }
   match line.outcome {
     :selected => line.campaign is some(id)
       and state.campaigns.row(id) is some(chosen)
@@ -68,7 +68,7 @@ pub spec fn heading_for(
 ) -> Heading {
   opaque
 
-  if has_opted_out(state, shopper) { return :opted_out }
+  if has_opted_out(state, shopper, now) { return :opted_out }
   if not audience.has_match(tried.audience, shopper.events, as_of) { return :removed }
   if not has_room(state, shopper.id, id, tried, now) { return :contact_limit }
   if not is_best(state, shopper, id, tried, as_of, now) { return :outranked }
@@ -80,8 +80,10 @@ spec fn is_consistent(line: Line) -> Bool {
     and (line.outcome is :held_out or line.held_out_of is none)
 }
 
-spec fn has_opted_out(state: State, shopper: Shopper) -> Bool {
-  shopper.opted_out or state.opt_outs.row(shopper.id) is not none
+spec fn has_opted_out(state: State, shopper: Shopper, now: Moment) -> Bool {
+  if shopper.opted_out { return true }
+  saved = state.opt_outs.row(shopper.id) else return false
+  not (saved.until is some(end) and end <= now)
 }
 
 spec fn is_held_out(state: State, shopper: Text, id: Text, campaign: Campaign) -> Bool {

@@ -14,7 +14,11 @@ import ./period { Period }
 import ./replies { Replies }
 import ./results { Results }
 
-pub data OptOut { since: Moment }
+// A break is an opt-out that has an end. Its row stays after that, so no job has to be on time.
+pub data OptOut { since: Moment, until: Moment? = none }
+
+pub fn OptOut.holds_at(self, now: Moment) -> Bool { now < (@until else return true) }
+
 pub data Sent { campaign: Text }
 
 pub type OptOuts = store.Table<Text, OptOut>
@@ -97,7 +101,7 @@ pub spec fn State.has_candidate(
 ) -> Bool {
   candidate.id == shopper.id
     and identical(candidate.events, shopper.events[..])
-    and candidate.opted_out == (shopper.opted_out or @opt_outs.row(shopper.id) is not none)
+    and candidate.opted_out == (shopper.opted_out or @is_opted_out(shopper.id, candidate.now))
     and every period: Period {
       every only: Text? {
         if period.length() <= lineup.longest_limit {
@@ -141,7 +145,7 @@ pub fn State.candidate(
 
   Candidate {
     id: shopper.id,
-    opted_out: shopper.opted_out or @opt_outs.has(shopper.id),
+    opted_out: shopper.opted_out or @is_opted_out(shopper.id, now),
     events: shopper.events,
     contacts: rows.map((((_, at, _), sent)) => Contact { campaign: sent.campaign, at }),
     as_of,
@@ -172,9 +176,21 @@ fn State.contacts_since(self, shopper: Text, since: Moment) -> List<(ContactKey,
   rows
 }
 
-// Opting out again keeps the first date.
-pub fn State.opt_out(edit self, shopper: Text, now: Moment) {
-  if not @opt_outs.has(shopper) { @opt_outs.insert(shopper, OptOut { since: now }) }
+// The shopper's opt-out, unless it's a break that's over.
+pub fn State.opt_out_at(self, shopper: Text, now: Moment) -> OptOut? {
+  saved = try @opt_outs.get(shopper)
+  if saved.holds_at(now) { saved } else { none }
+}
+
+pub fn State.is_opted_out(self, shopper: Text, now: Moment) -> Bool {
+  @opt_out_at(shopper, now) is not none
+}
+
+// With no end it's for good, even during a break. Opting out again keeps the first date.
+pub fn State.opt_out(edit self, shopper: Text, now: Moment, until: Moment? = none) {
+  current = @opt_out_at(shopper, now)
+  wanted = OptOut { since: current?.since else now, until }
+  if current != wanted { @opt_outs.put(shopper, wanted) }
 }
 
 // Each new contact is dated now, and breaks none of the policy's limits or its campaign's.
@@ -224,7 +240,7 @@ pub State is saved_state.Stored {
     proved require kept_contacts
 
     has_consent = contacts.all_changes(before.contacts, ((shopper, _, _), _, _) => {
-      not before.opt_outs.has(shopper) and not opt_outs.has(shopper)
+      not before.is_opted_out(shopper, tx.now) and not after.is_opted_out(shopper, tx.now)
     })
 
     kept_consent = tx.keeps_rule("nobody who opted out is contacted", has_consent)

@@ -34,6 +34,15 @@ test "nobody who opted out is contacted" {
   })
 }
 
+test "nobody is contacted during their break" {
+  expect allows(state => state.opt_out("ann", hour(1), until: hour(2)))
+  expect not allows(state => state.opt_out("ann", hour(1), until: hour(2) + 1us))
+  expect not allows(state => {
+    state.opt_out("cy", hour(1), until: hour(2))
+    state.contacts.insert(("cy", hour(2), "second"), Sent { campaign: "sale" })
+  })
+}
+
 test "only the campaign system lifts an opt-out" {
   expect allows(state => state.opt_outs.remove("cy"))
 
@@ -56,4 +65,14 @@ test "a reply stays as it is for a day" {
   expect not allows(state => state.replies.keep(second, "Ann was selected", hour(2) - 1us))
   expect not allows(state => state.replies.keep(first, "Ann was selected", hour(30)))
   expect not allows(state => state.replies.remove(first, hour(30)))
+}
+
+test "opting out again sets the end, and keeps the date unless the break was over" {
+  var state = State {}
+  state.opt_out("ann", hour(1), until: hour(5))
+  until = each(none, some(hour(6)))
+  (now, since) = each((hour(5) - 1us, hour(1)), (hour(5), hour(5)))
+  state.opt_out("ann", now, until)
+  expect state.opt_out_at("ann", now) == OptOut { since, until }
+  expect state.is_opted_out("ann", hour(6)) == (until is none)
 }
