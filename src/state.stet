@@ -19,6 +19,9 @@ pub data OptOut { since: Moment, until: Moment? = none }
 
 pub fn OptOut.holds_at(self, now: Moment) -> Bool { now < (@until else return true) }
 
+// Whether giving it this end would lift it for some of the time that it now covers.
+pub fn OptOut.outlasts(self, end: Moment?) -> Bool { @holds_at(end else return false) }
+
 pub data Sent { campaign: Text }
 
 pub type OptOuts = store.Table<Text, OptOut>
@@ -246,9 +249,16 @@ pub State is saved_state.Stored {
     kept_consent = tx.keeps_rule("nobody who opted out is contacted", has_consent)
     proved require kept_consent
 
+    lifts_none = opt_outs.all_changes(before.opt_outs, (_, old_row, new_row) => {
+      earlier = old_row else return true
+      later = new_row else return false
+      not earlier.outlasts(later.until)
+        and (later.since == earlier.since or not earlier.holds_at(tx.now))
+    })
+
     tx.guard_rule(
-      "only the campaign system lifts an opt-out",
-      opt_outs.all_old_rows(before.opt_outs, _ => tx.role == access.sender_role),
+      "only the campaign system lifts, shortens or redates an opt-out",
+      tx.role == access.sender_role or lifts_none,
     )
 
     spares_holdouts = contacts.all_changes(before.contacts, ((shopper, _, _), _, added) => {

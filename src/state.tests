@@ -2,13 +2,15 @@
 import ./samples { for_viewers, hour }
 
 // Whether the rules allow a change that contacts Ann and also does this. Bo was contacted earlier,
-// and that batch's reply is kept. Cy has opted out.
+// and that batch's reply is kept. Cy has opted out, Di is on a break, and Ed's is just over.
 fn allows(also: fn(edit State), role: Int = access.sender_role) -> Bool {
   var before = State {}
   for id in ["sale", "other"] { before.campaigns.put(id, for_viewers(id, 1).campaign) }
   before.contacts.insert(("bo", hour(1), "first"), Sent { campaign: "sale" })
   before.replies.keep(replies.id_of("mailer", "first"), "Bo was selected", hour(1))
   before.opt_out("cy", hour(1))
+  before.opt_out("di", hour(1), until: hour(5))
+  before.opt_out("ed", hour(1), until: hour(2))
 
   var after = copy before, tx = saved_state.fake_tx("mailer", hour(2), role)
   after.contacts.insert(("ann", hour(2), "second"), Sent { campaign: "sale" })
@@ -49,6 +51,20 @@ test "only the campaign system lifts an opt-out" {
   role = each(0, access.marketer_role)  // A job's is 0.
   expect allows(state => state.opt_out("bo", hour(2)), role)
   expect not allows(state => state.opt_outs.remove("cy"), role)
+}
+
+test "only the campaign system shortens or redates an opt-out" {
+  role = each(0, access.marketer_role, access.sender_role)
+  is_sender = role == access.sender_role
+  expect allows(state => state.opt_out("cy", hour(2), until: hour(9999)), role) == is_sender
+  expect allows(state => state.opt_out("di", hour(2), until: hour(5) - 1us), role) == is_sender
+  expect allows(state => state.opt_outs.remove("di"), role) == is_sender
+  expect allows(state => state.opt_outs.put("di", OptOut { since: hour(2) }), role) == is_sender
+}
+
+test "anyone may begin a break, lengthen it or make it for good" {
+  (id, until) = (each("bo", "di", "ed"), each(none, some(hour(6))))
+  expect allows(state => state.opt_out(id, hour(2), until), access.marketer_role)
 }
 
 test "nobody in a holdout group is contacted" {
