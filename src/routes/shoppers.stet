@@ -1,4 +1,5 @@
 // The routes for what's remembered about one shopper.
+import error
 import json { Json }
 import server/http { Request, Response, SignedIn }
 import server/verbs { Verbs }
@@ -14,10 +15,18 @@ pub fn add_routes(edit router: http.Router<Text>) {
 
 data Position is http.Query { from: Text = "" }
 data ContactReply is Json { campaign: Text, at: Moment }
-data ShopperReply { opted_out_since: Moment?, contacts: List<ContactReply>, next: Text? }
+
+data ShopperReply {
+  opted_out_since: Moment?,
+  opted_out_until: Moment?,
+  contacts: List<ContactReply>,
+  next: Text?,
+}
+
 ShopperReply is Json { writes_null = true }
 
 fn show(_: SignedIn<Text>, request: Request, shopper: Id, position: Position) -> ShopperReply {
+  now = Clock.now()
   database.read(request, state => {
     latest_first = state.contacts.all().under(shopper).reversed()
     page = latest_first.page(position.from, 100, ((_, at, _), sent) => some(ContactReply {
@@ -25,18 +34,34 @@ fn show(_: SignedIn<Text>, request: Request, shopper: Id, position: Position) ->
       at,
     }))
 
+    current = state.opt_out_at(shopper, now)
     ShopperReply {
-      opted_out_since: state.opt_outs.get(shopper)?.since,
+      opted_out_since: current?.since,
+      opted_out_until: current?.until,
       contacts: page.items,
       next: page.next,
     }
   })
 }
 
-fn opt_out(caller: SignedIn<Text>, request: Request, shopper: Id) -> Response {
+// An empty `until` is refused, so that it isn't taken for an opt-out with no end.
+data Term { until: Moment? }
+Term is http.Query { null_is_none = false }
+
+fn opt_out(caller: SignedIn<Text>, request: Request, shopper: Id, term: Term) -> Response {
   database.write(request, caller, (state, tx) => {
+    if term.until is some(end) and end <= tx.now {
+      fail error.with_field(error.bad_request("must be later than now"), "until")
+    }
+
+    // An end that's a moment away would do all that DELETE does.
+    is_sooner = state.opt_outs.get(shopper) is some(saved) and saved.outlasts(term.until)
+    if is_sooner and tx.role != access.sender_role {
+      fail error.forbidden("Only the campaign system can make an opt-out end sooner.")
+    }
+
     tx.allow_when_full()
-    state.opt_out(shopper, tx.now)
+    state.opt_out(shopper, tx.now, term.until)
     http.empty(204)
   })
 }

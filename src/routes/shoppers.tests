@@ -30,7 +30,7 @@ test "only the campaign system lifts an opt-out" {
 test "a shopper's record has their contacts, latest first, and their first opt-out" {
   with_server(() => {
     expect marketer().get("/shoppers/ann").body
-      == `{"opted_out_since":null,"contacts":[],"next":null}`
+      == `{"opted_out_since":null,"opted_out_until":null,"contacts":[],"next":null}`
     save_campaign("boots", boots)
     for opted_out in [false, false, true, true] {
       _ = outcome_for(scenes.shopper("ann", opted_out: opted_out))

@@ -1,0 +1,229 @@
+// Breaks, through the whole server. Times count from T, which is an hour after the server starts.
+import json { Json }
+import sim
+import time
+import server/scenarios {
+  Reply, TestClient, anonymous, day, kill, main_host, move_clock, power_loss, start,
+}
+import ./batch { Batch, Shopper }
+import ./scenes { batch_of, marketer, outcome_for, save_campaign, sender, submit, with_server }
+
+with scenarios
+
+const boots =
+  `{"active":true,"priority":1,"holdout_percent":0,"limits":[],` + `"audience":[{"action":"cart"}]}`
+
+fn at(offset: Duration) -> Moment {
+  (time.parse("2027-03-01T10:00:00Z") else panic("that's a valid time")) + offset
+}
+
+// The clock moves by whole milliseconds, and keeps its fraction of one.
+fn set_clock(offset: Duration) {
+  now = main_host().run_function(() => Clock.now())
+  move_clock(at(offset) - Moment.from_ms(now.ms()))
+}
+
+fn with_boots(scene: fn()) {
+  sim.set_max_delay(0ms)
+  with_server(() => {
+    save_campaign("boots", boots)
+    set_clock(0s)
+    scene()
+  })
+}
+
+fn with_cart(id: Str) -> Shopper { scenes.shopper(id, "cart@-23") }
+
+fn ask_for_break(client: TestClient, until: Str) -> Reply {
+  client.put("/shoppers/ann/opt-out?until={until}", "")
+}
+
+fn take_break(client: TestClient, until: Duration) {
+  expect ask_for_break(client, "{at(until)}").status() == 204
+}
+
+data Shown is Json { opted_out_since: Moment?, opted_out_until: Moment? }
+
+// When the opt-out began and ends. The first is cut to the second, since a request takes time.
+fn opt_out_of(id: Str) -> (Duration?, Duration?) {
+  shown = json.decode<Shown>(sender().get("/shoppers/{id}").body)
+  since = shown.opted_out_since.map(began => (began - at(0s)).seconds() * 1s)
+  (since, shown.opted_out_until.map(end => end - at(0s)))
+}
+
+// How many a trial counts as opted out, and as selected.
+fn trial_of(shoppers: [Shopper]) -> (Int, Int) {
+  trial = marketer().post("/campaigns/boots/trial", batch_of(shoppers))
+  (trial.int_at("opted_out"), trial.int_at("selected"))
+}
+
+test "a break lasts through a restart, and is then over with no further request" {
+  with_boots(() => {
+    (ann, bob) = (with_cart("ann"), with_cart("bob"))
+    take_break(marketer(), day * 7)
+    expect opt_out_of("ann") == (0s, day * 7)
+
+    set_clock(day)
+    expect trial_of([ann, bob]) == (1, 1)
+    reply = submit([ann, bob])
+    expect reply.text_at("decisions.0.outcome") == "opted_out"
+    expect reply.text_at("decisions.1.campaign") == "boots"
+
+    if each(false, true) { power_loss() } else { kill() }
+    start([])
+    set_clock(day * 7 - 1s)
+    expect opt_out_of("ann") == (0s, day * 7) and trial_of([ann]) == (1, 0)
+    expect outcome_for(ann) == "opted_out"
+
+    set_clock(day * 7)
+    match each("record", "trial", "batch") {
+      "record" => expect opt_out_of("ann") == (none, none)
+      "trial" => expect trial_of([ann]) == (0, 1)
+      else => expect submit([ann]).text_at("decisions.0.campaign") == "boots"
+    }
+  })
+}
+
+test "a break goes by the server's clock, and not by as_of" {
+  with_boots(() => {
+    take_break(sender(), day * 7)
+    (now, as_of, selected) = each((day * 8, day * 6, 1), (day, -1h, 0))
+    set_clock(now)
+    dated = json.encode(Batch { shoppers: [with_cart("ann")], as_of: at(as_of) })
+    expect sender().post("/campaigns/boots/trial", dated).int_at("selected") == selected
+    expect sender().post("/decisions", dated).int_at("selected") == selected
+  })
+}
+
+test "the sender moves a break's end either way, and a break after that has a new date" {
+  with_boots(() => {
+    take_break(sender(), day * 7)
+    set_clock(day)
+    take_break(sender(), day * 14)
+    expect opt_out_of("ann") == (0s, day * 14)
+
+    set_clock(day * 8)
+    expect outcome_for(with_cart("ann")) == "opted_out"
+    take_break(sender(), day * 9)
+    expect opt_out_of("ann") == (0s, day * 9)
+    set_clock(day * 9)
+    expect outcome_for(with_cart("ann")) == "selected"
+
+    set_clock(day * 10)
+    take_break(sender(), day * 11)
+    expect opt_out_of("ann") == (day * 10, day * 11)
+  })
+}
+
+test "an end that's empty, isn't a time or isn't later than now is refused" {
+  with_boots(() => {
+    until: Text = each("", "soon", "2027-04-01", "2027-04-01T00:00:00", "{at(-day)}", "{at(0s)}")
+    refused = ask_for_break(sender(), until)
+    expect refused.status() == 400 and refused.text_at("field") == "until"
+    expect ask_for_break(anonymous(), "{at(day)}").status() == 401
+    expect opt_out_of("ann") == (none, none) and outcome_for(with_cart("ann")) == "selected"
+
+    take_break(sender(), day)
+    expect ask_for_break(marketer(), until).text_at("field") == "until"
+    expect opt_out_of("ann") == (0s, day)
+  })
+}
+
+test "an end may have an offset and a fraction, as an event's time may" {
+  with_boots(() => {
+    expect ask_for_break(sender(), "2027-03-02T12:00:00.25%2B02:00").status() == 204
+    expect opt_out_of("ann") == (0s, day + 250ms)
+  })
+}
+
+test "only the sender ends a break early, and an opt-out with no end lasts" {
+  with_boots(() => {
+    take_break(sender(), day * 7)
+    expect sender().put("/shoppers/bob/opt-out", "").status() == 204
+    expect opt_out_of("bob") == (0s, none)
+
+    set_clock(day)
+    expect marketer().delete("/shoppers/ann/opt-out").status() == 403
+    expect sender().delete("/shoppers/ann/opt-out").status() == 204
+    expect opt_out_of("ann") == (none, none) and outcome_for(with_cart("ann")) == "selected"
+
+    set_clock(day * 400)
+    expect outcome_for(with_cart("bob")) == "opted_out"
+  })
+}
+
+test "a break changes no contact, limit or enrollment" {
+  with_boots(() => {
+    terms = `"limits":[{"contacts":1,"per":{"days":30}}],`
+      + `"goal":{"action":"purchase","within":{"days":7}}`
+    save_campaign("boots", boots.replace(`"limits":[]`, terms))
+    expect outcome_for(with_cart("ann")) == "selected"
+    contacted =
+      time.parse(sender().get("/shoppers/ann").text_at("contacts.0.at")) else panic("a time")
+    began = contacted - at(0s)
+
+    set_clock(began + day)
+    take_break(sender(), began + day * 10)
+    ann = scenes.shopper("ann", "cart@-23 purchase@49")
+    set_clock(began + day * 7)
+    expect outcome_for(ann) == "opted_out"
+    expect sender().get("/campaigns/boots/results/ann").text_at("status") == "converted"
+
+    set_clock(began + day * 10)
+    expect outcome_for(ann) == "contact_limit"
+    set_clock(began + day * 30)
+    expect outcome_for(ann) == "selected"
+  })
+}
+
+test "a marketer may lengthen a break, but not make any opt-out end sooner" {
+  with_boots(() => {
+    for until in [day * 7, day * 14, day * 14] { take_break(marketer(), until) }
+    expect ask_for_break(marketer(), "{at(day * 14 - 1s)}").status() == 403
+    expect opt_out_of("ann") == (0s, day * 14)
+
+    set_clock(day * 14)
+    take_break(marketer(), day * 15)
+    expect opt_out_of("ann") == (day * 14, day * 15)
+
+    expect marketer().put("/shoppers/ann/opt-out", "").status() == 204
+    expect ask_for_break(marketer(), "{at(day * 16)}").status() == 403
+    set_clock(day * 400)
+    expect opt_out_of("ann") == (day * 14, none) and outcome_for(with_cart("ann")) == "opted_out"
+  })
+}
+
+test "the sender may give an end to an opt-out that had none" {
+  with_boots(() => {
+    expect marketer().put("/shoppers/ann/opt-out", "").status() == 204
+    set_clock(day)
+    take_break(sender(), day * 7)
+    expect opt_out_of("ann") == (0s, day * 7)
+  })
+}
+
+test "an opt-out with no end is for good, during a break or after it, however it comes" {
+  with_boots(() => {
+    take_break(sender(), day * 7)
+    (now, since) = each((day, 0s), (day * 8, day * 8))
+    set_clock(now)
+    if each(false, true) {
+      expect outcome_for(Shopper { ..with_cart("ann"), opted_out: true }) == "opted_out"
+    } else {
+      expect marketer().put("/shoppers/ann/opt-out", "").status() == 204
+    }
+
+    set_clock(day * 400)
+    expect opt_out_of("ann") == (since, none) and outcome_for(with_cart("ann")) == "opted_out"
+  })
+}
+
+test "a clock that was fast doesn't cut a break short once it's put right" {
+  with_boots(() => {
+    take_break(sender(), day * 7)
+    set_clock(day * 8)
+    expect outcome_for(with_cart("ann")) == "selected"
+    set_clock(each(day, -day))
+    expect opt_out_of("ann") == (0s, day * 7) and outcome_for(with_cart("ann")) == "opted_out"
+  })
+}
