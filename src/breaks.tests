@@ -1,9 +1,10 @@
 // Breaks, through the whole server. Times count from T, which is an hour after the server starts.
 import json { Json }
 import sim
+import tasks
 import time
 import server/scenarios {
-  Reply, TestClient, anonymous, day, kill, main_host, move_clock, power_loss, start,
+  Reply, TestClient, anonymous, day, kill, main_host, move_clock, power_loss, start, wait,
 }
 import ./batch { Batch, Shopper }
 import ./scenes { batch_of, marketer, outcome_for, save_campaign, sender, submit, with_server }
@@ -225,5 +226,44 @@ test "a clock that was fast doesn't cut a break short once it's put right" {
     expect outcome_for(with_cart("ann")) == "selected"
     set_clock(each(day, -day))
     expect opt_out_of("ann") == (0s, day * 7) and outcome_for(with_cart("ann")) == "opted_out"
+  })
+}
+
+test "a break that's saved after a batch is searched keeps the shopper out of that batch" {
+  with_boots(() => {
+    // A search sees only what's on disk, so this one misses the break that's ahead of it in line.
+    scenarios.set_disk_fault(:slow(2s))
+    _ = tasks.map_index(2, index => {
+      if index == 0 { return take_break(marketer(), day * 7) }
+      wait(500ms)
+      expect trial_of([with_cart("ann")]) == (0, 1)
+      expect outcome_for(with_cart("ann")) == "opted_out"
+    })
+
+    expect sender().get("/shoppers/ann").int_at("contacts.size") == 0
+  })
+}
+
+test "of marketers' requests that overlap, the longest stands" {
+  with_server(() => {
+    (last, longest): (Text, Duration?) = each(("?until={at(day * 9)}", some(day * 9)), ("", none))
+    queries: List<Text> = ["?until={at(day * 7)}", last, "?until={at(day * 8)}"]
+    statuses = simulate(only: [], () => {
+      tasks.map(queries, query => marketer().put("/shoppers/ann/opt-out{query}", "").status())
+    })
+
+    expect statuses[1] == 204 and statuses.all(status => status is 204 | 403)
+    expect opt_out_of("ann").0 is not none and opt_out_of("ann").1 == longest
+  })
+}
+
+test "whatever fails, a break that was confirmed holds, and none is saved without its end" {
+  with_server(() => {
+    save_campaign("boots", boots)
+    reply = simulate(() => ask_for_break(sender(), "{at(day * 7)}"))
+    (since, until) = opt_out_of("ann")
+    if reply.end is :status(204) or since is not none {
+      expect until == day * 7 and outcome_for(with_cart("ann")) == "opted_out"
+    }
   })
 }

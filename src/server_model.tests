@@ -3,6 +3,7 @@
 import format
 import json { Json }
 import random
+import time
 import server/scenarios { Reply, power_loss, start, wait }
 import ./audience { Step, Wait }
 import ./campaign { Campaign, Policy }
@@ -38,6 +39,7 @@ data OfferBody is Json { campaign: format.Flat<Campaign>, goal: Goal? }
 // A shopper who did one thing, at hour 0, and who orders at some hour. Every goal is an order.
 data Visit { shopper: Text, action: Text, opted_out: Bool, order_hour: Int }
 
+data Absence { since_hour: Int, until_hour: Int? }
 data Touch { shopper: Text, offer: Text, hour: Int }
 data Member { shopper: Text, offer: Text, group: Text, hour: Int, goal_hours: Int, status: Text }
 data Answered { visits: List<Visit>, hour: Int, reply: Text }
@@ -46,7 +48,7 @@ data Model {
   hour: Int = 0,
   policy: Terms = Terms {},
   offers: Map<Text, Offer> = Map(),
-  opt_outs: Set<Text> = Set(),
+  opt_outs: Map<Text, Absence> = Map(),  // A break is removed when it ends.
   touches: List<Touch> = [],
   members: List<Member> = [],
   answered: List<Answered> = [],  // A batch's key is its position.
@@ -89,6 +91,41 @@ fn send(visits: [Visit], key: Int) -> Reply {
   })
 
   sender().with_header("idempotency-key", "{key}").post("/decisions", batch_of(shoppers))
+}
+
+fn Model.opt_out(edit self, who: Text, until_hour: Int?) {
+  @opt_outs[who] = Absence { since_hour: @opt_outs.get(who)?.since_hour else @hour, until_hour }
+}
+
+fn start_time() -> Moment {
+  time.parse("2027-03-01T09:00:00Z") else panic("that's a valid time")
+}
+
+fn Model.ask_for_break(edit self, who: Text, until_hour: Int, is_sender: Bool) {
+  client = if is_sender { sender() } else { marketer() }
+  status = client.put("/shoppers/{who}/opt-out?until={start_time() + until_hour * 1h}", "").status()
+  is_sooner = @opt_outs.get(who) is some(had) and until_hour < (had.until_hour else Int.max_value())
+  if until_hour <= @hour {
+    expect status == 400
+  } else if is_sooner and not is_sender {
+    expect status == 403
+  } else {
+    expect status == 204
+    @opt_out(who, until_hour)
+  }
+
+  @check_record(who)
+}
+
+fn Model.check_record(self, who: Text) {
+  record = sender().get("/shoppers/{who}")
+  expect record.int_at("contacts.size") == @touches.count(touch => touch.shopper == who)
+  expect hour_at(record, "opted_out_since") == @opt_outs.get(who)?.since_hour
+  expect hour_at(record, "opted_out_until") == @opt_outs.get(who)?.until_hour
+}
+
+fn hour_at(reply: Reply, field: Str) -> Int? {
+  json.decode<Moment?>(reply.json_at(field)).map(at => (at - start_time()).seconds() / 3600)
 }
 
 fn Model.enroll(edit self, who: Text, offer: Text, outcome: Str) {
@@ -146,7 +183,7 @@ fn Model.submit(edit self, visits: [Visit], key: Int) -> Answered {
   for index, visit in visits {
     (outcome, offer) = @decision(visit)
     expect reply.text_at("decisions.{index}.outcome") == outcome
-    if visit.opted_out { @opt_outs.add(visit.shopper) }
+    if visit.opted_out { @opt_out(visit.shopper, none) }
     @settle(visit)
     id = offer else continue
     @enroll(visit.shopper, id, outcome)
@@ -238,7 +275,7 @@ fn draw_visits(edit rng: random.Rng, hour: Int) -> List<Visit> {
 
 fn Model.take_step(edit self, edit rng: random.Rng) {
   (who, id) = (draw(edit rng, shopper_ids), draw(edit rng, offer_ids))
-  match rng.below(20) {
+  match rng.below(23) {
     0 => @save_policy(draw_terms(edit rng))
     1..=2 => @save_offer(draw_offer(edit rng, id))
     3 => {
@@ -247,7 +284,7 @@ fn Model.take_step(edit self, edit rng: random.Rng) {
     }
     4 => {
       expect marketer().put("/shoppers/{who}/opt-out", "").status() == 204
-      @opt_outs.add(who)
+      @opt_out(who, none)
     }
     5..=7 => {
       expect sender().delete("/shoppers/{who}/opt-out").status() == 204
@@ -256,12 +293,14 @@ fn Model.take_step(edit self, edit rng: random.Rng) {
     8..=9 => {
       wait(pause_hours * 1h, jumps: 1)
       @hour += pause_hours
+      @opt_outs.retain((_, absence) => @hour < (absence.until_hour else return true))
     }
     10 => {
       power_loss()
       start([])
     }
     11..=13 if not @answered.is_empty() => @retry(rng.below(@answered.size))
+    14..=16 => @ask_for_break(who, @hour + rng.below(30) - 2, is_sender: rng.below(2) == 0)
     else => @answered.push(@submit(draw_visits(edit rng, @hour), @answered.size))
   }
 }
@@ -271,12 +310,8 @@ test "the server agrees with a plain model" (seed: u64) with scenarios {
   with_server(() => {
     var rng = random.new(seed), model = Model {}
     for id in offer_ids { model.save_offer(draw_offer(edit rng, id)) }
-    for _ in 0..60 { model.take_step(edit rng) }
+    for _ in 0..70 { model.take_step(edit rng) }
     for id in offer_ids { model.check_results(id) }
-    for id in shopper_ids {
-      record = sender().get("/shoppers/{id}")
-      expect record.int_at("contacts.size") == model.touches.count(touch => touch.shopper == id)
-      expect (record.json_at("opted_out_since") != "null") == model.opt_outs.has(id)
-    }
+    for id in shopper_ids { model.check_record(id) }
   })
 }
