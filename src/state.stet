@@ -20,7 +20,13 @@ pub data OptOut { since: Moment, until: Moment? = none }
 pub fn OptOut.holds_at(self, now: Moment) -> Bool { now < (@until else return true) }
 
 // Whether giving it this end would lift it for some of the time that it now covers.
-pub fn OptOut.outlasts(self, end: Moment?) -> Bool { @holds_at(end else return false) }
+pub fn OptOut.outlasts(self, end: Moment?) -> Bool {
+  claim every at: Moment {
+    if @holds_at(at) and not result { OptOut { ..self, until: end }.holds_at(at) }
+  }
+
+  @holds_at(end else return false)
+}
 
 pub data Sent { campaign: Text }
 
@@ -191,6 +197,17 @@ pub fn State.is_opted_out(self, shopper: Text, now: Moment) -> Bool {
 
 // With no end it's for good, even during a break. Opting out again keeps the first date.
 pub fn State.opt_out(edit self, shopper: Text, now: Moment, until: Moment? = none) {
+  claim every at: Moment {
+    @is_opted_out(shopper, at) == not (until is some(end) and end <= at)
+  }
+
+  claim @opt_outs.row(shopper)?.since == ((old self).opt_out_at(shopper, now)?.since else now)
+  claim every other: Text {
+    other == shopper or @opt_outs.row(other) == (old self).opt_outs.row(other)
+  }
+
+  claim identical(self, State { ..old self, opt_outs: @opt_outs })
+
   current = @opt_out_at(shopper, now)
   wanted = OptOut { since: current?.since else now, until }
   if current != wanted { @opt_outs.put(shopper, wanted) }
