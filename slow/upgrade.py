@@ -41,6 +41,10 @@ with tempfile.TemporaryDirectory() as folder:
         assert report["selected"] == 9_999 and report["excluded"]["opted_out"] == 1
         assert seconds <= longest, f"a batch took {seconds:.1f} s, over {longest:.1f}"
 
+        record = call(SENDER, "GET", "/shoppers/b2-0")
+        assert record["opted_out_since"] and record["opted_out_until"] is None
+        call(MARKETER, "PUT", "/shoppers/b2-0/opt-out?until=9999-01-01T00:00:00Z", status=403)
+
         boots = call(MARKETER, "GET", "/campaigns/boots")
         assert "goal" not in boots
         goal = dict(action="purchase", within={"days": 7})
