@@ -58,9 +58,9 @@ and a retry is decided as a new batch, within the limits.
 | `POST /decisions` | sender | Decides a batch, saves its contacts and opt-outs, and enrolls and settles its shoppers |
 | `GET /campaigns/:id/results` | either | Counts those enrolled, and gives the lift |
 | `GET /campaigns/:id/results/:shopper` | either | Shows a shopper's `group`, `enrolled_at` and `status` |
-| `GET /shoppers/:id` | either | Shows a shopper's opt-out and contacts |
-| `PUT /shoppers/:id/opt-out` | either | Opts a shopper out |
-| `DELETE /shoppers/:id/opt-out` | sender | Lifts an opt-out |
+| `GET /shoppers/:id` | either | Shows a shopper's `opted_out_since`, `opted_out_until` and `contacts` |
+| `PUT /shoppers/:id/opt-out` | either | Opts a shopper out, for good or with `?until=` for a break |
+| `DELETE /shoppers/:id/opt-out` | sender | Lifts an opt-out, or ends a break early |
 | `GET /healthz` | anyone | Says that the server is up |
 
 A list comes in pages: pass its `next` as `?from=`. An error has `error` and `message`, and `field`
@@ -95,6 +95,20 @@ a history that lacks the purchase.
 **A trial** has the campaign compete as if it were active. It counts each shopper once: as
 `opted_out`, as `removed` by one of the `conditions`, or as `contact_limit`, `outranked`, `held_out`
 or `selected`. A condition's `waiting` is how many of its removed are still in an unbroken wait.
+
+## Breaks
+
+    curl -X PUT '127.0.0.1:8080/shoppers/ann/opt-out?until=2027-03-01T00:00:00Z' -H "$sender"
+
+Ann is `opted_out` until that moment, by the server's clock and not a batch's `as_of`. From then on she's
+decided like anyone else, and her `opted_out_since` and `opted_out_until` are null. `until` is written
+like an event's `at`, with an offset's `+` as `%2B`. If it's empty, isn't a time or isn't later than now,
+it gets 400.
+
+- **Another `until` moves the end.** Only the sender can bring it forward, or give an end to an opt-out
+  that had none, since that lifts the opt-out early. A marketer who tries gets 403, and nothing changes.
+- **An opt-out with no `until` is for good,** even during a break. So is `"opted_out": true` in a batch,
+  so senders should send `false` for someone who's only on a break.
 
 ## Results
 
@@ -166,9 +180,9 @@ A batch also reads every enrollment that its shoppers have ever had. In proporti
 we estimate that full batches begin to get 503 at about 1,200 a shopper, or if each has about 600 to
 settle at once. A shopper gains at most one in a batch, and one for each campaign id.
 
-If a marketer's change, another batch, a lapsed limit or a lifted opt-out overtakes a batch's decisions,
-those shoppers are searched again. Such batches take turns, and other writes don't wait for that search.
-Only if a batch is overtaken a second time does its last step search too.
+If a marketer's change, another batch, a lapsed limit, a lifted opt-out or a break's end overtakes a
+batch's decisions, those shoppers are searched again. Such batches take turns, and other writes don't
+wait for that search. Only if a batch is overtaken a second time does its last step search too.
 
 ## What's proved and what's tested
 
@@ -177,7 +191,8 @@ The rules are numbered as in NOTES.md. Proofs are about calls that return, and t
 **Proved of a batch,** by the data as it stands when the batch is saved (src/promises.stet and
 `dispatch.commit`):
 - Nobody is selected who opted out, in the batch or earlier, or who is in the retailer's holdout group
-  or the chosen campaign's (rules 1 and 2). That campaign is active.
+  or the chosen campaign's (rules 1 and 2). That campaign is active. A break counts as an opt-out before
+  its end, and for nothing from that moment on.
 - Each limit of the policy and of that campaign has room, among all of the saved contacts (4).
 - The history fits the audience: the steps are in order, often enough and in time, and each wait is
   unbroken and over by `as_of`. The events shown make up such a match (3 and 6).
@@ -187,8 +202,8 @@ The rules are numbered as in NOTES.md. Proofs are about calls that return, and t
   every holdout were 0%. Anyone who is selected would have got the same campaign (10).
 - Each shopper has one line. Each count is the number of lines with its outcome, and they add up to
   the number submitted (7).
-- The batch's opt-outs are saved, with one contact for each selection. No other opt-out or contact
-  changes, and nor does a campaign or the policy.
+- The batch's opt-outs are saved with no end, and one contact is saved for each selection. No other
+  opt-out or contact changes, and nor does a campaign or the policy.
 - It enrolls just those whom it selects for, or holds out of, a campaign with a goal, unless they're
   enrolled in it already. Each is in the right group (11).
 - It settles just those pending enrollments of its shoppers whose windows have ended by `as_of`. Each is
@@ -199,12 +214,16 @@ The rules are numbered as in NOTES.md. Proofs are about calls that return, and t
 `contact_limit`, `outranked`, `held_out` or `selected`. If every holdout were 0%, the `held_out` would
 be `selected`, and nobody else would move (10).
 
+**Proved of saving an opt-out:** it holds until just the end that it's given, or for good if there's none.
+It keeps the date of one that still holds, and changes no other opt-out and no other data.
+
 **Proved of results:** the lift follows from the counts, rounded just once, with halves away from zero.
 All that's proved above about decisions and a trial's counts is the same, whatever the goals and
 enrollments are (13).
 
 **Proved of every route and job,** including any that's added later (`State.rules` in src/state.stet):
-- No contact is saved for someone who opted out or is held out, and none is changed or removed.
+- No contact is saved for someone who is then opted out, on a break or held out, and none is changed or
+  removed.
 - A new contact is dated now, and overfills no period of the limits that are then in force.
 - A kept reply isn't changed or removed for a day, by the server's clock (9).
 - Each of a campaign's counts is the number of shoppers who are enrolled with that group and status (11).
@@ -214,8 +233,8 @@ enrollments are (13).
 The first and the third are also checked on every write. The proofs about enrollments start from a server
 that has none, as a new or an upgraded one does.
 
-**Only checked at run time:** only the campaign system lifts an opt-out, there are at most 1,000
-campaigns, and a batch repeats no shopper, nor an event's id in one history.
+**Only checked at run time:** only the campaign system lifts an opt-out or makes it end sooner (15), there
+are at most 1,000 campaigns, and a batch repeats no shopper, nor an event's id in one history.
 
 **Where the proofs stop.** All of this is only tested:
 - A batch is searched before it's saved, and the proofs of rules 3, 5, 6 and 10 assume that the search
@@ -228,6 +247,8 @@ campaigns, and a batch repeats no shopper, nor an event's id in one history.
   trial. That the reply shows the latest match, though the search is proved to find it.
 - That a reply is kept in the first place, under the request's key, that a retry gets it back whole, and
   that it's erased (9).
+- That a PUT hands on the `until` that it was given, or refuses it, that GET shows it, and that a break
+  outlasts a restart.
 - That a PUT stores the goal that it was given, and gets `goal_fixed` only if someone is enrolled.
 - That trials, retries and refused batches enroll and settle nobody, and that a batch settles by its own
   `as_of`. That goals change no other part of a reply (13).
@@ -237,10 +258,11 @@ The second try after a lost read was checked by hand. Only telling that failure 
 
 **The tests** have examples, and also:
 - Compare the search with a model that tries every choice of events (src/audience_model.tests).
-- Compare the whole server with a plain model, over random edits, goals, opt-outs, batches, retries and
-  power failures (src/server_model.tests).
+- Compare the whole server with a plain model, over random edits, goals, opt-outs, breaks, batches,
+  retries and power failures (src/server_model.tests).
 - Simulate batches that overlap, crashes, disk failures and a clock that's set back.
-- Send the built program the largest batches and goals (test/largest.py and test/largest_goals.py).
+- Send the built program the largest batches and goals (test/largest.py and test/largest_goals.py), and a
+  full batch of shoppers on breaks (test/breaks.py).
 - Check that a full batch is decided about as quickly whatever came before it (test/night.py and
   test/any_night.py).
 - Check that an opt-out doesn't wait for a crowd of batches to be searched again (test/crowd.py).
