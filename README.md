@@ -190,10 +190,10 @@ The rules are numbered as in NOTES.md. Proofs are about calls that return, and t
 
 **Proved of a batch,** by the data as it stands when the batch is saved (src/promises.stet and
 `dispatch.commit`):
-- Nobody is selected who opted out, in the batch or earlier, or who is in the retailer's holdout group
-  or the chosen campaign's (rules 1 and 2). That campaign is active. A break counts as an opt-out before
-  its end, and for nothing from that moment on.
-- Each limit of the policy and of that campaign has room, among all of the saved contacts (4).
+- Nobody is selected who opts out in the batch, or whose saved opt-out still holds (rule 1). A break holds
+  until its end, and from that moment the shopper is decided like anyone else.
+- Nobody is selected who is in the retailer's holdout group, or the chosen campaign's (2).
+- The chosen campaign is active, and its limits and the policy's have room for one more contact (4).
 - The history fits the audience: the steps are in order, often enough and in time, and each wait is
   unbroken and over by `as_of`. The events shown make up such a match (3 and 6).
 - No match is missed. Of the campaigns that a shopper matches and that have room, they get the one with
@@ -202,24 +202,26 @@ The rules are numbered as in NOTES.md. Proofs are about calls that return, and t
   every holdout were 0%. Anyone who is selected would have got the same campaign (10).
 - Each shopper has one line. Each count is the number of lines with its outcome, and they add up to
   the number submitted (7).
-- The batch's opt-outs are saved with no end, and one contact is saved for each selection. No other
-  opt-out or contact changes, and nor does a campaign or the policy.
+- The batch's opt-outs are saved with no end, replacing any break, and one contact is saved for each
+  selection. No other opt-out or contact changes, and nor does a campaign or the policy.
 - It enrolls just those whom it selects for, or holds out of, a campaign with a goal, unless they're
   enrolled in it already. Each is in the right group (11).
 - It settles just those pending enrollments of its shoppers whose windows have ended by `as_of`. Each is
   `converted` exactly when the history has an event in the window that fits the goal (12).
-- Its first search is skipped if its key has a reply that's under a day old (9).
+- If its key already has a reply that's under a day old, the first search of its histories is skipped (9).
+
+A retry gets the first reply, so it can name someone who has opted out since.
 
 **Proved of a trial:** each shopper is counted once, by those same terms, as `opted_out`, `removed`,
 `contact_limit`, `outranked`, `held_out` or `selected`. If every holdout were 0%, the `held_out` would
 be `selected`, and nobody else would move (10).
 
-**Proved of saving an opt-out:** it holds until just the end that it's given, or for good if there's none.
-It keeps the date of one that still holds, and changes no other opt-out and no other data.
+**Proved of saving an opt-out:** it holds until the end that it's given, or for good if there's none.
+That replaces the shopper's earlier opt-out, even one that was for good. If the earlier one still held,
+`opted_out_since` stays the same. Nothing else changes.
 
 **Proved of results:** the lift follows from the counts, rounded just once, with halves away from zero.
-All that's proved above about decisions and a trial's counts is the same, whatever the goals and
-enrollments are (13).
+Goals and enrollments don't change who gets which campaign, who is held out, or a trial's totals (13).
 
 **Proved of every route and job,** including any that's added later (`State.rules` in src/state.stet):
 - No contact is saved for someone who is then opted out, on a break or held out, and none is changed or
@@ -230,28 +232,28 @@ enrollments are (13).
 - An enrollment begins as `pending`, dated now, and is never removed. Its group, its date and a settled
   status never change, and nor does its campaign's goal (11 and 14).
 
-The first and the third are also checked on every write. The proofs about enrollments start from a server
+The first and the third of those are also checked on every write. The proofs about enrollments start from a server
 that has none, as a new or an upgraded one does.
 
 **Only checked at run time:** only the campaign system lifts an opt-out or makes it end sooner (15), there
 are at most 1,000 campaigns, and a batch repeats no shopper, nor an event's id in one history.
 
 **Where the proofs stop.** All of this is only tested:
-- A batch is searched before it's saved, and the proofs of rules 3, 5, 6 and 10 assume that the search
-  was of that batch. The route is proved to pass the same batch to each step, but not to hand on the
-  search's result, or to give the search the right time. The same goes for a trial's inputs.
-- Which ids fall in a holdout group. It's proved only that 0% is nobody, 100% is everybody, and raising
-  the percentage keeps the members.
-- That a step or a wait compares events with its own action and attributes. The comparison is proved.
-- Whether a shopper with no match is `waiting` or `no_match`, and which condition removes them in a
-  trial. That the reply shows the latest match, though the search is proved to find it.
+- That a request saves what it was sent: an opt-out and its end, a campaign and its goal, or the policy.
+  That GET shows it, and that it outlasts a restart. The proofs go by what was saved.
+- That the routes give the proved code the right inputs: the time, the batch's `as_of`, a trial's
+  shoppers, and the matches that were found for that very batch. Rules 3, 5, 6, 10 and 12 rely on this.
+- Which ids fall in a holdout group, and so how large it is. It's proved only that 0% is nobody, 100% is
+  everybody, and raising the percentage keeps the members.
+- That a step or a wait looks for its own action and attributes. Comparing an event with them is proved.
+- Whether a shopper with no match is `waiting` or `no_match`, and each condition's `removed` and `waiting`
+  in a trial.
+- That the reply shows the latest match, though the search is proved to find it.
 - That a reply is kept in the first place, under the request's key, that a retry gets it back whole, and
   that it's erased (9).
-- That a PUT hands on the `until` that it was given, or refuses it, that GET shows it, and that a break
-  outlasts a restart.
-- That a PUT stores the goal that it was given, and gets `goal_fixed` only if someone is enrolled.
-- That trials, retries and refused batches enroll and settle nobody, and that a batch settles by its own
-  `as_of`. That goals change no other part of a reply (13).
+- That trials, retries and refused batches save no contact, and enroll and settle nobody.
+- That a PUT gets `goal_fixed` only if someone is enrolled, and that goals change no other part of a
+  reply (13).
 - The routes' JSON, roles and refusals, and that a batch is decided in time (8).
 
 The second try after a lost read was checked by hand. Only telling that failure from others is tested.
