@@ -188,18 +188,59 @@ test "a marketer may lengthen a break, but not make any opt-out end sooner" {
     expect opt_out_of("ann") == (day * 14, day * 15)
 
     expect marketer().put("/shoppers/ann/opt-out", "").status() == 204
-    expect ask_for_break(marketer(), "{at(day * 16)}").status() == 403
+    expect is_refused_for_good(ask_for_break(marketer(), "{at(day * 16)}"))
     set_clock(day * 400)
     expect opt_out_of("ann") == (day * 14, none) and outcome_for(with_cart("ann")) == "opted_out"
   })
 }
 
-test "the sender may give an end to an opt-out that had none" {
+fn is_refused_for_good(reply: Reply) -> Bool {
+  reply.status() == 409 and reply.text_at("error") == "opted_out_for_good"
+}
+
+test "a break that's asked for again doesn't end an opt-out that's now for good" {
   with_boots(() => {
-    expect marketer().put("/shoppers/ann/opt-out", "").status() == 204
-    set_clock(day)
     take_break(sender(), day * 7)
-    expect opt_out_of("ann") == (0s, day * 7)
+    set_clock(day)
+    expect marketer().put("/shoppers/ann/opt-out", "").status() == 204
+    for client in [sender(), marketer()] {
+      expect is_refused_for_good(ask_for_break(client, "{at(day * 7)}"))
+      expect ask_for_break(client, "soon").status() == 400
+      expect ask_for_break(client, "{at(0s)}").status() == 400
+    }
+
+    expect opt_out_of("ann") == (0s, none)
+    kill()
+    start([])
+    set_clock(day * 8)
+    expect outcome_for(with_cart("ann")) == "opted_out"
+  })
+}
+
+test "a break's retry under its key gets the first reply, and leaves an opt-out for good" {
+  with_boots(() => {
+    mailer = sender().with_header("idempotency-key", "monday")
+    take_break(mailer, day * 7)
+    expect marketer().put("/shoppers/ann/opt-out", "").status() == 204
+    take_break(mailer, day * 7)
+    expect opt_out_of("ann") == (0s, none)
+  })
+}
+
+test "someone who opted out in a batch can take a break once the sender has lifted that" {
+  with_boots(() => {
+    expect outcome_for(Shopper { ..with_cart("ann"), opted_out: true }) == "opted_out"
+    expect is_refused_for_good(ask_for_break(sender(), "{at(day * 7)}"))
+
+    set_clock(day)
+    expect sender().delete("/shoppers/ann/opt-out").status() == 204
+    take_break(sender(), day * 7)
+    expect opt_out_of("ann") == (day, day * 7)
+    expect ask_for_break(marketer(), "{at(day * 3)}").status() == 403
+    take_break(sender(), day * 3)
+
+    set_clock(day * 3)
+    expect submit([with_cart("ann")]).text_at("decisions.0.campaign") == "boots"
   })
 }
 
@@ -252,8 +293,27 @@ test "of marketers' requests that overlap, the longest stands" {
       tasks.map(queries, query => marketer().put("/shoppers/ann/opt-out{query}", "").status())
     })
 
-    expect statuses[1] == 204 and statuses.all(status => status is 204 | 403)
+    refusal = if longest is none { 409 } else { 403 }
+    expect statuses[1] == 204 and statuses.all(status => status == 204 or status == refusal)
     expect opt_out_of("ann").0 is not none and opt_out_of("ann").1 == longest
+  })
+}
+
+test "an opt-out for good stands, however it overlaps with the sender's breaks" {
+  with_server(() => {
+    is_in_batch = each(false, true)
+    _ = simulate(only: [], () => tasks.map_index(3, index => {
+      if index != 1 {
+        reply = ask_for_break(sender(), "{at(day * 7)}")
+        expect reply.status() == 204 or is_refused_for_good(reply)
+      } else if is_in_batch {
+        expect outcome_for(Shopper { ..with_cart("ann"), opted_out: true }) == "opted_out"
+      } else {
+        expect marketer().put("/shoppers/ann/opt-out", "").status() == 204
+      }
+    }))
+
+    expect opt_out_of("ann").0 is not none and opt_out_of("ann").1 is none
   })
 }
 
