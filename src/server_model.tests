@@ -104,9 +104,11 @@ fn start_time() -> Moment {
 fn Model.ask_for_break(edit self, who: Text, until_hour: Int, is_sender: Bool) {
   client = if is_sender { sender() } else { marketer() }
   status = client.put("/shoppers/{who}/opt-out?until={start_time() + until_hour * 1h}", "").status()
-  is_sooner = @opt_outs.get(who) is some(had) and until_hour < (had.until_hour else Int.max_value())
+  is_sooner = @opt_outs.get(who)?.until_hour is some(end) and until_hour < end
   if until_hour <= @hour {
     expect status == 400
+  } else if @opt_outs.get(who) is some(had) and had.until_hour is none {
+    expect status == 409
   } else if is_sooner and not is_sender {
     expect status == 403
   } else {

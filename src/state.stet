@@ -278,6 +278,16 @@ pub State is saved_state.Stored {
       tx.role == access.sender_role or lifts_none,
     )
 
+    // Not even the campaign system may do more to such an opt-out than remove it.
+    stays_for_good = opt_outs.all_changes(before.opt_outs, (_, old_row, new_row) => {
+      earlier = old_row else return true
+      later = new_row else return true
+      earlier.until is not none or later == earlier
+    })
+
+    kept_for_good = tx.keeps_rule("an opt-out for good stays until it's lifted", stays_for_good)
+    proved require kept_for_good
+
     spares_holdouts = contacts.all_changes(before.contacts, ((shopper, _, _), _, added) => {
       sent = added else return true
       percent =

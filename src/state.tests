@@ -40,8 +40,8 @@ test "nobody is contacted during their break" {
   expect allows(state => state.opt_out("ann", hour(1), until: hour(2)))
   expect not allows(state => state.opt_out("ann", hour(1), until: hour(2) + 1us))
   expect not allows(state => {
-    state.opt_out("cy", hour(1), until: hour(2))
-    state.contacts.insert(("cy", hour(2), "second"), Sent { campaign: "sale" })
+    state.opt_out("di", hour(1), until: hour(2))
+    state.contacts.insert(("di", hour(2), "second"), Sent { campaign: "sale" })
   })
 }
 
@@ -56,10 +56,15 @@ test "only the campaign system lifts an opt-out" {
 test "only the campaign system shortens or redates an opt-out" {
   role = each(0, access.marketer_role, access.sender_role)
   is_sender = role == access.sender_role
-  expect allows(state => state.opt_out("cy", hour(2), until: hour(9999)), role) == is_sender
   expect allows(state => state.opt_out("di", hour(2), until: hour(5) - 1us), role) == is_sender
   expect allows(state => state.opt_outs.remove("di"), role) == is_sender
   expect allows(state => state.opt_outs.put("di", OptOut { since: hour(2) }), role) == is_sender
+}
+
+test "nobody gives an end or a new date to an opt-out that's for good" {
+  role = each(0, access.marketer_role, access.sender_role)
+  changed = each(OptOut { since: hour(1), until: hour(9999) }, OptOut { since: hour(2) })
+  expect not allows(state => state.opt_outs.put("cy", changed), role)
 }
 
 test "anyone may begin a break, lengthen it or make it for good" {
