@@ -1,11 +1,7 @@
 # Notes
 
 ## Open questions
-- Should a marketer be able to bring an opt-out's end forward? The ticket on breaks lets either role set
-  the end "sooner or later", but an end a second from now would lift any opt-out, against rule 15. So for
-  now a marketer's `until` gets 403 if the opt-out has a later end, or has none.
-- Should the sender's `until` give an end to an opt-out that had none? For now it does, since the sender
-  may lift that opt-out anyway. So a sender mustn't send a break for someone who has since left for good.
+None.
 
 ## Rules that must always hold
 1. A shopper who opted out is never selected, until that's lifted or their break is over. That holds
@@ -30,6 +26,7 @@
 13. Goals change no decision, and no reply to a batch or a trial.
 14. Once anyone is enrolled in a campaign, its id's goal is fixed.
 15. Only the campaign system lifts an opt-out, or makes it end sooner.
+16. An opt-out that's for good ends only by the sender's DELETE, even if requests overlap or are repeated.
 
 ## Other rules
 - The first campaign by priority that a shopper matches, and that has room, settles it. If they're in its
@@ -45,7 +42,9 @@
   moment, by the server's clock and not `as_of`. If the clock is set back before its end, it holds again.
 - An opt-out with no `until`, or `"opted_out": true` in a batch, is for good, even during a break.
 - Opting out again keeps `opted_out_since`, unless the earlier break was over.
-- A bad `until` gets its 400 before a marketer's 403. Neither stores anything.
+- A bad `until` gets its 400 before `opted_out_for_good` or a marketer's 403. None of them stores anything.
+- A break's retry under its idempotency key gets the first 204, and changes nothing, even if the shopper
+  has since opted out for good.
 - A batch is decided by the campaigns, opt-outs, limits and contacts as they stand when it's saved.
 - A selection counts as a contact at once, whatever is delivered. Being held out isn't a contact.
 - Contacts are never deleted.

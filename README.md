@@ -105,10 +105,12 @@ decided like anyone else, and her `opted_out_since` and `opted_out_until` are nu
 like an event's `at`, with an offset's `+` as `%2B`. If it's empty, isn't a time or isn't later than now,
 it gets 400.
 
-- **Another `until` moves the end.** Only the sender can bring it forward, or give an end to an opt-out
-  that had none, since that lifts the opt-out early. A marketer who tries gets 403, and nothing changes.
+- **Another `until` moves a break's end.** Only the sender can bring it forward, since that lifts the
+  opt-out early. A marketer who tries gets 403, and nothing changes.
 - **An opt-out with no `until` is for good,** even during a break. So is `"opted_out": true` in a batch,
   so senders should send `false` for someone who's only on a break.
+- **Only the sender's DELETE lifts an opt-out that's for good.** Until then, an `until` from either role
+  gets 409 `opted_out_for_good`, and nothing changes.
 
 ## Results
 
@@ -217,8 +219,7 @@ A retry gets the first reply, so it can name someone who has opted out since.
 be `selected`, and nobody else would move (10).
 
 **Proved of saving an opt-out:** it holds until the end that it's given, or for good if there's none.
-That replaces the shopper's earlier opt-out, even one that was for good. If the earlier one still held,
-`opted_out_since` stays the same. Nothing else changes.
+If an earlier one still held, `opted_out_since` stays the same. Nothing else changes.
 
 **Proved of results:** the lift follows from the counts, rounded just once, with halves away from zero.
 Goals and enrollments don't change who gets which campaign, who is held out, or a trial's totals (13).
@@ -226,19 +227,21 @@ Goals and enrollments don't change who gets which campaign, who is held out, or 
 **Proved of every route and job,** including any that's added later (`State.rules` in src/state.stet):
 - No contact is saved for someone who is then opted out, on a break or held out, and none is changed or
   removed.
+- An opt-out that's for good is never given an end or a new date. It can only be removed (16).
 - A new contact is dated now, and overfills no period of the limits that are then in force.
 - A kept reply isn't changed or removed for a day, by the server's clock (9).
 - Each of a campaign's counts is the number of shoppers who are enrolled with that group and status (11).
 - An enrollment begins as `pending`, dated now, and is never removed. Its group, its date and a settled
   status never change, and nor does its campaign's goal (11 and 14).
 
-The first and the third of those are also checked on every write. The proofs about enrollments start from a server
-that has none, as a new or an upgraded one does.
+The first, second and fourth of those are also checked on every write. The proofs about enrollments start
+from a server that has none, as a new or an upgraded one does.
 
 **Only checked at run time:** only the campaign system lifts an opt-out or makes it end sooner (15), there
 are at most 1,000 campaigns, and a batch repeats no shopper, nor an event's id in one history.
 
 **Where the proofs stop.** All of this is only tested:
+- That of the sender's requests, only DELETE removes an opt-out (16).
 - That a request saves what it was sent: an opt-out and its end, a campaign and its goal, or the policy.
   That GET shows it, and that it outlasts a restart. The proofs go by what was saved.
 - That the routes give the proved code the right inputs: the time, the batch's `as_of`, a trial's

@@ -43,7 +43,7 @@ with tempfile.TemporaryDirectory() as folder:
 
         record = call(SENDER, "GET", "/shoppers/b2-0")
         assert record["opted_out_since"] and record["opted_out_until"] is None
-        call(MARKETER, "PUT", "/shoppers/b2-0/opt-out?until=9999-01-01T00:00:00Z", status=403)
+        call(MARKETER, "PUT", "/shoppers/b2-0/opt-out?until=9999-01-01T00:00:00Z", status=409)
 
         boots = call(MARKETER, "GET", "/campaigns/boots")
         assert "goal" not in boots

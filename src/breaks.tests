@@ -294,7 +294,8 @@ test "of marketers' requests that overlap, the longest stands" {
     })
 
     refusal = if longest is none { 409 } else { 403 }
-    expect statuses[1] == 204 and statuses.all(status => status == 204 or status == refusal)
+    expect statuses[1] == 204 and [204, refusal].has(statuses[2])
+    expect [204, refusal].has(statuses[0]) or (statuses[0] == 403 and statuses[2] == 204)
     expect opt_out_of("ann").0 is not none and opt_out_of("ann").1 == longest
   })
 }

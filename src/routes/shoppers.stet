@@ -54,10 +54,15 @@ fn opt_out(caller: SignedIn<Text>, request: Request, shopper: Id, term: Term) ->
       fail error.with_field(error.bad_request("must be later than now"), "until")
     }
 
-    // An end that's a moment away would do all that DELETE does.
-    is_sooner = state.opt_outs.get(shopper) is some(saved) and saved.outlasts(term.until)
-    if is_sooner and tx.role != access.sender_role {
-      fail error.forbidden("Only the campaign system can make an opt-out end sooner.")
+    if state.opt_outs.get(shopper) is some(saved) and saved.outlasts(term.until) {
+      if saved.until is none {
+        fail error.conflict("This shopper has opted out for good.", code: "opted_out_for_good")
+      }
+
+      // An end that's a moment away would do all that DELETE does.
+      if tx.role != access.sender_role {
+        fail error.forbidden("Only the campaign system can make an opt-out end sooner.")
+      }
     }
 
     tx.allow_when_full()
