@@ -1,6 +1,6 @@
 #!/usr/bin/env python3
-"""Data from the last version that kept a reply in one row still opens, slows no batch, and can
-take goals."""
+"""Data from earlier versions still opens, and keeps its meaning."""
+import contextlib
 import os
 import pathlib
 import subprocess
@@ -10,9 +10,22 @@ import tempfile
 PROJECT = pathlib.Path(__file__).resolve().parent.parent
 sys.path.append(str(PROJECT / "test"))
 from service import MAX_SHOPPERS, SENDER, about_as_long_as, call, left_cart, server, store_boots
-from service import MARKETER, encode, timed_call
+from service import MARKETER, campaign, encode, timed_call
 
-OLD_VERSION = "35cb8f7"
+PROGRAM = os.environ["PROGRAM"]
+GOAL = dict(action="purchase", within={"days": 7})
+
+
+@contextlib.contextmanager
+def earlier_server(version, folder):
+    """Runs that version on new data in the folder, which `server` then opens."""
+    subprocess.run(["git", "clone", "--quiet", PROJECT, folder], check=True)
+    subprocess.run(["git", "checkout", "--quiet", version], cwd=folder, check=True)
+    subprocess.run(["stet", "build"], cwd=folder, check=True)
+    os.environ.update(PROGRAM=f"{folder}/tmp/main", DATA=f"{folder}/data")
+    with server():
+        yield
+    os.environ["PROGRAM"] = PROGRAM
 
 
 def send(number, key):
@@ -20,21 +33,22 @@ def send(number, key):
     return timed_call(SENDER, "POST", "/decisions", batch, key=key)
 
 
-with tempfile.TemporaryDirectory() as folder:
-    subprocess.run(["git", "clone", "--quiet", PROJECT, folder], check=True)
-    subprocess.run(["git", "checkout", "--quiet", OLD_VERSION], cwd=folder, check=True)
-    subprocess.run(["stet", "build"], cwd=folder, check=True)
+def put(id, status, **fields):
+    body = campaign("boots") | dict(holdout_percent=0) | fields
+    reply = call(MARKETER, "PUT", f"/campaigns/{id}", encode(body), status)
+    assert status != 409 or reply["error"] == "goal_fixed"
 
-    new_program = os.environ["PROGRAM"]
-    os.environ.update(PROGRAM=f"{folder}/tmp/main", DATA=f"{folder}/data")
-    with server():
+
+def replies_in_one_row(folder):
+    """They slow no batch, and the data can take goals."""
+    with earlier_server("35cb8f7", folder):
         store_boots()
         call(SENDER, "PUT", "/shoppers/b2-0/opt-out", status=204)
         first, seconds = send(1, "first")
         longest = about_as_long_as(seconds)
 
-    os.environ["PROGRAM"] = new_program
     with server():
+        put("boots", 409, goal=GOAL)
         assert send(1, "first")[0] == first
         assert send(1, "again")[0]["excluded"]["contact_limit"] == 10_000
         report, seconds = send(2, "second")
@@ -45,10 +59,49 @@ with tempfile.TemporaryDirectory() as folder:
         assert record["opted_out_since"] and record["opted_out_until"] is None
         call(MARKETER, "PUT", "/shoppers/b2-0/opt-out?until=9999-01-01T00:00:00Z", status=409)
 
-        boots = call(MARKETER, "GET", "/campaigns/boots")
-        assert "goal" not in boots
-        goal = dict(action="purchase", within={"days": 7})
-        call(MARKETER, "PUT", "/campaigns/boots", encode(boots | dict(goal=goal)))
+        assert "goal" not in call(MARKETER, "GET", "/campaigns/boots")
+        put("boots2", 201, priority=11, goal=GOAL)
         send(3, "third")
-        assert call(SENDER, "GET", "/campaigns/boots/results")["contacted"]["pending"] == 10_000
-        call(SENDER, "GET", "/campaigns/boots/results/b1-0", status=404)
+        assert call(SENDER, "GET", "/campaigns/boots2/results")["contacted"]["pending"] == 10_000
+        call(SENDER, "GET", "/campaigns/boots2/results/b1-0", status=404)
+
+
+def goals_added_late(folder):
+    """A contact fixes its campaign's goal, or its lack of one, as that version left it."""
+    with earlier_server("b91a665", folder):
+        for priority, id in enumerate(["boots", "removed", "late", "skewed"]):
+            put(id, 201, priority=priority)
+            report = call(SENDER, "POST", "/decisions", left_cart(["ann"]))
+            assert report["decisions"][0]["campaign"] == id
+        call(MARKETER, "DELETE", "/campaigns/removed", status=204)
+        put("late", 200, goal=GOAL)
+        put("skewed", 200, priority=9, goal=GOAL)
+        put("unused", 201, active=False)
+        call(SENDER, "POST", "/decisions", left_cart(["bob"]))
+        skewed = call(MARKETER, "GET", "/campaigns/skewed/results")
+        assert skewed["contacted"]["pending"] == 1
+
+    with server():
+        put("boots", 409, priority=5, goal=GOAL)
+        assert call(MARKETER, "GET", "/campaigns/boots")["priority"] == 0
+        call(MARKETER, "GET", "/campaigns/boots/results", status=404)
+        put("boots", 200, priority=5)
+        put("unused", 200, goal=GOAL)
+        put("late", 409)
+        for id in ("boots", "late"):
+            call(MARKETER, "DELETE", f"/campaigns/{id}", status=204)
+
+    with server():
+        for id in ("boots", "removed"):
+            put(id, 409, goal=GOAL)
+            put(id, 201)
+        put("boots2", 201, goal=GOAL)
+        assert call(MARKETER, "GET", "/campaigns/late/results")["contacted"]["pending"] == 0
+        put("late", 409, goal=GOAL | dict(action="visit"))
+        put("late", 201, goal=GOAL)
+        assert call(MARKETER, "GET", "/campaigns/skewed/results") == skewed
+
+
+for upgrade in (replies_in_one_row, goals_added_late):
+    with tempfile.TemporaryDirectory() as folder:
+        upgrade(folder)

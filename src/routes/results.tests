@@ -76,11 +76,11 @@ test "someone who was held out keeps their group and date when they're contacted
   })
 }
 
-test "contacts from before the goal, trials, retries and refused batches enroll nobody" {
-  with_boots(boots.replace(usual_goal, ""), () => {
+test "trials, retries and refused batches enroll nobody, and nor does a batch before the goal" {
+  with_boots(holding_out(100).replace(usual_goal, ""), () => {
     ann = with_cart("ann")
     mailer = sender().with_header("idempotency-key", "monday")
-    expect mailer.post("/decisions", batch_of([ann])).int_at("selected") == 1
+    expect mailer.post("/decisions", batch_of([ann])).int_at("excluded.held_out") == 1
     expect results_of().status() == 404 and results_of("hats").status() == 404
     no_period = boots.replace(`,"within":{"days":7}`, "")
     expect marketer().put("/campaigns/boots", no_period).status() == 400
@@ -89,7 +89,7 @@ test "contacts from before the goal, trials, retries and refused batches enroll 
     expect all_counts() == nobody
     ann_twice = batch_of([ann, with_cart("bob")]).replace("bob", "ann")
     expect sender().post("/decisions", ann_twice).status() == 400
-    expect mailer.post("/decisions", batch_of([ann])).int_at("selected") == 1
+    expect mailer.post("/decisions", batch_of([ann])).int_at("excluded.held_out") == 1
     expect marketer().post("/campaigns/boots/trial", batch_of([ann])).int_at("selected") == 1
     expect all_counts() == nobody
 
@@ -138,6 +138,58 @@ test "a goal is fixed once anyone is enrolled, even if the campaign is removed" 
     expect marketer().get("/campaigns/boots").status() == 404
     expect put_boots(one_day).status() == 201
     expect enrollment_of("ann") == ann
+  })
+}
+
+fn is_goal_fixed(reply: Reply) -> Bool {
+  reply.status() == 409 and reply.text_at("error") == "goal_fixed"
+}
+
+const without_goal = boots.replace(usual_goal, "")
+
+test "a campaign that has contacted anyone can't gain a goal, even if it's removed" {
+  with_boots(without_goal, () => {
+    expect outcome_for(with_cart("ann")) == "selected"
+    expect is_goal_fixed(put_boots(boots.replace(`"priority":2`, `"priority":3`)))
+    expect marketer().get("/campaigns/boots").int_at("priority") == 2
+    expect results_of().status() == 404
+    expect put_boots(without_goal.replace(`"priority":2`, `"priority":3`)).status() == 200
+
+    expect marketer().delete("/campaigns/boots").status() == 204
+    kill()
+    start([])
+    expect is_goal_fixed(put_boots(boots))
+    expect put_boots(without_goal).status() == 201
+    expect marketer().put("/campaigns/boots2", boots).status() == 201
+  })
+}
+
+test "a goal may come and go while shoppers are only held out or tried" {
+  holds_all = holding_out(100).replace(usual_goal, "")
+  with_boots(holds_all, () => {
+    expect outcome_for(with_cart("ann")) == "held_out"
+    expect marketer().post("/campaigns/boots/trial", batch_of([with_cart("ann")])).status() == 200
+    for body in [holding_out(100), holds_all] { expect put_boots(body).status() == 200 }
+  })
+}
+
+test "a goal that overlaps a campaign's first contact enrolls that shopper, or is refused" {
+  with_server(() => {
+    save_campaign("boots", without_goal)
+    replies = simulate(only: [], () => {
+      tasks.map_index(2, index => if index == 0 {
+        put_boots(boots)
+      } else {
+        submit([with_cart("ann")])
+      })
+    })
+
+    expect replies[1].text_at("decisions.0.campaign") == "boots"
+    if replies[0].status() == 200 {
+      expect enrollment_of("ann").group is :contacted
+    } else {
+      expect is_goal_fixed(replies[0]) and results_of().status() == 404
+    }
   })
 }
 
@@ -331,16 +383,18 @@ test "a clock that's set back reopens no window, and ends none early" {
 test "goals change no reply to a batch or a trial" {
   var replies = List<Text>()
   shoppers = List.filled_by(20, number => shopper("s{number}", "cart@-1 purchase@{number * 20}"))
-  with_boots(holding_out(50).replace(usual_goal, ""), () => {
-    // The first batch has no goal, the second enrolls, the third settles, and the last does
-    // neither.
-    for _ in 0..4 {
-      trial = marketer().post("/campaigns/boots/trial", batch_of(shoppers))
-      replies.push_unique(trial.body + submit(shoppers).body)
-      save_campaign("boots", holding_out(50))
-      move_clock(day * 8)
-    }
+  for body in [holding_out(50).replace(usual_goal, ""), holding_out(50)] {
+    with_boots(body, () => {
+      // With a goal, the first batch enrolls, the second settles, and the last does neither.
+      for _ in 0..3 {
+        trial = marketer().post("/campaigns/boots/trial", batch_of(shoppers))
+        replies.push_unique(trial.body + submit(shoppers).body)
+        move_clock(day * 8)
+      }
 
-    expect replies.size == 1 and lift() != "null"
-  })
+      if body.contains(usual_goal) { expect lift() != "null" }
+    })
+  }
+
+  expect replies.size == 1
 }
