@@ -48,6 +48,7 @@ data Model {
   hour: Int = 0,
   policy: Terms = Terms {},
   offers: Map<Text, Offer> = Map(),
+  last_saved: Map<Text, Offer> = Map(),  // These outlast a removal.
   opt_outs: Map<Text, Absence> = Map(),  // A break is removed when it ends.
   touches: List<Touch> = [],
   members: List<Member> = [],
@@ -236,11 +237,14 @@ fn Model.save_offer(edit self, offer: Offer) {
 
   goal = offer.goal_hours.map(hours => Goal { action: "order", within: :hours(hours) })
   reply = marketer().put("/campaigns/{offer.id}", json.encode(OfferBody { campaign, goal }))
-  if @members.any(member => member.offer == offer.id and member.goal_hours != offer.goal_hours) {
+  is_fixed = @members.any(member => member.offer == offer.id)
+    or @touches.any(touch => touch.offer == offer.id)
+  if is_fixed and @last_saved[offer.id].goal_hours != offer.goal_hours {
     expect reply.text_at("error") == "goal_fixed"
   } else {
     expect reply.text_at("id") == offer.id
     @offers[offer.id] = offer
+    @last_saved[offer.id] = offer
   }
 }
 

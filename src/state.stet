@@ -249,6 +249,13 @@ pub spec fn is_kept(
   }
 }
 
+// Each campaign that has a contact has the goal that it had before, or still has none.
+spec fn keeps_goals(before: Results, after: State) -> Bool {
+  every key: ContactKey {
+    if after.contacts.row(key) is some(sent) { after.results.has_same_goal(before, sent.campaign) }
+  }
+}
+
 pub State is saved_state.Stored {
   fn rules(before: State, after: State, edit tx: Tx) {
     // A new table won't compile until it's listed here. Give it a rule, or write `name: _`.
@@ -315,6 +322,7 @@ pub State is saved_state.Stored {
     if not tx.skips_proof {
       proved require if before.results.is_valid() { results.is_valid() }
       proved require if before.results.is_valid() { results.preserves(before.results, tx.now) }
+      proved require keeps_goals(before.results, after)
     }
 
     tx.guard_rule(

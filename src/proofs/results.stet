@@ -82,6 +82,10 @@ spec fn Results.keeps_goal(self, before: Results, campaign: Text) -> Bool {
     and kept.within.length() == was.within.length()
 }
 
+pub spec fn Results.has_same_goal(self, before: Results, campaign: Text) -> Bool {
+  @keeps_goal(before, campaign) or (before.goal(campaign) is none and @goal(campaign) is none)
+}
+
 // A new server starts like this, and so does data from before there were goals.
 pub proof fn new_results_are_valid() { claim Results().is_valid() }
 
