@@ -24,7 +24,8 @@ None.
     retries and crashes. Their group and date never change, and nor does a settled status.
 12. Nobody is settled before their window has ended, and only an event in that window converts them.
 13. Goals change no decision, and no reply to a batch or a trial.
-14. Once anyone is enrolled in a campaign, its id's goal is fixed.
+14. Once a campaign's id has a contact or an enrollment, its goal, or its lack of one, is fixed. That holds
+    even if a batch is under way, the campaign is removed, or an earlier version saved the contact.
 15. Only the campaign system lifts an opt-out, or makes it end sooner.
 16. An opt-out that's for good ends only by the sender's DELETE, even if requests overlap or are repeated.
 
@@ -78,4 +79,4 @@ None.
 - Two goals are the same if they have the same action, the same attributes in any order, and periods of
   equal length. GET shows the goal as it was last written.
 - A campaign with no goal leaves the field out. A null gets 400 with `field` "goal".
-- A campaign that's removed with nobody enrolled loses its goal, and its results then get 404.
+- A campaign that's removed with nobody contacted or enrolled loses its goal, and its results then get 404.

@@ -133,13 +133,16 @@ even if they've opted out, or the campaign is inactive or removed.
 times 10,000. It's null until both have someone settled. The retailer's group stays out of it, since
 they miss every other campaign too. An id with neither a goal nor enrollments gets 404.
 
-The comparison has three limits:
+The comparison has four limits:
 - **Senders must submit enrolled shoppers again,** with histories that cover the window. A shopper who
   isn't submitted stays `pending`, and one whose history lacks the purchase is `not_converted` for good.
 - **Someone who's held out stays `held_out`,** even if they're contacted after a holdout is lowered. That
   weakens the comparison.
-- **A fresh comparison takes a new campaign id.** Enrollments outlast edits and removal. Once anyone is
-  enrolled, a PUT with another goal, or none, gets 409 `goal_fixed` and stores nothing.
+- **Measuring a running campaign, or measuring afresh, takes a new id,** whose own limits start afresh.
+  Once an id has a contact or an enrollment, a PUT that adds, changes or drops its goal gets 409
+  `goal_fixed` and stores nothing. That outlasts removal, as enrollments do.
+- **A goal that an earlier version added late can skew its lift.** Those who had been held out could still
+  be enrolled, but not those whom a contact had put at a limit. Such goals and their results are kept.
 
 ## Sizes and times
 
@@ -233,9 +236,12 @@ Goals and enrollments don't change who gets which campaign, who is held out, or 
 - Each of a campaign's counts is the number of shoppers who are enrolled with that group and status (11).
 - An enrollment begins as `pending`, dated now, and is never removed. Its group, its date and a settled
   status never change, and nor does its campaign's goal (11 and 14).
+- A campaign's id that has a contact never gains, changes or loses a goal (14).
 
 The first, second and fourth of those are also checked on every write. The proofs about enrollments start
-from a server that has none, as a new or an upgraded one does.
+from a server that has none, as a new or an upgraded one does. The last starts from one that has noted
+which campaigns its contacts are from. That noting is proved to miss none, but it's only tested that the
+first start does it.
 
 **Only checked at run time:** only the campaign system lifts an opt-out or makes it end sooner (15), there
 are at most 1,000 campaigns, and a batch repeats no shopper, nor an event's id in one history.
@@ -255,8 +261,8 @@ are at most 1,000 campaigns, and a batch repeats no shopper, nor an event's id i
 - That a reply is kept in the first place, under the request's key, that a retry gets it back whole, and
   that it's erased (9).
 - That trials, retries and refused batches save no contact, and enroll and settle nobody.
-- That a PUT gets `goal_fixed` only if someone is enrolled, and that goals change no other part of a
-  reply (13).
+- That a PUT gets `goal_fixed` only if someone is contacted or enrolled, and that goals change no other
+  part of a reply (13).
 - The routes' JSON, roles and refusals, and that a batch is decided in time (8).
 
 The second try after a lost read was checked by hand. Only telling that failure from others is tested.

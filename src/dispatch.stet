@@ -188,6 +188,7 @@ pub fn commit(
     results: state.results,
   })
 
+  claim if (old state).has_noted_all_contacts() { state.has_noted_all_contacts() }
   claim keeps_limits(old state.contacts, state, now)
   claim if succeeds {
     every line in result.decisions {

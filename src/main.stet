@@ -48,6 +48,8 @@ fn main() {
       Log.line("couldn't compact the data, so it may be slow: {e}")
     }
 
+    state.note_old_contacts()
+
     with batches.Revisions = semaphore.Semaphore.new(1) {
       cores.each(config.core_count(port), _ => {
         http.serve(

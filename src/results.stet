@@ -25,12 +25,18 @@ const campaigns_per_page = 128
 
 fn page_key(shopper: Text, number: Number) -> PageKey { (shopper, number / campaigns_per_page) }
 
+data Contacted {}
+
 pub type Results {
   // By campaign. A goal may be too large for a row on disk, or for a batch to save again.
   goals: store.Table<Text, Frozen<Goal>> = store.Table(),
   numbers: store.Table<Text, Number> = store.Table(),
   comparisons: store.Table<Number, Comparison> = store.Table(),
   pages: store.Table<PageKey, Page, store.OnDisk> = store.Table(),
+
+  // The campaigns that have a contact. Contacts are kept by shopper, so they can't say that
+  // quickly.
+  contacted: store.Table<Text, Contacted> = store.Table(),
 }
 
 pub Results is store.Tables
@@ -41,11 +47,23 @@ pub fn Results.goal_of(self, campaign: Text) -> Goal? {
   @goals.get(campaign).map(stored => stored.value)
 }
 
+// A goal that came after a contact would enroll those who were held out, but not those whom the
+// contact had put at a limit.
+fn Results.is_goal_fixed(self, campaign: Text) -> Bool {
+  @contacted.has(campaign) or @numbers.has(campaign)
+}
+
 pub fn Results.set_goal(edit self, campaign: Text, wanted: Goal?) {
-  if @numbers.has(campaign) and @goal_of(campaign) is some(fixed) {
-    if not (wanted is some(other) and other.is_same_as(fixed)) {
-      fail error.conflict("Shoppers are enrolled, so the goal can't change.", code: "goal_fixed")
-    }
+  is_same = match (@goal_of(campaign), wanted) {
+    (some(current), some(other)) => other.is_same_as(current)
+    (current, other) => current is none and other is none
+  }
+
+  if @is_goal_fixed(campaign) and not is_same {
+    fail error.conflict(
+      "Shoppers were contacted or enrolled, so another goal takes a new id.",
+      code: "goal_fixed",
+    )
   }
 
   match wanted {
@@ -55,7 +73,18 @@ pub fn Results.set_goal(edit self, campaign: Text, wanted: Goal?) {
 }
 
 pub fn Results.drop_goal_unless_fixed(edit self, campaign: Text) {
-  if not @numbers.has(campaign) { @goals.remove(campaign) }
+  if not @is_goal_fixed(campaign) { @goals.remove(campaign) }
+}
+
+pub fn Results.note_contacts(edit self, campaigns: [Text]) {
+  claim identical(self, Results { ..old self, contacted: @contacted })
+  claim every campaign: Text {
+    @has_contacted(campaign) == ((old self).has_contacted(campaign) or campaigns.has(campaign))
+  }
+
+  for campaign in campaigns {
+    if not @contacted.has(campaign) { @contacted.insert(campaign, Contacted {}) }
+  }
 }
 
 pub fn Results.tally_of(self, campaign: Text) -> Tally? {
@@ -97,6 +126,12 @@ pub fn Results.record(
     @records(old self, shoppers, lines, retailer_percent, as_of, now)
   }
 
+  claim every campaign: Text {
+    @has_contacted(campaign)
+      == ((old self).has_contacted(campaign) or lines.any(line => line.campaign == campaign))
+  }
+
+  @note_contacts(lines.filter_map(line => line.campaign))
   @settle_all(shoppers, as_of)
   @enroll_all(lines, retailer_percent, now)
 }

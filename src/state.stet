@@ -44,6 +44,7 @@ pub type State {
   pub replies: Replies = Replies(),
   pub results: Results = Results(),
   pub has_been_compacted: Bool = false,
+  pub has_noted_old_contacts: Bool = false,
 }
 
 pub State is store.Tables
@@ -56,6 +57,40 @@ pub fn compact_once() {
   if database.state().has_been_compacted { return }
   database.erase_removed_data()
   database.change(rules.no_caller(), (state, _) => state.has_been_compacted = true)
+}
+
+// Earlier versions saved contacts without telling `results`. Until this has run, the goals of their
+// campaigns aren't fixed.
+pub fn note_old_contacts() {
+  if database.state().has_noted_old_contacts { return }
+  database.change(rules.no_caller(), (state, tx) => {
+    tx.allow_when_full()
+    state.note_all_contacts()
+    state.has_noted_old_contacts = true
+  })
+}
+
+fn State.note_all_contacts(edit self) {
+  claim @has_noted_all_contacts()
+
+  var campaigns = Set<Text>()
+  for row in @contacts.all() {
+    invariant every key: ContactKey {
+      if @contacts.row(key) is some(sent) {
+        campaigns.has(sent.campaign) or _rest.rows_left().has(key)
+      }
+    }
+
+    campaigns.add(row.value().campaign)
+  }
+
+  @results.note_contacts(campaigns.keys())
+}
+
+pub spec fn State.has_noted_all_contacts(self) -> Bool {
+  every key: ContactKey {
+    if @contacts.row(key) is some(sent) { @results.has_contacted(sent.campaign) }
+  }
 }
 
 // The lineup has the policy, and just the campaigns that are active or on trial.
@@ -259,7 +294,16 @@ spec fn keeps_goals(before: Results, after: State) -> Bool {
 pub State is saved_state.Stored {
   fn rules(before: State, after: State, edit tx: Tx) {
     // A new table won't compile until it's listed here. Give it a rule, or write `name: _`.
-    State { policy, campaigns, opt_outs, contacts, replies, results, has_been_compacted: _ } = after
+    State {
+      policy,
+      campaigns,
+      opt_outs,
+      contacts,
+      replies,
+      results,
+      has_been_compacted: _,
+      has_noted_old_contacts: _,
+    } = after
 
     // The limits are counted from these rows.
     only_adds_contacts = contacts.all_old_rows(before.contacts, _ => false)
@@ -322,7 +366,9 @@ pub State is saved_state.Stored {
     if not tx.skips_proof {
       proved require if before.results.is_valid() { results.is_valid() }
       proved require if before.results.is_valid() { results.preserves(before.results, tx.now) }
-      proved require keeps_goals(before.results, after)
+      proved require if before.has_noted_all_contacts() {
+        after.has_noted_all_contacts() and keeps_goals(before.results, after)
+      }
     }
 
     tx.guard_rule(

@@ -12,6 +12,10 @@ pub spec fn Results.enrolled(self, shopper: Text, campaign: Text) -> Enrollment?
   page.enrollments.get(number)
 }
 
+pub spec fn Results.has_contacted(self, campaign: Text) -> Bool {
+  @contacted.row(campaign) is not none
+}
+
 // How many shoppers are enrolled in the campaign with this group and status. A shopper has just one
 // page on which the campaign can be.
 spec fn Results.headcount(self, campaign: Text, group: Group, status: Status) -> Int {

@@ -173,14 +173,13 @@ test "a key is free again at the very moment that its retries end" with scenario
   with_server(() => {
     save_campaign("boots", boots.replace(`"contacts":1`, `"contacts":9`))
 
-    // Even simulated requests take time, which the clock's move has to allow for.
-    [before, first] = ["sunday", "monday"].map(key => {
-      expect submit_with_key(key).status() == 200
-      last_contact()
-    }) else panic("two times")
+    // Even simulated requests take time, and not always the same.
+    scenarios.main_host().set_clock_speed(0)
+    expect submit_with_key().status() == 200
+    first = last_contact()
 
     too_early = each(0s, 1ms)
-    move_clock(day - (first - before) - too_early)
+    move_clock(day - too_early)
     expect submit_with_key().int_at("selected") == 1
     expect last_contact() == if too_early == 0s { first + day } else { first }
   })
