@@ -1,7 +1,11 @@
 import server/scenarios { Reply }
-import ./batch { Shopper }
+import ./audience { Wait }
+import ./batch { Batch, Shopper }
+import ./campaign { Campaign }
+import ./samples { history, hour }
 import ./scenes {
-  batch_of, boots, left_cart, marketer, outcome_for, save_campaign, shopper, submit, with_server,
+  batch_of, boots, left_cart, marketer, outcome_for, save_campaign, sender, shopper, submit,
+  with_server,
 }
 
 fn try_boots(shoppers: [Shopper]) -> Reply {
@@ -66,5 +70,67 @@ test "a campaign can be tried before it's active, and stored opt-outs count" wit
     expect marketer().put("/shoppers/bo/opt-out", "").status() == 204
     reply = try_boots([shopper("ann"), shopper("bo")])
     expect reply.int_at("selected") == 1 and reply.int_at("opted_out") == 1
+  })
+}
+
+fn save_waits(waits: List<Wait>) {
+  audience = [Step { action: "cart", then_no: waits }]
+  body = Campaign { active: true, priority: 1, audience, limits: [], holdout_percent: 0 }
+  save_campaign("boots", json.encode(body))
+}
+
+// These tests count days from 2027-01-01, so -1 is 2026-12-31.
+fn day(count: Int) -> Moment { hour(24 * (20_819 + count)) }
+
+fn with_days(id: Str, words: Str) -> Shopper {
+  var events = history(words)
+  for edit event in events { event.at = day((event.at - hour(0)).seconds() / 3600) }
+  Shopper { id, opted_out: false, events }
+}
+
+// A batch's outcomes, and each wait's `removed` and `waiting` in a trial.
+fn stopped_by_waits(shoppers: [Shopper], as_of: Moment) -> (List<Text>, List<(Int, Int)>) {
+  dated = json.encode(Batch { shoppers, as_of })
+  trial = json.decode<Trial>(marketer().post("/campaigns/boots/trial", dated).body)
+  decided = sender().post("/decisions", dated)
+  (
+    List.filled_by(shoppers.size, index => decided.text_at("decisions.{index}.outcome")),
+    trial.conditions[1..].map(wait => (wait.removed, wait.waiting)),
+  )
+}
+
+const no_visit = Wait { action: "store_visit", within: :days(3) }
+const no_purchase = Wait { action: "purchase", within: :days(3) }
+
+test "a shopper is waiting only if all of a step's waits are unbroken, in either order"
+    with scenarios {
+  expect "{day(0)}" == "2027-01-01T00:00:00.000Z"
+  with_server(() => {
+    shoppers = [
+      with_days("ann", "cart@-31 purchase@-30 cart@0"),
+      with_days("bob", "cart@-1 purchase@0"),
+    ]
+
+    is_visit_first = each(true, false)
+    save_waits(if is_visit_first { [no_visit, no_purchase] } else { [no_purchase, no_visit] })
+    (outcomes, counts) = stopped_by_waits(shoppers, day(1))
+    expect outcomes == ["waiting", "no_match"]
+    expect counts == if is_visit_first { [(1, 1), (1, 0)] } else { [(2, 1), (0, 0)] }
+    expect stopped_by_waits(shoppers, day(3)).0 == ["selected", "no_match"]
+  })
+}
+
+test "a trial counts a shopper under the first wait that's running, or that breaks every choice"
+    with scenarios {
+  with_server(() => {
+    save_waits([Wait { ..no_visit, within: :days(1) }, no_purchase])
+    shoppers = [
+      with_days("cy", "cart@-1"),
+      with_days("di", "cart@1"),
+      with_days("ed", "cart@-31 store_visit@-30 cart@-12 purchase@-11"),
+    ]
+
+    (outcomes, counts) = stopped_by_waits(shoppers, day(1))
+    expect outcomes == ["waiting", "waiting", "no_match"] and counts == [(1, 1), (2, 1)]
   })
 }
