@@ -38,6 +38,14 @@ fn World.is_broken(self, rule: Rule, absence: Absence, began: Int) -> Bool {
   @deeds.any(deed => deed.action == absence.action and first <= deed.hour <= began + absence.hours)
 }
 
+fn World.keeps_all(self, rule: Rule, absences: [Absence], chosen: [Int]) -> Bool {
+  not absences.any(absence => @is_broken(rule, absence, @last_hour(chosen)))
+}
+
+fn World.first_running(self, rule: Rule, chosen: [Int]) -> Int? {
+  rule.absences.find_where(absence => @now < @last_hour(chosen) + absence.hours)
+}
+
 type Answer = choices(List<Choice>) | unmet(Int) | waiting(Int)
 
 fn World.answer(self) -> Answer {
@@ -51,13 +59,21 @@ fn World.answer(self) -> Answer {
 
     if choices.is_empty() { return :unmet(passed) }
     passed += 1
-    for absence in rule.absences {
-      choices.retain(choice => not @is_broken(rule, absence, @last_hour(choice[index])))
-      if choices.is_empty() { return :unmet(passed) }
-      choices.retain(choice => @last_hour(choice[index]) + absence.hours <= @now)
-      if choices.is_empty() { return :waiting(passed) }
-      passed += 1
+    for last in 0..rule.absences.size {
+      listed = rule.absences[..=last]
+      if not choices.any(choice => @keeps_all(rule, listed, choice[index])) {
+        return :unmet(passed + last)
+      }
     }
+
+    quiet = choices.filter(choice => @keeps_all(rule, rule.absences, choice[index]))
+    choices = quiet.filter(choice => @first_running(rule, choice[index]) is none)
+    if choices.is_empty() {
+      earliest = quiet.min_by(choice => @last_hour(choice[index])) else panic("there are some")
+      return :waiting(passed + (@first_running(rule, earliest[index]) else panic("one is")))
+    }
+
+    passed += rule.absences.size
   }
 
   :choices(choices)
@@ -77,6 +93,26 @@ fn random_world(edit rng: random.Rng) -> World {
 
   deeds = List.filled_by(rng.below(14), _ => Deed { action: rng.below(3), hour: rng.below(20) })
   World { rules, deeds, now: 14 + rng.below(8) }
+}
+
+// Here each step has several waits, which are often broken or still running.
+fn waiting_world(edit rng: random.Rng) -> World {
+  rules = List.filled_by(1 + rng.below(2), _ => Rule {
+    action: 0,
+    times: 1,
+    hours: none,
+    absences: List.filled_by(2 + rng.below(3), _ => Absence {
+      action: rng.below(5),
+      hours: 1 + rng.below(6),
+    }),
+  })
+
+  deeds = List.filled_by(rng.below(10), _ => Deed {
+    action: max(rng.below(8) - 3, 0),
+    hour: rng.below(16),
+  })
+
+  World { rules, deeds, now: 10 + rng.below(8) }
 }
 
 fn Rule.step(self) -> Step {
@@ -106,8 +142,8 @@ fn positions(events: [Event]) -> List<Int> {
 
 test "the search agrees with trying every choice of events" {
   var rng = random.new(1), long_matches = 0
-  for _ in 0..20_000 {
-    world = random_world(edit rng)
+  for round in 0..25_000 {
+    world = if round < 20_000 { random_world(edit rng) } else { waiting_world(edit rng) }
     (steps, events) = (world.rules.map(rule => rule.step()), world.events())
     finding = audience.find(steps, events, hour(world.now))
     match world.answer() {
@@ -125,4 +161,25 @@ test "the search agrees with trying every choice of events" {
   }
 
   expect long_matches >= 20  // The worlds aren't all too sparse to match.
+}
+
+test "the order of a step's waits changes nobody's outcome" {
+  var rng = random.new(2), still_waiting = 0
+  for _ in 0..5_000 {
+    world = waiting_world(edit rng)
+    steps = world.rules.map(rule => rule.step())
+    var shuffled = copy steps
+    for edit step in shuffled { rng.shuffle(edit step.then_no) }
+    finding = audience.find(shuffled, world.events(), hour(world.now))
+    match audience.find(steps, world.events(), hour(world.now)) {
+      :matched(trail) => expect finding == :matched(trail)
+      :unmet(_) => expect finding is :unmet(_)
+      :waiting(_) => {
+        expect finding is :waiting(_)
+        still_waiting += 1
+      }
+    }
+  }
+
+  expect still_waiting >= 500
 }
