@@ -28,6 +28,7 @@ None.
     even if a batch is under way, the campaign is removed, or an earlier version saved the contact.
 15. Only the campaign system lifts an opt-out, or makes it end sooner.
 16. An opt-out that's for good ends only by the sender's DELETE, even if requests overlap or are repeated.
+17. The order in which a step's waits are listed changes no shopper's outcome.
 
 ## Other rules
 - The first campaign by priority that a shopper matches, and that has room, settles it. If they're in its
@@ -59,7 +60,7 @@ None.
 - A step's events come strictly later than the previous step and its longest wait. A step's waits all
   begin together.
 - An event at either end of a wait breaks it, except one at its start that fits the step itself.
-- An event after `as_of`, or after now, counts for no step.
+- An event after `as_of`, or after now, counts for no step. It does break a wait that it falls in.
 - Of several matches, the one that ends latest is shown.
 - Ids, actions and attributes are compared exactly, including their case.
 - A shopper's or a campaign's id is 1 to 128 ASCII letters, digits or `-_.:@+=`, and doesn't begin

@@ -92,9 +92,14 @@ has to be over by that time. It can't be in the future. It's optional, but **sen
 it.** Without it the histories are taken to be complete up to now, so a delayed batch can end a wait on
 a history that lacks the purchase.
 
+**A shopper who's stopped by a step's waits** is `waiting` if some choice of events up to that step leaves
+all of its waits unbroken so far, and otherwise `no_match`.
+
 **A trial** has the campaign compete as if it were active. It counts each shopper once: as
 `opted_out`, as `removed` by one of the `conditions`, or as `contact_limit`, `outranked`, `held_out`
-or `selected`. A condition's `waiting` is how many of its removed are still in an unbroken wait.
+or `selected`. A condition's `waiting` is how many of its removed are `waiting`. They count under the first
+listed wait that's still running for their earliest such choice of events. The others whom waits stop count
+under the first wait that, with those listed before it, breaks every choice.
 
 ## Breaks
 
@@ -255,8 +260,8 @@ are at most 1,000 campaigns, and a batch repeats no shopper, nor an event's id i
 - Which ids fall in a holdout group, and so how large it is. It's proved only that 0% is nobody, 100% is
   everybody, and raising the percentage keeps the members.
 - That a step or a wait looks for its own action and attributes. Comparing an event with them is proved.
-- Whether a shopper with no match is `waiting` or `no_match`, and each condition's `removed` and `waiting`
-  in a trial.
+- Whether a shopper with no match is `waiting` or `no_match`, in any order of the waits (17), and each
+  condition's `removed` and `waiting` in a trial.
 - That the reply shows the latest match, though the search is proved to find it.
 - That a reply is kept in the first place, under the request's key, that a retry gets it back whole, and
   that it's erased (9).

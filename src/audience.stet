@@ -32,8 +32,8 @@ pub type Audience = List<Step> where 1 <= it.size <= 20
 pub type Trail = List<Moment>
 
 // Each step and each wait is a condition, and they're numbered from 0 as they're written. `unmet`
-// has the first one that no choice of events gets past. It's `waiting` instead if that's a wait
-// which is unbroken so far.
+// has the first one that rules out every choice of events that's left. If some choice leaves all of
+// a step's waits unbroken so far, `waiting` has the first that's running for the earliest of those.
 pub type Finding = matched(Trail) | unmet(Size) | waiting(Size)
 
 fn Step.counts(self, event: Event) -> Bool { event.fits(@action, @attributes) }
@@ -49,6 +49,11 @@ fn Step.longest_wait(self) -> Duration {
   }
 
   @then_no.map(wait => wait.within.length()).max() else 0s
+}
+
+// The position of the first wait that isn't over yet.
+fn Step.running_wait(self, began: Moment, as_of: Moment) -> Size? {
+  @then_no.find_where(wait => as_of - began < wait.within.length())
 }
 
 // A time at which a step could have ended, and the position of the previous step's ending that it
@@ -155,16 +160,20 @@ pub fn find(steps: [Step], events: [Event], as_of: Moment) -> Finding {
       }
 
       invariant every ending in endings {
-        every done in 0..passed { is_met(step.then_no[done], step, ending.at, events, as_of) }
+        every done in 0..passed { is_quiet(step.then_no[done], step, ending.at, events) }
       }
 
       endings = unbroken(endings, step, wait, events)
-      if endings.is_empty() { return :unmet(condition) }
-      endings.retain(ending => as_of - ending.at >= wait.within.length())
-      if endings.is_empty() { return :waiting(condition) }
-      condition += 1
+      if endings.is_empty() { return :unmet(condition + passed) }
     }
 
+    // If a wait is still running for the earliest ending, it is for the later ones too.
+    if step.running_wait(endings[0].at, as_of) is some(running) {
+      return :waiting(condition + running)
+    }
+
+    endings.retain(ending => step.running_wait(ending.at, as_of) is none)
+    condition += step.then_no.size
     by_step.push(endings)
   }
 
