@@ -70,7 +70,9 @@ None.
 - A batch that repeats a shopper, or an event's id in one history, is refused. A refused batch saves
   nothing, not even its opt-outs.
 - An idempotency key belongs to its sender. Using it for another request within the day gets 409
-  `key_reused`. An empty key is no key.
+  `key_reused`.
+- A write with an empty `Idempotency-Key` gets 400 `odd_key`, and saves nothing. A write with no such header
+  is carried out each time that it's sent.
 - If the clock runs past a key's day and is then set back into it, a retry gets `key_reused`. But if it
   ran past 25 hours, the reply is gone, and the retry is a new batch, within the limits.
 - A shopper is enrolled the first time that a saved batch selects them for, or holds them out of, a

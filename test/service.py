@@ -33,7 +33,7 @@ def encode(value):
 
 def call(token, method, path, body=None, status=200, key=None):
     headers = {"authorization": f"Bearer {token}", "content-type": "application/json"}
-    if key:
+    if key is not None:
         headers["idempotency-key"] = key
     connection = http.client.HTTPConnection("127.0.0.1", int(os.environ["PORT"]), timeout=120)
     began = time.monotonic()

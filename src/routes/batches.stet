@@ -121,7 +121,6 @@ fn plan_unless_owed(state: State, batch: Batch, id: ReplyId?, now: Moment) -> Pl
 
 fn reply_id(sender: Sender, request: Request) -> ReplyId? {
   key = try request.header("idempotency-key")
-  if key.is_empty() { return none }  // The store takes that for no key.
   replies.id_of(sender.caller.id, key)
 }
 

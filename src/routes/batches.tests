@@ -185,9 +185,19 @@ test "a key is free again at the very moment that its retries end" with scenario
   })
 }
 
-test "an empty key is no key" with scenarios {
+test "a write with an empty key is refused, and a batch with no key keeps no reply" with scenarios {
   with_boots(() => {
-    for id in ["ann", "bo"] { expect submit_with_key("", id).int_at("selected") == 1 }
+    // A test's client leaves out an empty header. HTTP trims this one, so it arrives empty.
+    mailer = sender().with_header("idempotency-key", " ")
+    for refused in [
+      mailer.post("/decisions", batch_of([shopper("ann")])),
+      mailer.put("/shoppers/ann/opt-out", ""),
+    ] {
+      expect refused.status() == 400 and refused.text_at("error") == "odd_key"
+    }
+
+    expect sender().get("/shoppers/ann").int_at("contacts.size") == 0
+    for id in ["ann", "bo"] { expect outcome_for(shopper(id)) == "selected" }
     expect count_files_containing("cart@-100") == 0
   })
 }
