@@ -14,8 +14,9 @@ None.
 6. A shopper is selected only if their history fits the audience, and the events shown are the ones
    that fit.
 7. Selected and excluded counts add up to the number submitted.
-8. An ordinary batch within the limits is decided, whatever batches came before it, even if it enrolls
-   or settles all of its shoppers. So no row on disk may be large (src/replies.stet says why).
+8. An ordinary batch within the limits is decided, whatever batches came before it and however long the
+   server has run, even if it enrolls or settles all of its shoppers. So no row on disk may be large
+   (src/replies.stet says why), and no search may keep a read of the store open (src/main.stet).
 9. For a day, by the server's clock, a retry gets the first reply. That needn't survive a jump of the
    clock past 25 hours.
 10. A shopper is reported as held out of a campaign exactly when they'd have got it but for the holdout

@@ -171,10 +171,13 @@ GET adds a campaign's `id` and defaults, and they count toward the 64 KiB when i
 
 In the runs of 500, the server used up to 200 MB of memory and 1 GB of disk, and no opt-out waited
 more than half a second. The first start on data from an earlier version compacts it, at about a
-second for each million contacts. An earlier version can't open this one's data, so back up first.
+second for each million contacts. It also reads every contact, at about 3 seconds for ten million, to see
+whose goals are fixed. An earlier version can't open this one's data, so back up first.
 Results take under a millisecond, for ten enrolled or a million.
 
-**A batch that takes too long** gets 503 and saves nothing, so split it. It has a minute in all. Other
+**A batch that takes too long** gets 503 and saves nothing, so split it. It has a minute in all, and so does
+a trial. Each first reads the campaigns, and its shoppers' opt-outs and contacts, and starts that again if
+the store gives up on it. It then searches with no read open, so the store's upkeep can't end it. Other
 writes wait for its last step, which gets only 10 seconds if any are waiting. That step reads the
 shoppers' contacts again, saves the new ones, and enrolls and settles. If the store gives up on a read
 during that step, as it rarely does while merging its files, the step gets one more try.
@@ -242,9 +245,10 @@ Goals and enrollments don't change who gets which campaign, who is held out, or 
 - An enrollment begins as `pending`, dated now, and is never removed. Its group, its date and a settled
   status never change, and nor does its campaign's goal (11 and 14).
 - A campaign's id that has a contact never gains, changes or loses a goal (14).
+- No history is searched during a read of the store (8). The rule for that is in src/main.stet.
 
 The first, second and fourth of those are also checked on every write. The proofs about enrollments start
-from a server that has none, as a new or an upgraded one does. The last starts from one that has noted
+from a server that has none, as a new or an upgraded one does. The one about contacts and goals starts from one that has noted
 which campaigns its contacts are from. That noting is proved to miss none, but it's only tested that the
 first start does it.
 
@@ -256,7 +260,7 @@ are at most 1,000 campaigns, and a batch repeats no shopper, nor an event's id i
 - That a request saves what it was sent: an opt-out and its end, a campaign and its goal, or the policy.
   That GET shows it, and that it outlasts a restart. The proofs go by what was saved.
 - That the routes give the proved code the right inputs: the time, the batch's `as_of`, a trial's
-  shoppers, and the matches that were found for that very batch. Rules 3, 5, 6, 10 and 12 rely on this.
+  shoppers, and the data that was read and the matches that were found for that very batch. Rules 3, 5, 6, 10 and 12 rely on this.
 - Which ids fall in a holdout group, and so how large it is. It's proved only that 0% is nobody, 100% is
   everybody, and raising the percentage keeps the members.
 - That a step or a wait looks for its own action and attributes. Comparing an event with them is proved.
@@ -270,7 +274,7 @@ are at most 1,000 campaigns, and a batch repeats no shopper, nor an event's id i
   part of a reply (13).
 - The routes' JSON, roles and refusals, and that a batch is decided in time (8).
 
-The second try after a lost read was checked by hand. Only telling that failure from others is tested.
+The last step's second try after a lost read was checked by hand. Only telling that failure from others is tested.
 
 **The tests** have examples, and also:
 - Compare the search with a model that tries every choice of events (src/audience_model.tests).
@@ -282,5 +286,6 @@ The second try after a lost read was checked by hand. Only telling that failure 
 - Check that a full batch is decided about as quickly whatever came before it (test/night.py and
   test/any_night.py).
 - Check that an opt-out doesn't wait for a crowd of batches to be searched again (test/crowd.py).
-- Try data from an earlier version, a day of 110,000 keys, and a million enrollments. These scripts are
-  in slow/, and are run by hand, as in `PROGRAM=$PWD/tmp/main PORT=8090 slow/upgrade.py`.
+- Send the built program an empty idempotency key (test/empty_key.py).
+- Try data from earlier versions, a day of 110,000 keys, a million enrollments, and slow batches and trials
+  that meet a compaction. These scripts are in slow/, and are run by hand, as in `PROGRAM=$PWD/tmp/main PORT=8090 slow/upgrade.py`.

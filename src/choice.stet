@@ -10,16 +10,16 @@ import ./period { Period }
 
 pub data Contact { campaign: Text, at: Moment }
 
+// A shopper's contacts, and the time by which the limits count them.
+pub data Ledger { contacts: List<Contact>, now: Moment }
+
+// Which campaigns' limits have room for a shopper. Asking their ledger is quickest for a campaign
+// or two, but a whole batch's ledgers may not fit in memory, so a survey keeps just the answers.
+pub type Room = ledger(Ledger) | by_rank(List<Bool>)
+
 // All that's known of a shopper. Waiting periods go by `as_of`, the time up to which the events are
-// complete, and contact limits go by `now`.
-pub data Candidate {
-  id: Str,
-  opted_out: Bool,
-  events: [Event],
-  contacts: List<Contact>,
-  as_of: Moment,
-  now: Moment,
-}
+// complete.
+pub data Candidate { id: Str, opted_out: Bool, events: [Event], room: Room, as_of: Moment }
 
 // How a shopper fares with one campaign, before it competes with the others.
 pub type Verdict =
@@ -47,18 +47,18 @@ pub fn is_held_out(shopper: Str, policy: Policy, entry: Entry) -> Bool {
 }
 
 // The contacts in the period up to now, by this campaign, or by any if it's none.
-pub spec fn Candidate.count_within(self, period: Period, only: Text?) -> Int {
+pub spec fn Ledger.count_within(self, period: Period, only: Text?) -> Int {
   @contacts.count(
     contact => @now - contact.at < period.length() and (only is none or only == contact.campaign)
   )
 }
 
-pub spec fn Candidate.is_below_limits(self, policy: Policy, entry: Entry) -> Bool {
+pub spec fn Ledger.is_below_limits(self, policy: Policy, entry: Entry) -> Bool {
   every limit in policy.limits { @count_within(limit.per, none) < limit.contacts }
     and every limit in entry.campaign.limits { @count_within(limit.per, entry.id) < limit.contacts }
 }
 
-fn Candidate.has_room(self, policy: Policy, entry: Entry) -> Bool {
+fn Ledger.has_room(self, policy: Policy, entry: Entry) -> Bool {
   claim result == @is_below_limits(policy, entry)
 
   by_any = @contacts.map(contact => contact.at)
@@ -68,24 +68,60 @@ fn Candidate.has_room(self, policy: Policy, entry: Entry) -> Bool {
 }
 
 // This groups the contacts once, since calling `has_room` for each rank would take quadratic time.
-fn Candidate.has_room_for_any(self, lineup: Lineup, ranks: [Size]) -> Bool {
-  claim result == any rank in ranks {
-    lineup.entries.get(rank) is some(entry) and @is_below_limits(lineup.policy, entry)
+fn Ledger.has_room_at(self, lineup: Lineup, ranks: [Size]) -> List<Bool> {
+  claim result.size == ranks.size and every index, rank in ranks {
+    if lineup.entries.get(rank) is some(entry) {
+      result[index] == @is_below_limits(lineup.policy, entry)
+    }
   }
 
-  if ranks.is_empty() { return false }
+  if @contacts.is_empty() or ranks.is_empty() { return List.filled(ranks.size, true) }
   by_any = @contacts.map(contact => contact.at)
-  if not limits.have_room(lineup.policy.limits, by_any, @now) { return false }
+  if not limits.have_room(lineup.policy.limits, by_any, @now) {
+    return List.filled(ranks.size, false)
+  }
+
   by_campaign = @contacts.group_by(contact => contact.campaign)
-  ranks.any(rank => {
+  ranks.map(rank => {
     entry = lineup.entries[rank]
     own = by_campaign.get(entry.id) else return true
     limits.have_room(entry.campaign.limits, own.map(contact => contact.at), @now)
   })
 }
 
-pub spec fn Candidate.may_be_sent(self, policy: Policy, entry: Entry) -> Bool {
-  not @opted_out and not is_held_out(@id, policy, entry) and @is_below_limits(policy, entry)
+pub spec fn Room.is_open(self, lineup: Lineup, rank: Int) -> Bool {
+  lineup.entries.get(rank) is some(entry) and match self {
+    :ledger(ledger) => ledger.is_below_limits(lineup.policy, entry)
+    :by_rank(has_room) => has_room.get(rank) == true
+  }
+}
+
+fn Room.allows(self, lineup: Lineup, rank: Size) -> Bool {
+  require rank < lineup.entries.size
+  claim result == @is_open(lineup, rank)
+
+  match self {
+    :ledger(ledger) => ledger.has_room(lineup.policy, lineup.entries[rank])
+    :by_rank(has_room) => has_room[rank]
+  }
+}
+
+pub fn Room.allows_each(self, lineup: Lineup, ranks: [Size]) -> List<Bool> {
+  claim result.size == ranks.size and every index, rank in ranks {
+    if rank < lineup.entries.size { result[index] == @is_open(lineup, rank) }
+  }
+
+  match self {
+    :ledger(ledger) => ledger.has_room_at(lineup, ranks)
+    :by_rank(has_room) => ranks.map(rank => has_room[rank])
+  }
+}
+
+pub spec fn Candidate.may_be_sent(self, lineup: Lineup, rank: Int) -> Bool {
+  lineup.entries.get(rank) is some(entry)
+    and not @opted_out
+    and not is_held_out(@id, lineup.policy, entry)
+    and @room.is_open(lineup, rank)
 }
 
 pub spec fn Candidate.is_in_audience(self, entry: Entry) -> Bool {
@@ -95,7 +131,7 @@ pub spec fn Candidate.is_in_audience(self, entry: Entry) -> Bool {
 // Each campaign that's ranked before `end` doesn't match the shopper, or has no room for them.
 pub spec fn Candidate.passes_over(self, lineup: Lineup, end: Int) -> Bool {
   every rank, entry in lineup.entries {
-    if rank < end and @is_in_audience(entry) { not @is_below_limits(lineup.policy, entry) }
+    if rank < end and @is_in_audience(entry) { not @room.is_open(lineup, rank) }
   }
 }
 
@@ -106,13 +142,13 @@ pub spec fn is_right(decision: Decision, lineup: Lineup, candidate: Candidate) -
   if candidate.opted_out { return decision is :opted_out }
   match decision {
     :selected(rank, trail) => lineup.entries.get(rank) is some(entry)
-      and candidate.may_be_sent(lineup.policy, entry)
+      and candidate.may_be_sent(lineup, rank)
       and audience.is_match(entry.campaign.audience, trail, candidate.events, candidate.as_of)
       and candidate.passes_over(lineup, rank)
     :held_out(rank) => lineup.entries.get(rank) is some(entry)
       and is_held_out(candidate.id, lineup.policy, entry)
       and candidate.is_in_audience(entry)
-      and candidate.is_below_limits(lineup.policy, entry)
+      and candidate.room.is_open(lineup, rank)
       and candidate.passes_over(lineup, rank)
     :contact_limit => candidate.passes_over(lineup, lineup.entries.size)
       and any entry in lineup.entries { candidate.is_in_audience(entry) }
@@ -123,26 +159,29 @@ pub spec fn is_right(decision: Decision, lineup: Lineup, candidate: Candidate) -
 
 // The audience and the limits come before the holdout, so that those who are reported as held out
 // can be compared with those who are contacted.
-pub fn judge(policy: Policy, entry: Entry, candidate: Candidate) -> Verdict {
+pub fn judge(lineup: Lineup, rank: Size, candidate: Candidate) -> Verdict {
+  require rank < lineup.entries.size
+
+  spec judged = lineup.entries[rank]
   claim (result is :opted_out) == candidate.opted_out
   claim match result {
     :opted_out => true
-    :unmet(_) | :waiting(_) => not candidate.is_in_audience(entry)
-    :held_out => candidate.is_in_audience(entry)
-      and candidate.is_below_limits(policy, entry)
-      and is_held_out(candidate.id, policy, entry)
-    :contact_limit =>
-      candidate.is_in_audience(entry) and not candidate.is_below_limits(policy, entry)
-    :eligible(trail) => candidate.may_be_sent(policy, entry)
-      and audience.is_match(entry.campaign.audience, trail, candidate.events, candidate.as_of)
+    :unmet(_) | :waiting(_) => not candidate.is_in_audience(judged)
+    :held_out => candidate.is_in_audience(judged)
+      and candidate.room.is_open(lineup, rank)
+      and is_held_out(candidate.id, lineup.policy, judged)
+    :contact_limit => candidate.is_in_audience(judged) and not candidate.room.is_open(lineup, rank)
+    :eligible(trail) => candidate.may_be_sent(lineup, rank)
+      and audience.is_match(judged.campaign.audience, trail, candidate.events, candidate.as_of)
   }
 
   if candidate.opted_out { return :opted_out }
+  entry = lineup.entries[rank]
   match audience.find(entry.campaign.audience, candidate.events, candidate.as_of) {
     :unmet(condition) => :unmet(condition)
     :waiting(condition) => :waiting(condition)
-    :matched(_) if not candidate.has_room(policy, entry) => :contact_limit
-    :matched(_) if is_held_out(candidate.id, policy, entry) => :held_out
+    :matched(_) if not candidate.room.allows(lineup, rank) => :contact_limit
+    :matched(_) if is_held_out(candidate.id, lineup.policy, entry) => :held_out
     :matched(trail) => :eligible(trail)
   }
 }
@@ -153,11 +192,11 @@ pub fn decide(lineup: Lineup, candidate: Candidate) -> Draft {
 
   if candidate.opted_out { return Draft { decision: :opted_out } }
   var at_limit = List<Size>(), is_waiting = false
-  for rank, entry in lineup.entries {
+  for rank in 0..lineup.entries.size {
     invariant candidate.passes_over(lineup, rank)
       and lists_matches(at_limit, rank, lineup, candidate.events, candidate.as_of)
 
-    match judge(lineup.policy, entry, candidate) {
+    match judge(lineup, rank, candidate) {
       :eligible(trail) => return Draft { decision: :selected(rank, trail), at_limit }
       // A lower campaign in its place would spoil the comparison.
       :held_out => return Draft { decision: :held_out(rank), at_limit }
@@ -174,9 +213,7 @@ pub fn decide(lineup: Lineup, candidate: Candidate) -> Draft {
 // Brings an earlier decision from this lineup up to date, or returns none if that takes a search:
 // the shopper's opt-out is over, or a limit that mattered has been reached or has lapsed.
 pub fn confirm(earlier: Draft, lineup: Lineup, candidate: Candidate) -> Decision? {
-  claim if result is some(:selected(rank, _)) {
-    rank < lineup.entries.size and candidate.may_be_sent(lineup.policy, lineup.entries[rank])
-  }
+  claim if result is some(:selected(rank, _)) { candidate.may_be_sent(lineup, rank) }
 
   claim if earlier.is_for(lineup, candidate.id, candidate.events, candidate.as_of) {
     if result is some(decision) { is_right(decision, lineup, candidate) }
@@ -185,12 +222,12 @@ pub fn confirm(earlier: Draft, lineup: Lineup, candidate: Candidate) -> Decision
   if candidate.opted_out { return :opted_out }
   is_stale = match earlier.decision {
     :selected(rank, _) => is_held_out(candidate.id, lineup.policy, lineup.entries[rank])
-      or not candidate.has_room(lineup.policy, lineup.entries[rank])
-    :held_out(rank) => not candidate.has_room(lineup.policy, lineup.entries[rank])
+      or not candidate.room.allows(lineup, rank)
+    :held_out(rank) => not candidate.room.allows(lineup, rank)
     :opted_out => true
     :contact_limit | :waiting | :no_match => false
   }
 
-  if is_stale or candidate.has_room_for_any(lineup, earlier.at_limit) { return none }
+  if is_stale or candidate.room.allows_each(lineup, earlier.at_limit).has(true) { return none }
   earlier.decision
 }

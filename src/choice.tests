@@ -10,7 +10,8 @@ fn outcome(
 ) -> Text {
   events = history("view@9")
   contacts = sent.map(id => Contact { campaign: id, at: hour(9) })
-  ann = Candidate { id: "ann", opted_out, events, contacts, as_of: hour(10), now: hour(10) }
+  room = Room.ledger(Ledger { contacts, now: hour(10) })
+  ann = Candidate { id: "ann", opted_out, events, room, as_of: hour(10) }
   lineup = Lineup(policy, entries)
   decision = decide(lineup, ann).decision
   match decision {

@@ -12,46 +12,46 @@ import ./state {
   ContactKey, Contacts, OptOut, OptOuts, Sent, State, count_within, is_kept, keeps_limits,
   one_more_keeps_limit,
 }
+import ./survey { Survey }
 import ./trial { Fate, Heading, Trial }
 
-// Decisions from a snapshot of the data. Searching the histories is the slow part, so it's done
+// Decisions from a survey of the data. Searching the histories is the slow part, so it's done
 // outside the change, where it keeps no opt-out waiting.
 pub type Plan { lineup: Lineup, as_of: Moment, drafts: List<Draft> }
 
-// A proof can't follow a plan out of `database.read`, so the claims that rely on its search have
-// this as a condition. A plan that held its batch wouldn't need it, but would have to copy it.
+// A proof can't follow a plan out of the task that searches, so the claims that rely on its search
+// have this as a condition. A plan that held its batch wouldn't need it, but would have to copy it.
 spec fn Plan.is_for(self, batch: Batch) -> Bool {
   @drafts.size == batch.shoppers.size and every index, shopper in batch.shoppers {
     @drafts[index].is_for(@lineup, shopper.id, shopper.events, @as_of)
   }
 }
 
-pub fn Plan.new(state: State, batch: Batch, now: Moment) -> Plan {
+pub fn Plan.new(survey: Survey, batch: Batch) -> Plan {
   claim if succeeds { result.is_for(batch) }
   claim if succeeds {
-    result.as_of == (batch.as_of else now) and result.as_of <= now
+    result.as_of == (batch.as_of else survey.now) and result.as_of <= survey.now
   }
 
-  claim fails == (batch.as_of is some(given) and given > now)
+  claim fails == (batch.as_of is some(given) and given > survey.now)
 
-  as_of = batch.complete_until(now)
-  lineup = state.lineup()
-  drafts = batch.shoppers.map(shopper => {
-    choice.decide(lineup, state.candidate(shopper, lineup, as_of, now))
+  as_of = batch.complete_until(survey.now)
+  drafts = List.filled_by(batch.shoppers.size, index => {
+    choice.decide(survey.lineup, survey.candidate(batch, index, as_of))
   })
 
-  Plan { lineup, as_of, drafts }
+  Plan { lineup: survey.lineup, as_of, drafts }
 }
 
 // Searches again for the shoppers whose decisions the data has overtaken.
-pub fn Plan.revised(self, state: State, batch: Batch, now: Moment) -> Plan {
+pub fn Plan.revised(self, survey: Survey, batch: Batch) -> Plan {
   claim result.as_of == @as_of
   claim if @is_for(batch) { result.is_for(batch) }
 
-  lineup = state.lineup()
+  lineup = survey.lineup
   is_same_lineup = lineup == @lineup
   var drafts = List<Draft>()
-  for index, shopper in batch.shoppers {
+  for index in 0..batch.shoppers.size {
     invariant drafts.size == index
     invariant if @is_for(batch) {
       every done in 0..index {
@@ -59,7 +59,7 @@ pub fn Plan.revised(self, state: State, batch: Batch, now: Moment) -> Plan {
       }
     }
 
-    candidate = state.candidate(shopper, lineup, @as_of, now)
+    candidate = survey.candidate(batch, index, @as_of)
     draft = @drafts[index]
     if is_same_lineup and choice.confirm(draft, lineup, candidate) is not none {
       proof choice.draft_suits_equal_lineup(
@@ -121,7 +121,7 @@ fn Plan.confirm(self, state: State, batch: Batch, now: Moment, may_search: Bool)
 
     if confirmed is none and not may_search { fail Overtaken {} }
     decision = confirmed else choice.decide(lineup, candidate).decision
-    proof decision_makes_right_line(decision, state, shopper, lineup, candidate)
+    proof decision_makes_right_line(decision, state, shopper, lineup, candidate, now)
     decisions.push(decision)
   }
 
@@ -266,35 +266,56 @@ fn save_contacts(edit contacts: Contacts, lines: [Line], batch_id: Text, now: Mo
 }
 
 // The campaign competes with the active ones, whether or not it's active itself.
-pub fn run_trial(state: State, id: Text, batch: Batch, now: Moment) -> Trial {
-  claim fails == (state.campaigns.row(id) is none or (batch.as_of else now) > now)
+pub fn run_trial(survey: Survey, id: Text, batch: Batch) -> Trial {
+  spec now = survey.now
+  claim every state: State {
+    if survey.is_of(state, batch, id) {
+      fails == (state.campaigns.row(id) is none or (batch.as_of else now) > now)
+    }
+  }
+
   claim if succeeds {
     result.submitted == batch.shoppers.size
       and result.selected + result.excluded() == result.submitted
   }
 
-  claim if succeeds and state.campaigns.row(id) is some(tried) {
-    every heading: Heading {
-      result.total(heading) == batch.shoppers.count(shopper => {
-        promises.heading_for(state, shopper, id, tried.value, batch.as_of else now, now) == heading
-      })
+  claim every state: State {
+    if succeeds and survey.is_of(state, batch, id) and state.campaigns.row(id) is some(tried) {
+      every heading: Heading {
+        result.total(heading) == batch.shoppers.count(shopper => {
+          promises.heading_for(state, shopper, id, tried.value, batch.as_of else now, now)
+            == heading
+        })
+      }
     }
   }
 
-  as_of = batch.complete_until(now)
-  lineup = state.lineup(on_trial: id)
+  as_of = batch.complete_until(survey.now)
+  lineup = survey.lineup
   rank = error.found(lineup.entries.find_where(entry => entry.id == id))
   spec tried = lineup.entries[rank].campaign.value
   var fates = List<Fate>()
   for done, shopper in batch.shoppers {
-    invariant fates.size == done and every heading: Heading {
-      fates.count(fate => fate.heading() == heading) == batch.shoppers[..done].count(judged => {
-        promises.heading_for(state, judged, id, tried, as_of, now) == heading
-      })
+    invariant fates.size == done and every state: State {
+      if survey.is_of(state, batch, id) {
+        every heading: Heading {
+          fates.count(fate => fate.heading() == heading) == batch.shoppers[..done].count(judged => {
+            promises.heading_for(state, judged, id, tried, as_of, now) == heading
+          })
+        }
+      }
     }
 
-    candidate = state.candidate(shopper, lineup, as_of, now)
-    proof heading_is_right(state, shopper, id, lineup, rank, candidate)
+    candidate = survey.candidate(batch, done, as_of)
+    prove every state: State {
+      if survey.is_of(state, batch, id) {
+        trial.heading_in(lineup, rank, candidate)
+          == promises.heading_for(state, shopper, id, tried, as_of, now)
+      }
+    } by {
+      heading_is_right(state, shopper, id, lineup, rank, candidate, now)
+    }
+
     fates.push(trial.fate_of(lineup, rank, candidate))
   }
 

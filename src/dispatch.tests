@@ -16,12 +16,12 @@ fn outcome(earlier: fn(edit State), meanwhile: fn(edit State)) -> Text {
 
   earlier(edit state)
   batch = Batch { shoppers: [Shopper { id: "ann", opted_out: false, events: history("view@1") }] }
-  plan = Plan(state, batch, hour(2))
+  plan = Plan(Survey(state, batch, hour(2)), batch)
   meanwhile(edit state)
 
   // A revised plan needs no further search, and gives the same answer.
   var other = copy state
-  revised = plan.revised(state, batch, hour(3))
+  revised = plan.revised(Survey(state, batch, hour(3)), batch)
   report = commit(edit state, batch, plan, "batch", hour(3), may_search: true)
   expect commit(edit other, batch, revised, "batch", hour(3), may_search: false) == report
   line = report.decisions[0]
@@ -121,7 +121,7 @@ fn just_ann(words: Str) -> Batch {
 
 // Searches all of the batches, and only then saves them.
 fn overlap(edit state: State, batches: [Batch], now: Moment) {
-  plans = batches.map(batch => Plan(state, batch, now))
+  plans = batches.map(batch => Plan(Survey(state, batch, now), batch))
   for index, batch in batches {
     _ = commit(edit state, batch, plans[index], "{index}", now, may_search: false)
   }
@@ -147,7 +147,7 @@ test "a goal that's added during a batch counts, and the enrollment is dated whe
   var state = State {}
   state.campaigns.put("boots", for_viewers("boots", 1).campaign)
   batch = just_ann("view@1")
-  plan = Plan(state, batch, hour(2))
+  plan = Plan(Survey(state, batch, hour(2)), batch)
   state.results.set_goal("boots", purchase)
   _ = commit(edit state, batch, plan, "batch", hour(3), may_search: false)
   expect state.results.enrollment_of("ann", "boots")?.enrolled_at == hour(3)

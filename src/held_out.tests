@@ -10,6 +10,7 @@ import ./limits { Limit }
 import ./report { Line }
 import ./scenes { batch_of, marketer, save_campaign, sender, shopper, submit, with_server }
 import ./state { State }
+import ./survey { Survey }
 
 const boots = Campaign {
   active: true,
@@ -91,8 +92,15 @@ test "being held out goes by the contacts as they stand when the batch is saved"
   visits = Batch { shoppers: [shopper("ann", visit)] }
   now = carts.shoppers[0].events[0].at + 1h
 
-  plan = Plan(state, carts, now)
-  first = commit(edit state, visits, Plan(state, visits, now), "visits", now, may_search: false)
+  plan = Plan(Survey(state, carts, now), carts)
+  first = commit(
+    edit state,
+    visits,
+    Plan(Survey(state, visits, now), visits),
+    "visits",
+    now,
+    may_search: false,
+  )
   expect first.decisions[0].campaign == "news"
   expect commit(edit state, carts, plan, "carts", now, may_search: false) fails Overtaken {}
   second = commit(edit state, carts, plan, "carts", now, may_search: true)

@@ -21,7 +21,7 @@ import ./state { database }
 
 // A search can take a minute, so it's never part of a read, which a compaction would end after 10
 // seconds. It's a computation of its own, or else the last step of a batch that's twice overtaken.
-claim before audience.find(_, _, _) inside http.Request.compute, saved_state.Database.write { true }
+claim before audience.find(_, _, _) inside batches.search, saved_state.Database.write { true }
 
 fn add_routes(edit router: http.Router<Text>) {
   batches.add_routes(edit router)

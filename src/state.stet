@@ -7,10 +7,11 @@ import server/store
 import ./access
 import ./batch { Shopper }
 import ./campaign { Campaign, Entry, Lineup, Policy }
-import ./choice { Candidate, Contact }
+import ./choice { Candidate, Contact, Ledger, Room }
 import ./holdout
 import ./limits { Limit }
 import ./period { Period }
+import ./promises
 import ./replies { Replies }
 import ./results { Results }
 
@@ -136,24 +137,26 @@ spec fn is_counted(
   id == shopper and now - at < period.length() and (only is none or only == sent.campaign)
 }
 
-// The candidate is this shopper, and has each of their contacts that a limit could count, once.
+// The room is just what the saved contacts leave this shopper.
+pub spec fn State.has_room(self, room: Room, shopper: Text, lineup: Lineup, now: Moment) -> Bool {
+  every rank, entry in lineup.entries {
+    room.is_open(lineup, rank)
+      == promises.has_room(self, shopper, entry.id, entry.campaign.value, now)
+  }
+}
+
+// The candidate is this shopper, with their opt-out and their room as the data has them now.
 pub spec fn State.has_candidate(
   self,
   candidate: Candidate,
   shopper: Shopper,
   lineup: Lineup,
+  now: Moment,
 ) -> Bool {
   candidate.id == shopper.id
     and identical(candidate.events, shopper.events[..])
-    and candidate.opted_out == (shopper.opted_out or @is_opted_out(shopper.id, candidate.now))
-    and every period: Period {
-      every only: Text? {
-        if period.length() <= lineup.longest_limit {
-          candidate.count_within(period, only)
-            == count_within(@contacts, shopper.id, period, only, candidate.now)
-        }
-      }
-    }
+    and candidate.opted_out == (shopper.opted_out or @is_opted_out(shopper.id, now))
+    and @has_room(candidate.room, shopper.id, lineup, now)
 }
 
 // Joins what was submitted about a shopper with what's remembered of them.
@@ -164,37 +167,46 @@ pub fn State.candidate(
   as_of: Moment,
   now: Moment,
 ) -> Candidate {
-  claim @has_candidate(result, shopper, lineup) and result.as_of == as_of and result.now == now
-
-  rows = @contacts_since(shopper.id, now - lineup.longest_limit)
-  prove every period: Period {
-    every only: Text? {
-      if period.length() <= lineup.longest_limit {
-        rows.count(row => is_counted(row, shopper.id, period, only, now))
-          == count_within(@contacts, shopper.id, period, only, now)
-      }
-    }
-  } by {
-    count_of_subset(
-      rows,
-      @contacts.entries(),
-      row => is_counted(row, shopper.id, period, only, now),
-    )
-    count_of_subset(
-      @contacts.entries(),
-      rows,
-      row => is_counted(row, shopper.id, period, only, now),
-    )
-  }
+  proved require lineup.policy == @policy
+  claim @has_candidate(result, shopper, lineup, now) and result.as_of == as_of
 
   Candidate {
     id: shopper.id,
     opted_out: shopper.opted_out or @is_opted_out(shopper.id, now),
     events: shopper.events,
-    contacts: rows.map((((_, at, _), sent)) => Contact { campaign: sent.campaign, at }),
+    room: @room_for(shopper.id, lineup, now),
     as_of,
-    now,
   }
+}
+
+pub fn State.room_for(self, shopper: Text, lineup: Lineup, now: Moment) -> Room {
+  proved require lineup.policy == @policy
+  claim @has_room(result, shopper, lineup, now)
+
+  rows = @contacts_since(shopper, now - lineup.longest_limit)
+  prove every period: Period {
+    every only: Text? {
+      if period.length() <= lineup.longest_limit {
+        rows.count(row => is_counted(row, shopper, period, only, now))
+          == count_within(@contacts, shopper, period, only, now)
+      }
+    }
+  } by {
+    count_of_subset(rows, @contacts.entries(), row => is_counted(row, shopper, period, only, now))
+    count_of_subset(@contacts.entries(), rows, row => is_counted(row, shopper, period, only, now))
+  }
+
+  contacts = rows.map((((_, at, _), sent)) => Contact { campaign: sent.campaign, at })
+  ledger = Ledger { contacts, now }
+  prove every period: Period {
+    every only: Text? {
+      if period.length() <= lineup.longest_limit {
+        ledger.count_within(period, only) == count_within(@contacts, shopper, period, only, now)
+      }
+    }
+  }
+
+  :ledger(ledger)
 }
 
 fn State.contacts_since(self, shopper: Text, since: Moment) -> List<(ContactKey, Sent)> {

@@ -28,7 +28,7 @@ pub spec fn heading_in(lineup: Lineup, rank: Size, candidate: Candidate) -> Head
   entry = try lineup.entries.get(rank)
   if candidate.opted_out { return :opted_out }
   if not candidate.is_in_audience(entry) { return :removed }
-  if not candidate.is_below_limits(lineup.policy, entry) { return :contact_limit }
+  if not candidate.room.is_open(lineup, rank) { return :contact_limit }
   if not candidate.passes_over(lineup, rank) { return :outranked }
   if choice.is_held_out(candidate.id, lineup.policy, entry) { :held_out } else { :selected }
 }
@@ -36,7 +36,7 @@ pub spec fn heading_in(lineup: Lineup, rank: Size, candidate: Candidate) -> Head
 pub fn fate_of(lineup: Lineup, rank: Size, candidate: Candidate) -> Fate {
   claim result.heading() == heading_in(lineup, rank, candidate)
 
-  verdict = choice.judge(lineup.policy, lineup.entries[rank], candidate)
+  verdict = choice.judge(lineup, rank, candidate)
   if verdict is not :eligible(_) | :held_out { return :judged(verdict) }
   match choice.decide(lineup, candidate).decision {
     :selected(winner, _) | :held_out(winner) if winner == rank => :judged(verdict)

@@ -8,16 +8,12 @@ proof fn line_is_right(
   shopper: Shopper,
   lineup: Lineup,
   candidate: Candidate,
+  now: Moment,
 ) {
-  require state.has_lineup(lineup, none), state.has_candidate(candidate, shopper, lineup)
+  require state.has_lineup(lineup, none), state.has_candidate(candidate, shopper, lineup, now)
   require choice.is_right(decision, lineup, candidate), line.describes(lineup, shopper, decision)
 
-  claim promises.is_right(line, state, shopper, candidate.as_of, candidate.now)
-
-  prove every entry in lineup.entries {
-    candidate.is_below_limits(lineup.policy, entry)
-      == promises.has_room(state, shopper.id, entry.id, entry.campaign.value, candidate.now)
-  }
+  claim promises.is_right(line, state, shopper, candidate.as_of, now)
 
   prove every (id, stored) in state.campaigns.entries() {
     if stored.active {
@@ -50,19 +46,20 @@ proof fn decision_makes_right_line(
   shopper: Shopper,
   lineup: Lineup,
   candidate: Candidate,
+  now: Moment,
 ) {
-  require state.has_lineup(lineup, none), state.has_candidate(candidate, shopper, lineup)
+  require state.has_lineup(lineup, none), state.has_candidate(candidate, shopper, lineup, now)
 
   claim if choice.is_right(decision, lineup, candidate) {
-    makes_right_line(decision, state, shopper, lineup, candidate.as_of, candidate.now)
+    makes_right_line(decision, state, shopper, lineup, candidate.as_of, now)
   }
 
   prove every line: Line {
     if choice.is_right(decision, lineup, candidate) and line.describes(lineup, shopper, decision) {
-      promises.is_right(line, state, shopper, candidate.as_of, candidate.now)
+      promises.is_right(line, state, shopper, candidate.as_of, now)
     }
   } by {
-    line_is_right(line, decision, state, shopper, lineup, candidate)
+    line_is_right(line, decision, state, shopper, lineup, candidate, now)
   }
 }
 
@@ -116,20 +113,17 @@ proof fn heading_is_right(
   lineup: Lineup,
   rank: Size,
   candidate: Candidate,
+  now: Moment,
 ) {
-  require state.has_lineup(lineup, id), state.has_candidate(candidate, shopper, lineup)
+  require state.has_lineup(lineup, id), state.has_candidate(candidate, shopper, lineup, now)
   require rank < lineup.entries.size, lineup.entries[rank].id == id
   require every better in lineup.entries[..rank] { better.id != id }
 
   spec tried = lineup.entries[rank].campaign.value
   claim trial.heading_in(lineup, rank, candidate)
-    == promises.heading_for(state, shopper, id, tried, candidate.as_of, candidate.now)
+    == promises.heading_for(state, shopper, id, tried, candidate.as_of, now)
 
-  (as_of, now) = (candidate.as_of, candidate.now)
-  prove every entry in lineup.entries {
-    candidate.is_below_limits(lineup.policy, entry)
-      == promises.has_room(state, shopper.id, entry.id, entry.campaign.value, now)
-  }
+  as_of = candidate.as_of
 
   // The lineup has every rival, so passing over those that rank higher is the same as being best.
   prove every (other, stored) in state.campaigns.entries() {

@@ -5,7 +5,9 @@ import semaphore
 import tasks
 import server/http { Request, Response, SignedIn }
 import server/jobs
+import server/marks
 import server/saved_state { Tx }
+import server/store
 import server/verbs { Verbs }
 import ../access { Sender }
 import ../batch { Batch }
@@ -13,15 +15,18 @@ import ../dispatch { Plan }
 import ../id { Id }
 import ../replies { ReplyId }
 import ../state { State, database }
+import ../survey { Survey }
 import ../trial { Trial }
 
 // Batches that were overtaken are revised and saved one at a time, or they'd overtake each other
 // again, and an opt-out would wait for all of their searches.
 pub locked port Revisions = semaphore.Semaphore
 
+const max_memory = 1 << 30
+
 pub fn add_routes(edit router: http.Router<Text>) {
   // A body is read in one stretch, which `cpu` limits. The slowest takes about 300 ms.
-  options = http.Options { max_body: 16 << 20, memory: 1 << 30, cpu: 2s, time_limit: 60s }
+  options = http.Options { max_body: 16 << 20, memory: max_memory, cpu: 2s, time_limit: 60s }
   router.with(options, group => {
     group.write("POST /decisions", decide)
     group.read("POST /campaigns/:id/trial", try_campaign)
@@ -43,29 +48,65 @@ fn decide(sender: Sender, request: Request, batch: Batch) -> Response {
 // Decides the batch, unless this is a retry. `id` is none if the request has no key.
 fn decide_once(sender: Sender, request: Request, batch: Batch, id: ReplyId?) -> Response {
   // The claims on `commit` need a plan that was made for its batch.
-  claim before Plan.new(_, planned, _) { identical(planned, batch) }
-  claim before Plan.revised(_, _, planned, _) { identical(planned, batch) }
+  claim before Survey.new(_, surveyed, _, _) { identical(surveyed, batch) }
+  claim before Plan.new(_, planned) { identical(planned, batch) }
+  claim before Plan.revised(_, _, planned) { identical(planned, batch) }
   claim before dispatch.commit(_, committed, _, _, _, _) { identical(committed, batch) }
 
   // A search can fail or run out of time, so none stands between a sender and a reply that's owed.
-  claim before Plan.new(searched, _, at) {
+  // Each search needs a survey.
+  claim before Survey.new(searched, _, at, _) {
     not (id is some(kept) and searched.replies.is_owed(kept, at))
   }
 
-  now = Clock.now()
-  plan = database.read(request, state => plan_unless_owed(state, batch, id, now))
+  plan = plan_with(batch, id, survey => Plan(survey, batch))
   if save(sender, request, batch, id, plan, may_search: false) is some(reply) { return reply }
 
   // The data has usually overtaken the plan. Revising it outside the change keeps no opt-out
   // waiting. The second try searches if it has to, so that a batch can't be overtaken for ever.
   semaphore.with_permit(Revisions, () => {
-    later = Clock.now()
-    revised = database.read(request, state => plan.map(made => made.revised(state, batch, later)))
+    revised = if plan is some(made) {
+      plan_with(batch, id, survey => made.revised(survey, batch))
+    } else {
+      none
+    }
+
     save(sender, request, batch, id, revised, may_search: true) else panic("it may search")
   }) catch tasks.CancelReason(_) {
     fail error.unavailable("a batch ran out of time while others were revised")
   }
 }
+
+// Searches from a fresh survey, unless the batch is a retry that's owed its reply.
+fn plan_with(batch: Batch, id: ReplyId?, plan: pure fn(Survey) -> Plan fails error.Error) -> Plan? {
+  now = Clock.now()
+  survey = try read_until_done(state => survey_unless_owed(state, batch, id, now))
+  search(() => plan(survey))
+}
+
+// Even a survey's read can be lost, while it waits its turn behind other batches. This starts it
+// again, where `database.read` would end the request.
+fn read_until_done<T: Copy + Owned>(read: pure fn(State) -> T allowing marks.Rows) -> T {
+  loop {
+    return store.read_state(database.state(), read) catch e {
+      if not is_lost_read(e) { fail e }
+      if tasks.sleep(100ms) is not :woke { fail out_of_time() }
+      continue
+    }
+  }
+}
+
+// Takes turns with this core's other requests, until the route's time limit. `request.compute`
+// would keep a small batch waiting behind a crowd of slow ones.
+fn search<T: Copy + Owned>(run: pure fn() -> T fails error.Error) -> T {
+  limits = tasks.Limits { memory: max_memory }
+  tasks.isolated_yielding(limits, forever, run) catch tasks.StopReport(stop) {
+    if stop.reason is :canceled | :shutdown { fail out_of_time() }
+    fail error.new(500, "a search was stopped: {stop.reason}")
+  }
+}
+
+fn out_of_time() -> error.Error { error.unavailable("a batch ran out of time") }
 
 // Saves the batch, or gives a retry its first reply. Unless it may search, it returns none if it
 // would have to, or if it lost a read.
@@ -81,7 +122,8 @@ fn save(
     // A retry gets here only if the store has forgotten its key. Either its day has just ended, or
     // the clock was set back into that day.
     if plan is none and not may_search { fail put_off(edit tx) }
-    ready = plan else plan_unless_owed(state, batch, id, tx.now) else fail replies.key_reused()
+    ready = plan
+      else Plan(survey_unless_owed(state, batch, id, tx.now) else fail replies.key_reused(), batch)
     report = dispatch.commit(edit state, batch, ready, tx.new_id(), tx.now, may_search) catch _ {
       fail put_off(edit tx)
     }
@@ -101,9 +143,9 @@ fn save(
   }
 }
 
-// After a large merge of its files, the store drops the old ones from under a change that goes a
-// second without reading. That's worth another try, unlike a change that took too long, and only
-// the reason tells them apart.
+// After a large merge or a compaction, the store drops its old files from under a read or a change
+// that goes a second without reading. That's worth another try, unlike a change that took too long,
+// and only the reason tells them apart.
 fn is_lost_read(e: error.Error) -> Bool {
   e.had_no_effect() and "{e.reason}".starts_with("saved rows weren't read in time")
 }
@@ -114,9 +156,9 @@ fn put_off(edit tx: Tx) -> error.Error {
   error.conflict(code: "put_off")
 }
 
-fn plan_unless_owed(state: State, batch: Batch, id: ReplyId?, now: Moment) -> Plan? {
+fn survey_unless_owed(state: State, batch: Batch, id: ReplyId?, now: Moment) -> Survey? {
   if id is some(kept) and state.replies.owes(kept, now) { return none }
-  Plan(state, batch, now)
+  Survey(state, batch, now)
 }
 
 fn reply_id(sender: Sender, request: Request) -> ReplyId? {
@@ -124,7 +166,8 @@ fn reply_id(sender: Sender, request: Request) -> ReplyId? {
   replies.id_of(sender.caller.id, key)
 }
 
-fn try_campaign(_: SignedIn<Text>, request: Request, id: Id, batch: Batch) -> Trial {
+fn try_campaign(_: SignedIn<Text>, id: Id, batch: Batch) -> Trial {
   now = Clock.now()
-  database.read(request, state => dispatch.run_trial(state, id, batch, now))
+  survey = read_until_done(state => Survey(state, batch, now, on_trial: id))
+  search(() => dispatch.run_trial(survey, id, batch))
 }
