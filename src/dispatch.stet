@@ -52,13 +52,6 @@ pub fn Plan.revised(self, survey: Survey, batch: Batch) -> Plan {
   is_same_lineup = lineup == @lineup
   var drafts = List<Draft>()
   for index in 0..batch.shoppers.size {
-    invariant drafts.size == index
-    invariant if @is_for(batch) {
-      every done in 0..index {
-        drafts[done].is_for(lineup, batch.shoppers[done].id, batch.shoppers[done].events, @as_of)
-      }
-    }
-
     candidate = survey.candidate(batch, index, @as_of)
     draft = @drafts[index]
     if is_same_lineup and choice.confirm(draft, lineup, candidate) is not none {

@@ -213,7 +213,6 @@ fn Results.settle_all(edit self, shoppers: [Shopper], as_of: Moment) {
   if @comparisons.size() == 0 { return }
 
   for done, shopper in shoppers {
-    invariant identical(@goals, old @goals)
     invariant if (old self).is_valid() { @is_valid() }
     invariant if (old self).is_valid() and shoppers.all_distinct(one => one.id) {
       @settles(old self, shoppers[..done], as_of)

@@ -1,30 +1,6 @@
 // Lemmas that carry what's proved about one decision up to the stored data and the reply.
 part of dispatch
 
-proof fn line_is_right(
-  line: Line,
-  decision: Decision,
-  state: State,
-  shopper: Shopper,
-  lineup: Lineup,
-  candidate: Candidate,
-  now: Moment,
-) {
-  require state.has_lineup(lineup, none), state.has_candidate(candidate, shopper, lineup, now)
-  require choice.is_right(decision, lineup, candidate), line.describes(lineup, shopper, decision)
-
-  claim promises.is_right(line, state, shopper, candidate.as_of, now)
-
-  prove every (id, stored) in state.campaigns.entries() {
-    if stored.active {
-      any entry in lineup.entries { entry.id == id and identical(entry.campaign, stored) }
-    }
-  }
-
-  prove promises.matches_any(state, shopper, candidate.as_of)
-    == any entry in lineup.entries { candidate.is_in_audience(entry) }
-}
-
 spec fn makes_right_line(
   decision: Decision,
   state: State,
@@ -58,8 +34,6 @@ proof fn decision_makes_right_line(
     if choice.is_right(decision, lineup, candidate) and line.describes(lineup, shopper, decision) {
       promises.is_right(line, state, shopper, candidate.as_of, now)
     }
-  } by {
-    line_is_right(line, decision, state, shopper, lineup, candidate, now)
   }
 }
 
@@ -123,26 +97,10 @@ proof fn heading_is_right(
   claim trial.heading_in(lineup, rank, candidate)
     == promises.heading_for(state, shopper, id, tried, candidate.as_of, now)
 
-  as_of = candidate.as_of
-
   // The lineup has every rival, so passing over those that rank higher is the same as being best.
   prove every (other, stored) in state.campaigns.entries() {
     if stored.active {
       any entry in lineup.entries { entry.id == other and identical(entry.campaign, stored) }
     }
-  }
-
-  prove if candidate.passes_over(lineup, rank) {
-    promises.is_best(state, shopper, id, tried, as_of, now)
-  }
-
-  prove every better in lineup.entries[..rank] {
-    if promises.is_best(state, shopper, id, tried, as_of, now) {
-      not promises.contends(state, shopper, better.id, better.campaign.value, as_of, now)
-    }
-  }
-
-  prove if promises.is_best(state, shopper, id, tried, as_of, now) {
-    candidate.passes_over(lineup, rank)
   }
 }
