@@ -1,7 +1,8 @@
 # Notes
 
 ## Open questions
-None.
+- Is a wait "unbroken so far" if the history has an event that breaks it, but after `as_of`? For now it's
+  broken, and the shopper is `no_match`, since no amount of waiting could make that choice a match.
 
 ## Rules that must always hold
 1. A shopper who opted out is never selected, until that's lifted or their break is over. That holds
@@ -61,7 +62,7 @@ None.
 - A step's events come strictly later than the previous step and its longest wait. A step's waits all
   begin together.
 - An event at either end of a wait breaks it, except one at its start that fits the step itself.
-- An event after `as_of`, or after now, counts for no step. It does break a wait that it falls in.
+- An event after `as_of`, or after now, counts for no step.
 - Of several matches, the one that ends latest is shown.
 - Ids, actions and attributes are compared exactly, including their case.
 - A shopper's or a campaign's id is 1 to 128 ASCII letters, digits or `-_.:@+=`, and doesn't begin

@@ -93,7 +93,8 @@ it.** Without it the histories are taken to be complete up to now, so a delayed 
 a history that lacks the purchase.
 
 **A shopper who's stopped by a step's waits** is `waiting` if some choice of events up to that step leaves
-all of its waits unbroken so far, and otherwise `no_match`.
+all of its waits unbroken so far, and otherwise `no_match`. That's their outcome if no other campaign comes
+closer.
 
 **A trial** has the campaign compete as if it were active. It counts each shopper once: as
 `opted_out`, as `removed` by one of the `conditions`, or as `contact_limit`, `outranked`, `held_out`
@@ -248,9 +249,9 @@ Goals and enrollments don't change who gets which campaign, who is held out, or 
 - No history is searched during a read of the store (8). The rule for that is in src/main.stet.
 
 The first, second and fourth of those are also checked on every write. The proofs about enrollments start
-from a server that has none, as a new or an upgraded one does. The one about contacts and goals starts from one that has noted
-which campaigns its contacts are from. That noting is proved to miss none, but it's only tested that the
-first start does it.
+from a server that has none, as a new or an upgraded one does. The one about a contact and its goal starts
+from a server that has noted which campaigns its contacts are from. That noting is proved to miss none, but
+it's only tested that the first start does it.
 
 **Only checked at run time:** only the campaign system lifts an opt-out or makes it end sooner (15), there
 are at most 1,000 campaigns, and a batch repeats no shopper, nor an event's id in one history.
@@ -260,7 +261,8 @@ are at most 1,000 campaigns, and a batch repeats no shopper, nor an event's id i
 - That a request saves what it was sent: an opt-out and its end, a campaign and its goal, or the policy.
   That GET shows it, and that it outlasts a restart. The proofs go by what was saved.
 - That the routes give the proved code the right inputs: the time, the batch's `as_of`, a trial's
-  shoppers, and the data that was read and the matches that were found for that very batch. Rules 3, 5, 6, 10 and 12 rely on this.
+  shoppers, and the data that was read and the matches that were found for that very batch. Rules 3,
+  5, 6, 10 and 12 rely on this.
 - Which ids fall in a holdout group, and so how large it is. It's proved only that 0% is nobody, 100% is
   everybody, and raising the percentage keeps the members.
 - That a step or a wait looks for its own action and attributes. Comparing an event with them is proved.
@@ -274,7 +276,8 @@ are at most 1,000 campaigns, and a batch repeats no shopper, nor an event's id i
   part of a reply (13).
 - The routes' JSON, roles and refusals, and that a batch is decided in time (8).
 
-The last step's second try after a lost read was checked by hand. Only telling that failure from others is tested.
+The last step's second try after a lost read was checked by hand. Telling that failure from others is
+tested, and so is starting the first read again.
 
 **The tests** have examples, and also:
 - Compare the search with a model that tries every choice of events (src/audience_model.tests).
@@ -288,4 +291,5 @@ The last step's second try after a lost read was checked by hand. Only telling t
 - Check that an opt-out doesn't wait for a crowd of batches to be searched again (test/crowd.py).
 - Send the built program an empty idempotency key (test/empty_key.py).
 - Try data from earlier versions, a day of 110,000 keys, a million enrollments, and slow batches and trials
-  that meet a compaction. These scripts are in slow/, and are run by hand, as in `PROGRAM=$PWD/tmp/main PORT=8090 slow/upgrade.py`.
+  that meet a compaction. These scripts are in slow/, and are run by hand, as in
+  `PROGRAM=$PWD/tmp/main PORT=8090 slow/upgrade.py`.

@@ -34,8 +34,7 @@ pub type Results {
   comparisons: store.Table<Number, Comparison> = store.Table(),
   pages: store.Table<PageKey, Page, store.OnDisk> = store.Table(),
 
-  // The campaigns that have a contact. Contacts are kept by shopper, so they can't say that
-  // quickly.
+  // The campaigns that have a contact, since contacts themselves can only be found by shopper.
   contacted: store.Table<Text, Contacted> = store.Table(),
 }
 
