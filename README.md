@@ -90,7 +90,8 @@ they get it. If none that they match has room, they're `contact_limit`.
 **A batch** may have events in any order. Its `as_of` is when its histories were exported, and a wait
 has to be over by that time. It can't be in the future. It's optional, but **senders should always give
 it.** Without it the histories are taken to be complete up to now, so a delayed batch can end a wait on
-a history that lacks the purchase.
+a history that lacks the purchase. A batch that repeats a shopper, or an event's id in one history, is
+refused, and a refused batch saves none of its opt-outs.
 
 **A shopper who's stopped by a step's waits** is `waiting` if some choice of events up to that step leaves
 all of its waits unbroken so far, and otherwise `no_match`. That's their outcome if no other campaign comes
@@ -114,7 +115,7 @@ it gets 400.
 - **Another `until` moves a break's end.** Only the sender can bring it forward, since that lifts the
   opt-out early. A marketer who tries gets 403, and nothing changes.
 - **An opt-out with no `until` is for good,** even during a break. So is `"opted_out": true` in a batch,
-  so senders should send `false` for someone who's only on a break.
+  so senders should send `false` for someone who's only on a break. A `false` lifts no opt-out.
 - **Only the sender's DELETE lifts an opt-out that's for good.** Until then, an `until` from either role
   gets 409 `opted_out_for_good`, and nothing changes.
 
@@ -239,7 +240,7 @@ Goals and enrollments don't change who gets which campaign, who is held out, or 
 **Proved of every route and job,** including any that's added later (`State.rules` in src/state.stet):
 - No contact is saved for someone who is then opted out, on a break or held out, and none is changed or
   removed.
-- An opt-out that's for good is never given an end or a new date. It can only be removed (16).
+- An opt-out that's for good is never given an end or a new date. It can only be removed (15).
 - A new contact is dated now, and overfills no period of the limits that are then in force.
 - A kept reply isn't changed or removed for a day, by the server's clock (9).
 - Each of a campaign's counts is the number of shoppers who are enrolled with that group and status (11).
@@ -257,7 +258,7 @@ it's only tested that the first start does it.
 are at most 1,000 campaigns, and a batch repeats no shopper, nor an event's id in one history.
 
 **Where the proofs stop.** All of this is only tested:
-- That of the sender's requests, only DELETE removes an opt-out (16).
+- That of the sender's requests, only DELETE removes an opt-out (15).
 - That a request saves what it was sent: an opt-out and its end, a campaign and its goal, or the policy.
   That GET shows it, and that it outlasts a restart. The proofs go by what was saved.
 - That the routes give the proved code the right inputs: the time, the batch's `as_of`, a trial's
@@ -266,7 +267,7 @@ are at most 1,000 campaigns, and a batch repeats no shopper, nor an event's id i
 - Which ids fall in a holdout group, and so how large it is. It's proved only that 0% is nobody, 100% is
   everybody, and raising the percentage keeps the members.
 - That a step or a wait looks for its own action and attributes. Comparing an event with them is proved.
-- Whether a shopper with no match is `waiting` or `no_match`, in any order of the waits (17), and each
+- Whether a shopper with no match is `waiting` or `no_match`, in any order of the waits (16), and each
   condition's `removed` and `waiting` in a trial.
 - That the reply shows the latest match, though the search is proved to find it.
 - That a reply is kept in the first place, under the request's key, that a retry gets it back whole, and
