@@ -2,21 +2,21 @@
 import json { Json }
 import sim
 import tasks
-import time
 import server/scenarios {
   Reply, TestClient, anonymous, day, kill, main_host, move_clock, power_loss, start, wait,
 }
-import ./batch { Batch, Shopper }
-import ./scenes { batch_of, marketer, outcome_for, save_campaign, sender, submit, with_server }
+import ./batch { Shopper }
+import ./scenes {
+  contact_count, last_contact, marketer, outcome_for, save_campaign, sender, start_time, submit,
+  trial_of, with_cart, with_server,
+}
 
 with scenarios
 
 const boots =
   `{"active":true,"priority":1,"holdout_percent":0,"limits":[],` + `"audience":[{"action":"cart"}]}`
 
-fn at(offset: Duration) -> Moment {
-  (time.parse("2027-03-01T10:00:00Z") else panic("that's a valid time")) + offset
-}
+fn at(offset: Duration) -> Moment { start_time + 1h + offset }
 
 // The clock moves by whole milliseconds, and keeps its fraction of one.
 fn set_clock(offset: Duration) {
@@ -32,8 +32,6 @@ fn with_boots(scene: fn()) {
     scene()
   })
 }
-
-fn with_cart(id: Str) -> Shopper { scenes.shopper(id, "cart@-23") }
 
 fn ask_for_break(client: TestClient, until: Str) -> Reply {
   client.put("/shoppers/ann/opt-out?until={until}", "")
@@ -53,8 +51,8 @@ fn opt_out_of(id: Str) -> (Duration?, Duration?) {
 }
 
 // How many a trial counts as opted out, and as selected.
-fn trial_of(shoppers: [Shopper]) -> (Int, Int) {
-  trial = marketer().post("/campaigns/boots/trial", batch_of(shoppers))
+fn trial_counts(shoppers: [Shopper]) -> (Int, Int) {
+  trial = trial_of("boots", shoppers)
   (trial.int_at("opted_out"), trial.int_at("selected"))
 }
 
@@ -65,7 +63,7 @@ test "a break lasts through a restart, and is then over with no further request"
     expect opt_out_of("ann") == (0s, day * 7)
 
     set_clock(day)
-    expect trial_of([ann, bob]) == (1, 1)
+    expect trial_counts([ann, bob]) == (1, 1)
     reply = submit([ann, bob])
     expect reply.text_at("decisions.0.outcome") == "opted_out"
     expect reply.text_at("decisions.1.campaign") == "boots"
@@ -73,13 +71,13 @@ test "a break lasts through a restart, and is then over with no further request"
     if each(false, true) { power_loss() } else { kill() }
     start([])
     set_clock(day * 7 - 1s)
-    expect opt_out_of("ann") == (0s, day * 7) and trial_of([ann]) == (1, 0)
+    expect opt_out_of("ann") == (0s, day * 7) and trial_counts([ann]) == (1, 0)
     expect outcome_for(ann) == "opted_out"
 
     set_clock(day * 7)
     match each("record", "trial", "batch") {
       "record" => expect opt_out_of("ann") == (none, none)
-      "trial" => expect trial_of([ann]) == (0, 1)
+      "trial" => expect trial_counts([ann]) == (0, 1)
       else => expect submit([ann]).text_at("decisions.0.campaign") == "boots"
     }
   })
@@ -90,9 +88,8 @@ test "a break goes by the server's clock, and not by as_of" {
     take_break(sender(), day * 7)
     (now, as_of, selected) = each((day * 8, day * 6, 1), (day, -1h, 0))
     set_clock(now)
-    dated = json.encode(Batch { shoppers: [with_cart("ann")], as_of: at(as_of) })
-    expect sender().post("/campaigns/boots/trial", dated).int_at("selected") == selected
-    expect sender().post("/decisions", dated).int_at("selected") == selected
+    expect trial_of("boots", [with_cart("ann")], at(as_of)).int_at("selected") == selected
+    expect submit([with_cart("ann")], at(as_of)).int_at("selected") == selected
   })
 }
 
@@ -159,9 +156,7 @@ test "a break changes no contact, limit or enrollment" {
       + `"goal":{"action":"purchase","within":{"days":7}}`
     save_campaign("boots", boots.replace(`"limits":[]`, terms))
     expect outcome_for(with_cart("ann")) == "selected"
-    contacted =
-      time.parse(sender().get("/shoppers/ann").text_at("contacts.0.at")) else panic("a time")
-    began = contacted - at(0s)
+    began = last_contact("ann") - at(0s)
 
     set_clock(began + day)
     take_break(sender(), began + day * 10)
@@ -229,7 +224,7 @@ test "a break's retry under its key gets the first reply, and leaves an opt-out 
 
 test "someone who opted out in a batch can take a break once the sender has lifted that" {
   with_boots(() => {
-    expect outcome_for(Shopper { ..with_cart("ann"), opted_out: true }) == "opted_out"
+    expect outcome_for(with_cart("ann", opted_out: true)) == "opted_out"
     expect is_refused_for_good(ask_for_break(sender(), "{at(day * 7)}"))
 
     set_clock(day)
@@ -250,7 +245,7 @@ test "an opt-out with no end is for good, during a break or after it, however it
     (now, since) = each((day, 0s), (day * 8, day * 8))
     set_clock(now)
     if each(false, true) {
-      expect outcome_for(Shopper { ..with_cart("ann"), opted_out: true }) == "opted_out"
+      expect outcome_for(with_cart("ann", opted_out: true)) == "opted_out"
     } else {
       expect marketer().put("/shoppers/ann/opt-out", "").status() == 204
     }
@@ -277,11 +272,11 @@ test "a break that's saved after a batch is searched keeps the shopper out of th
     _ = tasks.map_index(2, index => {
       if index == 0 { return take_break(marketer(), day * 7) }
       wait(500ms)
-      expect trial_of([with_cart("ann")]) == (0, 1)
+      expect trial_counts([with_cart("ann")]) == (0, 1)
       expect outcome_for(with_cart("ann")) == "opted_out"
     })
 
-    expect sender().get("/shoppers/ann").int_at("contacts.size") == 0
+    expect contact_count("ann") == 0
   })
 }
 
@@ -308,7 +303,7 @@ test "an opt-out for good stands, however it overlaps with the sender's breaks" 
         reply = ask_for_break(sender(), "{at(day * 7)}")
         expect reply.status() == 204 or is_refused_for_good(reply)
       } else if is_in_batch {
-        expect outcome_for(Shopper { ..with_cart("ann"), opted_out: true }) == "opted_out"
+        expect outcome_for(with_cart("ann", opted_out: true)) == "opted_out"
       } else {
         expect marketer().put("/shoppers/ann/opt-out", "").status() == 204
       }

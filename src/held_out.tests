@@ -1,14 +1,16 @@
 // Examples of rule 10: only those who could have been contacted count as held out.
 import json
 import sim
-import server/scenarios { Reply, move_clock }
+import server/scenarios { move_clock }
 import ./audience { Step }
 import ./batch { Batch, Shopper }
 import ./campaign { Campaign, Policy }
 import ./dispatch { Overtaken, Plan, commit }
 import ./limits { Limit }
 import ./report { Line }
-import ./scenes { batch_of, marketer, save_campaign, sender, shopper, submit, with_server }
+import ./scenes {
+  contact_count, marketer, save_campaign, shopper, start_time, submit, trial_of, with_server,
+}
 import ./state { State }
 import ./survey { Survey }
 
@@ -38,10 +40,6 @@ fn save_boots(edited: Campaign) { save_campaign("boots", json.encode(edited)) }
 
 fn save_policy(policy: Policy) {
   expect marketer().put("/policy", json.encode(policy)).status() == 200
-}
-
-fn trial_of(id: Str, shoppers: [Shopper]) -> Reply {
-  marketer().post("/campaigns/{id}/trial", batch_of(shoppers))
 }
 
 // For each shopper, the campaign that they get, or else why not.
@@ -80,7 +78,7 @@ test "a shopper is held out once their limit lapses, and that isn't a contact" w
     expect submit([shopper("ann", cart)]).json_at("decisions.0.held_out_of") == "null"
     move_clock(1s)
     expect outcomes([shopper("ann", cart)]) == ["held_out of boots"]
-    expect sender().get("/shoppers/ann").int_at("contacts.size") == 1
+    expect contact_count("ann") == 1
   })
 }
 
@@ -90,7 +88,7 @@ test "being held out goes by the contacts as they stand when the batch is saved"
   state.campaigns.put("news", Frozen.of(news))
   carts = Batch { shoppers: [shopper("ann", cart)] }
   visits = Batch { shoppers: [shopper("ann", visit)] }
-  now = carts.shoppers[0].events[0].at + 1h
+  now = start_time
 
   plan = Plan(Survey(state, carts, now), carts)
   first = commit(

@@ -2,7 +2,7 @@ import server/access_test { Customer }
 import server/request_search
 import server/scenarios { anonymous }
 import ./scenes {
-  batch_of, boots, marketer, outcome_for, save_campaign, sender, shopper, with_server,
+  batch_of, boots, marketer, outcome_for, save_campaign, sender, shopper, trial_of, with_server,
 }
 
 with scenarios
@@ -39,7 +39,7 @@ fn set_up(name: Str) -> Customer {
   save_campaign(name, boots)
   goal = `"goal":{"action":"purchase","within":{"minutes":1}}`
   save_campaign("{name}-measured", boots.replace(`"priority":10`, `"priority":11,` + goal))
-  expect marketer().post("/campaigns/{name}/trial", batch_of([shopper(name)])).status() == 200
+  expect trial_of(name, [shopper(name)]).status() == 200
   expect outcome_for(shopper(name)) == "selected"
   Customer { people: [marketer(), sender()] }
 }

@@ -31,12 +31,17 @@ pub fn hour(count: Int) -> Moment { Moment.epoch() + count * 1h }
 
 // Reads a history such as "view/boots@1 cart@5", where each word is an action, perhaps a category,
 // and an hour. The word is the event's id too.
-pub fn history(words: Str) -> List<Event> { words.words().map(read_event) }
+pub fn history(words: Str) -> List<Event> { dated_history(words, hour) }
 
-fn read_event(word: Str) -> Event {
+// The same, where `date_of` says what time a word's number stands for.
+pub fn dated_history(words: Str, date_of: fn(Int) -> Moment) -> List<Event> {
+  words.words().map(word => read_event(word, date_of))
+}
+
+fn read_event(word: Str, date_of: fn(Int) -> Moment) -> Event {
   (what, when) = word.cut('@')
   (action, category) = what.cut('/')
-  at = hour(when?.to_int() else panic("an event needs an hour"))
+  at = date_of(when?.to_int() else panic("an event needs a time"))
   var event = Event { id: word, action, at }
   if category is some(name) { event.attributes["category"] = name }
   event

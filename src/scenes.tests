@@ -3,15 +3,23 @@ import json
 import time
 import server/scenarios { Reply, TestClient, as_user }
 import ./batch { Batch, Shopper }
-import ./event { Event }
 import ./main
-import ./samples { history, hour }
+import ./samples { dated_history }
 
 const marketer_token = "marketer-token-for-tests"
 const sender_token = "sender-token-for-tests"
 const second_sender_token = "second-sender-token-for-tests"
 
-// The server starts just after 2027-03-01T09:00:00Z.
+// A scene's server starts just after this.
+pub const start_time = moment("2027-03-01T09:00:00Z")
+
+fn moment(text: Str) -> Moment { time.parse(text) else panic("that's a valid time") }
+
+// Midnight on a day of January 2027. Day 0 is December 31, and so on back.
+pub fn january(date: Int) -> Moment { moment("2027-01-01T00:00:00Z") + (date - 1) * 24h }
+
+expect "{january(1)}" == "2027-01-01T00:00:00.000Z"
+
 pub fn with_server(scene: fn()) {
   marketers = "MARKETER_TOKENS=mia:{marketer_token}"
   senders = "SENDER_TOKENS=mailer:{sender_token},texter:{second_sender_token}"
@@ -45,13 +53,38 @@ pub const left_cart = "view/boots@-102 view/boots@-101 cart@-100"
 
 // Here a history's hours count from when the server starts.
 pub fn shopper(id: Str, words: Str = left_cart, opted_out: Bool = false) -> Shopper {
-  started = time.parse("2027-03-01T09:00:00Z") else panic("that's a valid time")
-  events = history(words).map(event => Event { ..event, at: started + (event.at - hour(0)) })
-  Shopper { id, opted_out, events }
+  Shopper { id, opted_out, events: dated_history(words, hours => start_time + hours * 1h) }
 }
 
-pub fn batch_of(shoppers: [Shopper]) -> Text { json.encode(Batch { shoppers }) }
+// Here a history's numbers are dates in January.
+pub fn january_shopper(id: Str, words: Str) -> Shopper {
+  Shopper { id, opted_out: false, events: dated_history(words, january) }
+}
 
-pub fn submit(shoppers: [Shopper]) -> Reply { sender().post("/decisions", batch_of(shoppers)) }
+pub fn with_cart(id: Str, opted_out: Bool = false) -> Shopper { shopper(id, "cart@-23", opted_out) }
+
+pub fn batch_of(shoppers: [Shopper], as_of: Moment? = none) -> Text {
+  json.encode(Batch { shoppers, as_of })
+}
+
+pub fn submit(shoppers: [Shopper], as_of: Moment? = none, key: Str? = none) -> Reply {
+  client = if key is some(given) {
+    sender().with_header("idempotency-key", given)
+  } else {
+    sender()
+  }
+
+  client.post("/decisions", batch_of(shoppers, as_of))
+}
 
 pub fn outcome_for(one: Shopper) -> Text { submit([one]).text_at("decisions.0.outcome") }
+
+pub fn trial_of(id: Str, shoppers: [Shopper], as_of: Moment? = none) -> Reply {
+  marketer().post("/campaigns/{id}/trial", batch_of(shoppers, as_of))
+}
+
+pub fn contact_count(id: Str) -> Int { sender().get("/shoppers/{id}").int_at("contacts.size") }
+
+pub fn last_contact(id: Str) -> Moment {
+  moment(sender().get("/shoppers/{id}").text_at("contacts.0.at"))
+}

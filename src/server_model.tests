@@ -3,13 +3,12 @@
 import format
 import json { Json }
 import random
-import time
 import server/scenarios { Reply, power_loss, start, wait }
 import ./audience { Step, Wait }
 import ./campaign { Campaign, Policy }
 import ./goal { Goal }
 import ./limits { Limit }
-import ./scenes { batch_of, marketer, sender, shopper, with_server }
+import ./scenes { marketer, sender, shopper, start_time, submit, with_server }
 
 const shopper_ids: List<Text> = ["an", "ann", "bo"]
 const offer_ids: List<Text> = ["boots", "hats", "sale"]
@@ -91,20 +90,16 @@ fn send(visits: [Visit], key: Int) -> Reply {
     shopper(visit.shopper, "{visit.action}@0 order@{visit.order_hour}", visit.opted_out)
   })
 
-  sender().with_header("idempotency-key", "{key}").post("/decisions", batch_of(shoppers))
+  submit(shoppers, key: "{key}")
 }
 
 fn Model.opt_out(edit self, who: Text, until_hour: Int?) {
   @opt_outs[who] = Absence { since_hour: @opt_outs.get(who)?.since_hour else @hour, until_hour }
 }
 
-fn start_time() -> Moment {
-  time.parse("2027-03-01T09:00:00Z") else panic("that's a valid time")
-}
-
 fn Model.ask_for_break(edit self, who: Text, until_hour: Int, is_sender: Bool) {
   client = if is_sender { sender() } else { marketer() }
-  status = client.put("/shoppers/{who}/opt-out?until={start_time() + until_hour * 1h}", "").status()
+  status = client.put("/shoppers/{who}/opt-out?until={start_time + until_hour * 1h}", "").status()
   is_sooner = @opt_outs.get(who)?.until_hour is some(end) and until_hour < end
   if until_hour <= @hour {
     expect status == 400
@@ -128,7 +123,7 @@ fn Model.check_record(self, who: Text) {
 }
 
 fn hour_at(reply: Reply, field: Str) -> Int? {
-  json.decode<Moment?>(reply.json_at(field)).map(at => (at - start_time()).seconds() / 3600)
+  json.decode<Moment?>(reply.json_at(field)).map(at => (at - start_time).seconds() / 3600)
 }
 
 fn Model.enroll(edit self, who: Text, offer: Text, outcome: Str) {

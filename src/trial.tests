@@ -1,15 +1,10 @@
-import server/scenarios { Reply }
+import server/scenarios
 import ./audience { Wait }
-import ./batch { Batch, Shopper }
+import ./batch { Shopper }
 import ./campaign { Campaign }
-import ./samples { history, hour }
 import ./scenes {
-  batch_of, boots, left_cart, marketer, outcome_for, save_campaign, sender, shopper, submit,
-  with_server,
-}
-
-fn try_boots(shoppers: [Shopper]) -> Reply {
-  marketer().post("/campaigns/boots/trial", batch_of(shoppers))
+  boots, january, january_shopper, left_cart, marketer, outcome_for, save_campaign, shopper, submit,
+  trial_of, with_server,
 }
 
 const for_callers =
@@ -35,7 +30,7 @@ test "a trial counts whom each condition removes, and agrees with the decisions"
       shopper("undecided", "view/boots@-5 view/boots@-4 cart@-3"),
     ]
 
-    expect json.decode<Trial>(try_boots(shoppers).body) == Trial {
+    expect json.decode<Trial>(trial_of("boots", shoppers).body) == Trial {
       submitted: 11,
       opted_out: 1,
       conditions: [
@@ -58,17 +53,18 @@ test "a trial counts whom each condition removes, and agrees with the decisions"
 test "a trial saves no contact and no opt-out" with scenarios {
   with_server(() => {
     save_campaign("boots", boots)
-    expect try_boots([shopper("ann"), shopper("bo", opted_out: true)]).int_at("selected") == 1
+    expect trial_of("boots", [shopper("ann"), shopper("bo", opted_out: true)]).int_at("selected")
+      == 1
     expect submit([shopper("ann"), shopper("bo")]).int_at("selected") == 2
   })
 }
 
 test "a campaign can be tried before it's active, and stored opt-outs count" with scenarios {
   with_server(() => {
-    expect try_boots([]).status() == 404
+    expect trial_of("boots", []).status() == 404
     save_campaign("boots", boots.replace("true", "false"))
     expect marketer().put("/shoppers/bo/opt-out", "").status() == 204
-    reply = try_boots([shopper("ann"), shopper("bo")])
+    reply = trial_of("boots", [shopper("ann"), shopper("bo")])
     expect reply.int_at("selected") == 1 and reply.int_at("opted_out") == 1
   })
 }
@@ -79,20 +75,10 @@ fn save_waits(waits: List<Wait>) {
   save_campaign("boots", json.encode(body))
 }
 
-// These tests count days from 2027-01-01, so -1 is 2026-12-31.
-fn day(count: Int) -> Moment { hour(24 * (20_819 + count)) }
-
-fn with_days(id: Str, words: Str) -> Shopper {
-  var events = history(words)
-  for edit event in events { event.at = day((event.at - hour(0)).seconds() / 3600) }
-  Shopper { id, opted_out: false, events }
-}
-
 // A batch's outcomes, and each wait's `removed` and `waiting` in a trial.
 fn stopped_by_waits(shoppers: [Shopper], as_of: Moment) -> (List<Text>, List<(Int, Int)>) {
-  dated = json.encode(Batch { shoppers, as_of })
-  trial = json.decode<Trial>(marketer().post("/campaigns/boots/trial", dated).body)
-  decided = sender().post("/decisions", dated)
+  trial = json.decode<Trial>(trial_of("boots", shoppers, as_of).body)
+  decided = submit(shoppers, as_of)
   (
     List.filled_by(shoppers.size, index => decided.text_at("decisions.{index}.outcome")),
     trial.conditions[1..].map(wait => (wait.removed, wait.waiting)),
@@ -104,19 +90,18 @@ const no_purchase = Wait { action: "purchase", within: :days(3) }
 
 test "a shopper is waiting only if all of a step's waits are unbroken, in either order"
     with scenarios {
-  expect "{day(0)}" == "2027-01-01T00:00:00.000Z"
   with_server(() => {
     shoppers = [
-      with_days("ann", "cart@-31 purchase@-30 cart@0"),
-      with_days("bob", "cart@-1 purchase@0"),
+      january_shopper("ann", "cart@-30 purchase@-29 cart@1"),
+      january_shopper("bob", "cart@0 purchase@1"),
     ]
 
     is_visit_first = each(true, false)
     save_waits(if is_visit_first { [no_visit, no_purchase] } else { [no_purchase, no_visit] })
-    (outcomes, counts) = stopped_by_waits(shoppers, day(1))
+    (outcomes, counts) = stopped_by_waits(shoppers, january(2))
     expect outcomes == ["waiting", "no_match"]
     expect counts == if is_visit_first { [(1, 1), (1, 0)] } else { [(2, 1), (0, 0)] }
-    expect stopped_by_waits(shoppers, day(3)).0 == ["selected", "no_match"]
+    expect stopped_by_waits(shoppers, january(4)).0 == ["selected", "no_match"]
   })
 }
 
@@ -125,12 +110,12 @@ test "a trial counts a shopper under the first wait that's running, or that brea
   with_server(() => {
     save_waits([Wait { ..no_visit, within: :days(1) }, no_purchase])
     shoppers = [
-      with_days("cy", "cart@-1"),
-      with_days("di", "cart@1"),
-      with_days("ed", "cart@-31 store_visit@-30 cart@-12 purchase@-11"),
+      january_shopper("cy", "cart@0"),
+      january_shopper("di", "cart@2"),
+      january_shopper("ed", "cart@-30 store_visit@-29 cart@-11 purchase@-10"),
     ]
 
-    (outcomes, counts) = stopped_by_waits(shoppers, day(1))
+    (outcomes, counts) = stopped_by_waits(shoppers, january(2))
     expect outcomes == ["waiting", "waiting", "no_match"] and counts == [(1, 1), (2, 1)]
   })
 }

@@ -1,14 +1,13 @@
 import sim
 import system
 import tasks
-import time
 import server/rules
 import server/saved_state_disk
 import server/scenarios { Reply, count_files_containing, day, kill, move_clock, start, wait }
 import server/store
 import ../scenes {
-  batch_of, boots, left_cart, marketer, outcome_for, save_campaign, second_sender, sender, shopper,
-  submit, with_server,
+  batch_of, boots, contact_count, last_contact, left_cart, marketer, outcome_for, save_campaign,
+  second_sender, sender, shopper, start_time, submit, trial_of, with_server,
 }
 
 const fresh_cart = "view/boots@-3 view/boots@-2 cart@-1"
@@ -55,12 +54,12 @@ test "only the campaign system asks for decisions" with scenarios {
 test "a wait has to be over by the clock, and by the time of the histories" with scenarios {
   with_boots(() => {
     ann = shopper("ann", fresh_cart)
-    dated = batch_of([ann]).replace(`{"shoppers"`, `{"as_of":"2027-03-03T00:00:00Z","shoppers"`)
-    expect sender().post("/decisions", dated).text_at("field") == "as_of"
+    as_of = start_time + 39h
+    expect submit([ann], as_of).text_at("field") == "as_of"
     move_clock(70h)
     expect outcome_for(ann) == "waiting"
     move_clock(1h)
-    expect sender().post("/decisions", dated).text_at("decisions.0.outcome") == "waiting"
+    expect submit([ann], as_of).text_at("decisions.0.outcome") == "waiting"
     expect outcome_for(ann) == "selected"
   })
 }
@@ -72,8 +71,8 @@ test "a batch and a trial both end a wait by the server's clock, to the second" 
     bo = shopper("bo", fresh_cart)
     wait_ends = bo.events[2].at + day * 3
     (offset, selected) = each((-1s, 0), (0s, 1))
-    move_clock(wait_ends + offset - last_contact())
-    expect marketer().post("/campaigns/boots/trial", batch_of([bo])).int_at("selected") == selected
+    move_clock(wait_ends + offset - last_contact("ann"))
+    expect trial_of("boots", [bo]).int_at("selected") == selected
     expect submit([bo]).int_at("selected") == selected
   })
 }
@@ -133,14 +132,12 @@ test "batches that overlap don't both use a shopper's last contact" with scenari
   })
 }
 
-fn submit_with_key(key: Str = "monday", id: Str = "ann") -> Reply {
-  sender().with_header("idempotency-key", key).post("/decisions", batch_of([shopper(id)]))
-}
+fn mondays_batch() -> Reply { submit([shopper("ann")], key: "monday") }
 
 test "whatever fails, a retry gets the selection, which is counted" with scenarios {
   with_boots(() => {
-    _ = simulate(() => submit_with_key())
-    expect submit_with_key().text_at("decisions.0.campaign") == "boots"
+    _ = simulate(() => mondays_batch())
+    expect mondays_batch().text_at("decisions.0.campaign") == "boots"
     expect outcome_for(shopper("ann")) == "contact_limit"
   })
 }
@@ -148,23 +145,19 @@ test "whatever fails, a retry gets the selection, which is counted" with scenari
 test "a retry gets the first reply for a day, and is then a new batch" with scenarios {
   with_boots(() => {
     key = each("monday", "k".repeat(9000))
-    first = submit_with_key(key)
+    first = submit([shopper("ann")], key: key)
     wait(day - 1m)
-    retry = submit_with_key(key)
+    retry = submit([shopper("ann")], key: key)
     expect retry.status() == 200 and retry.body == first.body
     expect retry.header("content-type") == first.header("content-type")
     expect retry.header("x-already-done") == "1"
 
     wait(each(2m, 3h))
-    second = submit_with_key(key)
+    second = submit([shopper("ann")], key: key)
     expect second.text_at("decisions.0.outcome") == "contact_limit"
     wait(day - 1m)
-    expect submit_with_key(key).body == second.body
+    expect submit([shopper("ann")], key: key).body == second.body
   })
-}
-
-fn last_contact() -> Moment {
-  time.parse(sender().get("/shoppers/ann").text_at("contacts.0.at")) else panic("that's a time")
 }
 
 // If the store forgot a key before its reply could be replaced, a batch in between would be
@@ -176,13 +169,13 @@ test "a key is free again at the very moment that its retries end" with scenario
 
     // Even simulated requests take time, and not always the same.
     scenarios.main_host().set_clock_speed(0)
-    expect submit_with_key().status() == 200
-    first = last_contact()
+    expect mondays_batch().status() == 200
+    first = last_contact("ann")
 
     too_early = each(0s, 1ms)
     move_clock(day - too_early)
-    expect submit_with_key().int_at("selected") == 1
-    expect last_contact() == if too_early == 0s { first + day } else { first }
+    expect mondays_batch().int_at("selected") == 1
+    expect last_contact("ann") == if too_early == 0s { first + day } else { first }
   })
 }
 
@@ -197,7 +190,7 @@ test "a write with an empty key is refused, and a batch with no key keeps no rep
       expect refused.status() == 400 and refused.text_at("error") == "odd_key"
     }
 
-    expect sender().get("/shoppers/ann").int_at("contacts.size") == 0
+    expect contact_count("ann") == 0
     for id in ["ann", "bo"] { expect outcome_for(shopper(id)) == "selected" }
     expect count_files_containing("cart@-100") == 0
   })
@@ -206,32 +199,29 @@ test "a write with an empty key is refused, and a batch with no key keeps no rep
 test "a clock that was a day fast doesn't get a retry decided again" with scenarios {
   with_boots(() => {
     save_campaign("sale", boots)
-    expect submit_with_key().status() == 200
+    expect mondays_batch().status() == 200
     move_clock(day)
     wait(50m)
     move_clock(day * -1)
-    expect submit_with_key().text_at("error") == "key_reused"
-    expect sender().get("/shoppers/ann").int_at("contacts.size") == 1
+    expect mondays_batch().text_at("error") == "key_reused"
+    expect contact_count("ann") == 1
   })
 }
 
 test "a retry gets the first reply though the clock was set back past its as_of" with scenarios {
   with_boots(() => {
-    dated = batch_of([shopper("ann")])
-      .replace(`{"shoppers"`, `{"as_of":"2027-03-01T09:00:00Z","shoppers"`)
-    mailer = sender().with_header("idempotency-key", "monday")
-    first = mailer.post("/decisions", dated)
+    first = submit([shopper("ann")], as_of: start_time, key: "monday")
     expect first.int_at("selected") == 1
     move_clock(-1m)
-    expect mailer.post("/decisions", dated).body == first.body
+    expect submit([shopper("ann")], as_of: start_time, key: "monday").body == first.body
   })
 }
 
 test "retries that overlap all get the one reply" with scenarios {
   with_boots(() => {
-    replies = simulate(only: [], () => tasks.map_index(3, _ => submit_with_key()))
+    replies = simulate(only: [], () => tasks.map_index(3, _ => mondays_batch()))
     expect replies.all(reply => reply.text_at("decisions.0.outcome") == "selected")
-    expect sender().get("/shoppers/ann").int_at("contacts.size") == 1
+    expect contact_count("ann") == 1
   })
 }
 
@@ -239,50 +229,53 @@ test "batches that overtake each other are all decided, and each keeps its reply
   with_boots(() => {
     for id in ["sale", "socks"] { save_campaign(id, boots) }
     keys: List<Text> = ["a", "b", "c", "c"]
-    replies = simulate(only: [], () => tasks.map(keys, key => submit_with_key(key)))
+    replies = simulate(only: [], () => tasks.map(keys, key => submit([shopper("ann")], key: key)))
     chosen = replies[..3].map(reply => reply.text_at("decisions.0.campaign"))
     expect chosen.sorted() == ["boots", "sale", "socks"]
-    for index, key in keys { expect submit_with_key(key).body == replies[index].body }
-    expect sender().get("/shoppers/ann").int_at("contacts.size") == 3
+    for index, key in keys {
+      expect submit([shopper("ann")], key: key).body == replies[index].body
+    }
+
+    expect contact_count("ann") == 3
   })
 }
 
 test "a key stands for one batch from one sender" with scenarios {
   with_boots(() => {
-    first = submit_with_key()
-    expect submit_with_key(id: "bo").text_at("error") == "key_reused"
-    expect submit_with_key(`""`).text_at("error") == "odd_key"
-    expect submit_with_key("tuesday", "bo").text_at("decisions.0.shopper") == "bo"
+    first = mondays_batch()
+    expect submit([shopper("bo")], key: "monday").text_at("error") == "key_reused"
+    expect submit([shopper("ann")], key: `""`).text_at("error") == "odd_key"
+    expect submit([shopper("bo")], key: "tuesday").text_at("decisions.0.shopper") == "bo"
 
     other = second_sender().with_header("idempotency-key", "monday")
     expect other.post("/decisions", batch_of([shopper("cy")])).int_at("selected") == 1
-    expect submit_with_key().body == first.body
+    expect mondays_batch().body == first.body
   })
 }
 
 test "a reply outlasts a crash, and is erased once no retry can get it" with scenarios {
   with_boots(() => {
-    first = submit_with_key()
+    first = mondays_batch()
     kill()
     start([])
-    expect submit_with_key().body == first.body
+    expect mondays_batch().body == first.body
 
     // Only the reply has a shopper's events. The store takes up to a day to erase what's removed.
     expect count_files_containing("cart@-100") > 0
     wait(day * 2 + 2h)
     expect count_files_containing("cart@-100") == 0
-    expect sender().get("/shoppers/ann").int_at("contacts.size") == 1
+    expect contact_count("ann") == 1
   })
 }
 
 test "a full disk refuses a new batch, but not a retry or an opt-out" with scenarios {
   with_boots(() => {
-    first = submit_with_key()
+    first = mondays_batch()
     wait(1m)  // The store sets some space aside.
     scenarios.main_host().edit_disk(disk => disk.free_bytes = 0)
-    expect submit_with_key("tuesday", "bo").status() == 507
+    expect submit([shopper("bo")], key: "tuesday").status() == 507
     wait(1m)
-    expect submit_with_key().body == first.body
+    expect mondays_batch().body == first.body
     expect marketer().put("/shoppers/bo/opt-out", "").status() == 204
   })
 }

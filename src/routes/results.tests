@@ -1,13 +1,13 @@
 import json
 import sim
 import tasks
-import time
 import server/scenarios { Reply, anonymous, day, kill, move_clock, start }
-import ../batch { Batch, Shopper }
+import ../batch { Shopper }
 import ../event { Event }
 import ../report { Line }
 import ../scenes {
-  batch_of, marketer, outcome_for, save_campaign, sender, shopper, submit, with_server,
+  batch_of, last_contact, marketer, outcome_for, save_campaign, sender, shopper, submit, trial_of,
+  with_cart, with_server,
 }
 
 with scenarios
@@ -29,8 +29,6 @@ fn with_boots(body: Str, scene: fn()) {
   })
 }
 
-fn with_cart(id: Str) -> Shopper { shopper(id, "cart@-1") }
-
 fn results_of(id: Str = "boots") -> Reply { marketer().get("/campaigns/{id}/results") }
 
 // How many of the group are pending, converted and not converted.
@@ -48,10 +46,6 @@ const nobody: List<(Int, Int, Int)> = [(0, 0, 0), (0, 0, 0), (0, 0, 0)]
 
 fn enrollment_of(id: Str) -> Enrollment {
   json.decode_strict<Enrollment>(sender().get("/campaigns/boots/results/{id}").body)
-}
-
-fn last_contact(id: Str) -> Moment {
-  time.parse(sender().get("/shoppers/{id}").text_at("contacts.0.at")) else panic("that's a time")
 }
 
 test "someone who was held out keeps their group and date when they're contacted" {
@@ -79,8 +73,7 @@ test "someone who was held out keeps their group and date when they're contacted
 test "trials, retries and refused batches enroll nobody, and nor does a batch before the goal" {
   with_boots(holding_out(100).replace(usual_goal, ""), () => {
     ann = with_cart("ann")
-    mailer = sender().with_header("idempotency-key", "monday")
-    expect mailer.post("/decisions", batch_of([ann])).int_at("excluded.held_out") == 1
+    expect submit([ann], key: "monday").int_at("excluded.held_out") == 1
     expect results_of().status() == 404 and results_of("hats").status() == 404
     no_period = boots.replace(`,"within":{"days":7}`, "")
     expect marketer().put("/campaigns/boots", no_period).status() == 400
@@ -89,8 +82,8 @@ test "trials, retries and refused batches enroll nobody, and nor does a batch be
     expect all_counts() == nobody
     ann_twice = batch_of([ann, with_cart("bob")]).replace("bob", "ann")
     expect sender().post("/decisions", ann_twice).status() == 400
-    expect mailer.post("/decisions", batch_of([ann])).int_at("excluded.held_out") == 1
-    expect marketer().post("/campaigns/boots/trial", batch_of([ann])).int_at("selected") == 1
+    expect submit([ann], key: "monday").int_at("excluded.held_out") == 1
+    expect trial_of("boots", [ann]).int_at("selected") == 1
     expect all_counts() == nobody
 
     move_clock(day)
@@ -168,7 +161,7 @@ test "a goal may come and go while shoppers are only held out or tried" {
   holds_all = holding_out(100).replace(usual_goal, "")
   with_boots(holds_all, () => {
     expect outcome_for(with_cart("ann")) == "held_out"
-    expect marketer().post("/campaigns/boots/trial", batch_of([with_cart("ann")])).status() == 200
+    expect trial_of("boots", [with_cart("ann")]).status() == 200
     for body in [holding_out(100), holds_all] { expect put_boots(body).status() == 200 }
   })
 }
@@ -214,10 +207,6 @@ fn buyer(id: Str, times: [Moment], category: Str = "boots") -> Shopper {
   Shopper { id, opted_out: false, events: with_cart(id).events + purchases }
 }
 
-fn submit_as_of(shoppers: [Shopper], as_of: Moment?) {
-  expect sender().post("/decisions", json.encode(Batch { shoppers, as_of })).status() == 200
-}
-
 test "a window leaves out its start and includes its end, and is settled once" {
   with_boots(boots, () => {
     ids: List<Text> = ["ann", "bob", "cy", "di", "ed"]
@@ -232,11 +221,11 @@ test "a window leaves out its start and includes its end, and is settled once" {
     ]
 
     move_clock(day * 8)
-    submit_as_of(four, ends - 1s)
+    expect submit(four, ends - 1s).status() == 200
     expect counts("contacted") == (5, 0, 0)
 
     for shoppers in [copy four[..], [buyer("ann", [began + day]), with_cart("bob")]] {
-      submit_as_of(shoppers, each(none, some(ends)))
+      expect submit(shoppers, each(none, some(ends))).status() == 200
       expect ids.map(id => enrollment_of(id).status)
         == [:not_converted, :converted, :converted, :not_converted, :pending]
       expect counts("contacted") == (1, 2, 2)
@@ -269,15 +258,14 @@ test "a shopper is settled though they opted out, and their campaigns are gone o
 
 test "trials, retries and refused batches settle nobody" {
   with_boots(boots.replace("days", "hours"), () => {
-    ann = batch_of([with_cart("ann")])
-    mailer = sender().with_header("idempotency-key", "monday")
-    first = mailer.post("/decisions", ann)
+    ann = with_cart("ann")
+    first = submit([ann], key: "monday")
     move_clock(8h)
-    expect mailer.post("/decisions", ann).body == first.body
-    expect mailer.post("/decisions", batch_of([with_cart("ann"), with_cart("bob")])).status() == 409
-    expect marketer().post("/campaigns/boots/trial", ann).status() == 200
+    expect submit([ann], key: "monday").body == first.body
+    expect submit([ann, with_cart("bob")], key: "monday").status() == 409
+    expect trial_of("boots", [ann]).status() == 200
     expect counts("contacted") == (1, 0, 0)
-    expect sender().post("/decisions", ann).status() == 200 and counts("contacted") == (0, 0, 1)
+    expect submit([ann]).status() == 200 and counts("contacted") == (0, 0, 1)
   })
 }
 
@@ -288,7 +276,7 @@ test "a full batch is enrolled and settled, and its lift outlasts a crash" {
   with_boots(holding_out(10), () => {
     expect marketer().put("/policy", `{"limits":[],"holdout_percent":5}`).status() == 200
     carts = List.filled_by(10_000, number => with_cart("s{number}"))
-    expect marketer().post("/campaigns/boots/trial", batch_of(carts)).status() == 200
+    expect trial_of("boots", carts).status() == 200
     expect all_counts() == nobody and lift() == "null"
 
     lines = json.decode<List<Line>>(submit(carts).json_at("decisions"))
@@ -333,10 +321,6 @@ test "there's no lift until both groups have someone settled" {
   })
 }
 
-fn submit_with_key(key: Str, one: Shopper) -> Reply {
-  sender().with_header("idempotency-key", key).post("/decisions", batch_of([one]))
-}
-
 test "whatever fails, a shopper is enrolled once and settled once" {
   set_time_limit(120s)
   with_server(() => {
@@ -347,8 +331,8 @@ test "whatever fails, a shopper is enrolled once and settled once" {
       move_clock(day * 8)
     }
 
-    _ = simulate(() => submit_with_key("monday", with_cart("ann")))
-    expect submit_with_key("monday", with_cart("ann")).status() == 200
+    _ = simulate(() => submit([with_cart("ann")], key: "monday"))
+    expect submit([with_cart("ann")], key: "monday").status() == 200
     expect counts("contacted") == if is_settling { (0, 0, 1) } else { (1, 0, 0) }
   })
 }
@@ -358,11 +342,9 @@ test "batches and retries that overlap count a shopper once" {
     save_campaign("boots", holding_out(100))
     expect outcome_for(with_cart("ann")) == "held_out"
     move_clock(day * 8)
-    both = batch_of([with_cart("ann"), with_cart("bob")])
+    both = [with_cart("ann"), with_cart("bob")]
     keys: List<Text> = ["a", "b", "b"]
-    statuses = simulate(only: [], () => tasks.map(keys, key => {
-      sender().with_header("idempotency-key", key).post("/decisions", both).status()
-    }))
+    statuses = simulate(only: [], () => tasks.map(keys, key => submit(both, key: key).status()))
 
     expect statuses == [200, 200, 200] and counts("held_out") == (1, 0, 1)
   })
@@ -387,7 +369,7 @@ test "goals change no reply to a batch or a trial" {
     with_boots(body, () => {
       // With a goal, the first batch enrolls, the second settles, and the last does neither.
       for _ in 0..3 {
-        trial = marketer().post("/campaigns/boots/trial", batch_of(shoppers))
+        trial = trial_of("boots", shoppers)
         replies.push_unique(trial.body + submit(shoppers).body)
         move_clock(day * 8)
       }
