@@ -1,9 +1,8 @@
-import ./samples { history, hour }
+import ./samples { history, hour, no_purchase }
 
-const boots: Attributes = Map.of_pairs([("category", "boots")])
-const two_views = Step { action: "view", attributes: boots, times: 2 }
+const of_boots: Attributes = Map.of_pairs([("category", "boots")])
+const two_views = Step { action: "view", attributes: of_boots, times: 2 }
 const cart = Step { action: "cart" }
-const no_purchase = Wait { action: "purchase", within: :days(3) }
 const left_cart = Step { ..cart, then_no: [no_purchase] }
 
 // The ids of the matching events, with a bar between steps, or else why there's no match.
@@ -69,7 +68,7 @@ test "an event at either end of a wait breaks it, and one outside doesn't" {
 }
 
 test "a wait is broken only by an event that has its attributes" {
-  steps = [Step { ..cart, then_no: [Wait { ..no_purchase, attributes: boots }] }]
+  steps = [Step { ..cart, then_no: [Wait { ..no_purchase, attributes: of_boots }] }]
   expect outcome(steps, "cart@3 {each("purchase/hats", "purchase", "view/boots")}@4") == "cart@3"
   expect outcome(steps, "cart@3 purchase/boots@4") == "unmet 1"
 }

@@ -6,15 +6,15 @@ import server/scenarios {
   Reply, TestClient, anonymous, day, kill, main_host, move_clock, power_loss, start, wait,
 }
 import ./batch { Shopper }
+import ./campaign { Campaign }
+import ./limits { Limit }
+import ./samples { for_carts, purchase }
 import ./scenes {
   contact_count, last_contact, marketer, outcome_for, save_campaign, sender, start_time, submit,
-  trial_of, with_cart, with_server,
+  trial_of, with_boots, with_cart, with_server,
 }
 
 with scenarios
-
-const boots =
-  `{"active":true,"priority":1,"holdout_percent":0,"limits":[],` + `"audience":[{"action":"cart"}]}`
 
 fn at(offset: Duration) -> Moment { start_time + 1h + offset }
 
@@ -24,10 +24,10 @@ fn set_clock(offset: Duration) {
   move_clock(at(offset) - Moment.from_ms(now.ms()))
 }
 
-fn with_boots(scene: fn()) {
+// Runs a scene from T, with no delays, so that the clock can be set exactly.
+fn with_exact_clock(scene: fn()) {
   sim.set_max_delay(0ms)
-  with_server(() => {
-    save_campaign("boots", boots)
+  with_boots(for_carts, () => {
     set_clock(0s)
     scene()
   })
@@ -57,7 +57,7 @@ fn trial_counts(shoppers: [Shopper]) -> (Int, Int) {
 }
 
 test "a break lasts through a restart, and is then over with no further request" {
-  with_boots(() => {
+  with_exact_clock(() => {
     (ann, bob) = (with_cart("ann"), with_cart("bob"))
     take_break(marketer(), day * 7)
     expect opt_out_of("ann") == (0s, day * 7)
@@ -84,7 +84,7 @@ test "a break lasts through a restart, and is then over with no further request"
 }
 
 test "a break goes by the server's clock, and not by as_of" {
-  with_boots(() => {
+  with_exact_clock(() => {
     take_break(sender(), day * 7)
     (now, as_of, selected) = each((day * 8, day * 6, 1), (day, -1h, 0))
     set_clock(now)
@@ -94,7 +94,7 @@ test "a break goes by the server's clock, and not by as_of" {
 }
 
 test "the sender moves a break's end either way, and a break after that has a new date" {
-  with_boots(() => {
+  with_exact_clock(() => {
     take_break(sender(), day * 7)
     set_clock(day)
     take_break(sender(), day * 14)
@@ -114,7 +114,7 @@ test "the sender moves a break's end either way, and a break after that has a ne
 }
 
 test "an end that's empty, isn't a time or isn't later than now is refused" {
-  with_boots(() => {
+  with_exact_clock(() => {
     until: Text = each("", "soon", "2027-04-01", "2027-04-01T00:00:00", "{at(-day)}", "{at(0s)}")
     refused = ask_for_break(sender(), until)
     expect refused.status() == 400 and refused.text_at("field") == "until"
@@ -128,14 +128,14 @@ test "an end that's empty, isn't a time or isn't later than now is refused" {
 }
 
 test "an end may have an offset and a fraction, as an event's time may" {
-  with_boots(() => {
+  with_exact_clock(() => {
     expect ask_for_break(sender(), "2027-03-02T12:00:00.25%2B02:00").status() == 204
     expect opt_out_of("ann") == (0s, day + 250ms)
   })
 }
 
 test "only the sender ends a break early, and an opt-out with no end lasts" {
-  with_boots(() => {
+  with_exact_clock(() => {
     take_break(sender(), day * 7)
     expect sender().put("/shoppers/bob/opt-out", "").status() == 204
     expect opt_out_of("bob") == (0s, none)
@@ -151,10 +151,9 @@ test "only the sender ends a break early, and an opt-out with no end lasts" {
 }
 
 test "a break changes no contact, limit or enrollment" {
-  with_boots(() => {
-    terms = `"limits":[{"contacts":1,"per":{"days":30}}],`
-      + `"goal":{"action":"purchase","within":{"days":7}}`
-    save_campaign("boots", boots.replace(`"limits":[]`, terms))
+  with_exact_clock(() => {
+    monthly = Limit { contacts: 1, per: :days(30) }
+    save_campaign("boots", Campaign { ..for_carts, limits: [monthly] }, purchase)
     expect outcome_for(with_cart("ann")) == "selected"
     began = last_contact("ann") - at(0s)
 
@@ -173,7 +172,7 @@ test "a break changes no contact, limit or enrollment" {
 }
 
 test "a marketer may lengthen a break, but not make any opt-out end sooner" {
-  with_boots(() => {
+  with_exact_clock(() => {
     for until in [day * 7, day * 14, day * 14] { take_break(marketer(), until) }
     expect ask_for_break(marketer(), "{at(day * 14 - 1s)}").status() == 403
     expect opt_out_of("ann") == (0s, day * 14)
@@ -194,7 +193,7 @@ fn is_refused_for_good(reply: Reply) -> Bool {
 }
 
 test "a break that's asked for again doesn't end an opt-out that's now for good" {
-  with_boots(() => {
+  with_exact_clock(() => {
     take_break(sender(), day * 7)
     set_clock(day)
     expect marketer().put("/shoppers/ann/opt-out", "").status() == 204
@@ -213,7 +212,7 @@ test "a break that's asked for again doesn't end an opt-out that's now for good"
 }
 
 test "a break's retry under its key gets the first reply, and leaves an opt-out for good" {
-  with_boots(() => {
+  with_exact_clock(() => {
     mailer = sender().with_header("idempotency-key", "monday")
     take_break(mailer, day * 7)
     expect marketer().put("/shoppers/ann/opt-out", "").status() == 204
@@ -223,7 +222,7 @@ test "a break's retry under its key gets the first reply, and leaves an opt-out 
 }
 
 test "someone who opted out in a batch can take a break once the sender has lifted that" {
-  with_boots(() => {
+  with_exact_clock(() => {
     expect outcome_for(with_cart("ann", opted_out: true)) == "opted_out"
     expect is_refused_for_good(ask_for_break(sender(), "{at(day * 7)}"))
 
@@ -240,7 +239,7 @@ test "someone who opted out in a batch can take a break once the sender has lift
 }
 
 test "an opt-out with no end is for good, during a break or after it, however it comes" {
-  with_boots(() => {
+  with_exact_clock(() => {
     take_break(sender(), day * 7)
     (now, since) = each((day, 0s), (day * 8, day * 8))
     set_clock(now)
@@ -256,7 +255,7 @@ test "an opt-out with no end is for good, during a break or after it, however it
 }
 
 test "a clock that was fast doesn't cut a break short once it's put right" {
-  with_boots(() => {
+  with_exact_clock(() => {
     take_break(sender(), day * 7)
     set_clock(day * 8)
     expect outcome_for(with_cart("ann")) == "selected"
@@ -266,7 +265,7 @@ test "a clock that was fast doesn't cut a break short once it's put right" {
 }
 
 test "a break that's saved after a batch is searched keeps the shopper out of that batch" {
-  with_boots(() => {
+  with_exact_clock(() => {
     // A search sees only what's on disk, so this one misses the break that's ahead of it in line.
     scenarios.set_disk_fault(:slow(2s))
     _ = tasks.map_index(2, index => {
@@ -314,8 +313,7 @@ test "an opt-out for good stands, however it overlaps with the sender's breaks" 
 }
 
 test "whatever fails, a break that was confirmed holds, and none is saved without its end" {
-  with_server(() => {
-    save_campaign("boots", boots)
+  with_boots(for_carts, () => {
     reply = simulate(() => ask_for_break(sender(), "{at(day * 7)}"))
     (since, until) = opt_out_of("ann")
     if reply.end is :status(204) or since is not none {

@@ -1,6 +1,5 @@
 import ./enrollment { Counts, Tally }
-import ./goal { Goal }
-import ./samples { daily, for_viewers, history, hour }
+import ./samples { daily, for_viewers, history, hour, purchase }
 
 // The campaign that Ann gets, or else why not, if this happens between the plan and its commit.
 fn after(meanwhile: fn(edit State)) -> Text {
@@ -112,8 +111,6 @@ test "an opt-out that arrives during a batch comes before any other reason" {
     state => state.opt_out("ann", hour(2)),
   ) == "opted_out"
 }
-
-const purchase = Goal { action: "purchase", within: :days(7) }
 
 fn just_ann(words: Str) -> Batch {
   Batch { shoppers: [Shopper { id: "ann", opted_out: false, events: history(words) }] }

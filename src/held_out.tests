@@ -6,40 +6,24 @@ import ./audience { Step }
 import ./batch { Batch, Shopper }
 import ./campaign { Campaign, Policy }
 import ./dispatch { Overtaken, Plan, commit }
-import ./limits { Limit }
 import ./report { Line }
+import ./samples { for_carts, once_a_minute, weekly }
 import ./scenes {
-  contact_count, marketer, save_campaign, shopper, start_time, submit, trial_of, with_server,
+  contact_count, save_campaign, save_policy, shopper, start_time, submit, trial_of, with_boots,
 }
 import ./state { State }
 import ./survey { Survey }
 
-const boots = Campaign {
-  active: true,
-  priority: 2,
-  audience: [Step { action: "cart" }],
-  limits: [],
-  holdout_percent: 0,
-}
-
-const news = Campaign { ..boots, priority: 1, audience: [Step { action: "visit" }] }
-const weekly = Limit { contacts: 1, per: :days(7) }
-const once_a_minute = Limit { contacts: 1, per: :minutes(1) }
+// Boots outranks the news.
+const news = Campaign { ..for_carts, priority: 0, audience: [Step { action: "visit" }] }
 const visit = "visit@-1"
 const cart = "cart@-1"
 
 fn with_campaigns(scene: fn()) {
-  with_server(() => {
-    save_boots(boots)
-    save_campaign("news", json.encode(news))
+  with_boots(for_carts, () => {
+    save_campaign("news", news)
     scene()
   })
-}
-
-fn save_boots(edited: Campaign) { save_campaign("boots", json.encode(edited)) }
-
-fn save_policy(policy: Policy) {
-  expect marketer().put("/policy", json.encode(policy)).status() == 200
 }
 
 // For each shopper, the campaign that they get, or else why not.
@@ -54,7 +38,7 @@ test "the held-out and the selected both come from those who have room" with sce
   set_time_limit(120s)
   with_campaigns(() => {
     save_policy(Policy { limits: [weekly], holdout_percent: 0 })
-    save_boots(Campaign { ..boots, holdout_percent: 10 })
+    save_campaign("boots", Campaign { ..for_carts, holdout_percent: 10 })
     visitors = List.filled_by(5_000, number => shopper("s{number}", visit))
     expect outcomes(visitors).count(outcome => outcome == "news") == 5_000
 
@@ -71,7 +55,7 @@ test "a shopper is held out once their limit lapses, and that isn't a contact" w
   sim.set_max_delay(0ms)
   with_campaigns(() => {
     save_policy(Policy { limits: [once_a_minute], holdout_percent: 0 })
-    save_boots(Campaign { ..boots, holdout_percent: 100 })
+    save_campaign("boots", Campaign { ..for_carts, holdout_percent: 100 })
     expect outcomes([shopper("ann", visit)]) == ["news"]
     move_clock(59s)
     expect outcomes([shopper("ann", cart)]) == ["contact_limit"]
@@ -84,7 +68,7 @@ test "a shopper is held out once their limit lapses, and that isn't a contact" w
 
 test "being held out goes by the contacts as they stand when the batch is saved" {
   var state = State { policy: Policy { limits: [once_a_minute], holdout_percent: 0 } }
-  state.campaigns.put("boots", Frozen.of(Campaign { ..boots, holdout_percent: 100 }))
+  state.campaigns.put("boots", Frozen.of(Campaign { ..for_carts, holdout_percent: 100 }))
   state.campaigns.put("news", Frozen.of(news))
   carts = Batch { shoppers: [shopper("ann", cart)] }
   visits = Batch { shoppers: [shopper("ann", visit)] }
@@ -117,7 +101,7 @@ test "the policy's limit comes before the retailer's holdout group" with scenari
 
 // Returns Ann and Bob, who both match both campaigns.
 fn bring_ann_to_the_limit_of_boots() -> List<Shopper> {
-  save_boots(Campaign { ..boots, limits: [weekly] })
+  save_campaign("boots", Campaign { ..for_carts, limits: [weekly] })
   expect outcomes([shopper("ann", cart)]) == ["boots"]
   ["ann", "bob"].map(id => shopper(id, "{cart} {visit}"))
 }
@@ -125,7 +109,7 @@ fn bring_ann_to_the_limit_of_boots() -> List<Shopper> {
 test "a campaign with no room for someone in its holdout group outranks nothing" with scenarios {
   with_campaigns(() => {
     shoppers = bring_ann_to_the_limit_of_boots()
-    save_boots(Campaign { ..boots, limits: [weekly], holdout_percent: 100 })
+    save_campaign("boots", Campaign { ..for_carts, limits: [weekly], holdout_percent: 100 })
     (of_boots, of_news) = (trial_of("boots", shoppers), trial_of("news", shoppers))
     expect of_boots.int_at("contact_limit") == 1 and of_boots.int_at("held_out") == 1
     expect of_news.int_at("selected") == 1 and of_news.int_at("outranked") == 1

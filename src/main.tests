@@ -1,8 +1,11 @@
 import server/access_test { Customer }
 import server/request_search
 import server/scenarios { anonymous }
+import ./campaign { Campaign }
+import ./goal { Goal }
+import ./samples { boots, purchase }
 import ./scenes {
-  batch_of, boots, marketer, outcome_for, save_campaign, sender, shopper, trial_of, with_server,
+  batch_of, marketer, outcome_for, save_campaign, sender, shopper, trial_of, with_server,
 }
 
 with scenarios
@@ -37,8 +40,8 @@ test "the server won't start if a sender has a marketer's name or token" {
 // Sends requests that work, for the search to vary.
 fn set_up(name: Str) -> Customer {
   save_campaign(name, boots)
-  goal = `"goal":{"action":"purchase","within":{"minutes":1}}`
-  save_campaign("{name}-measured", boots.replace(`"priority":10`, `"priority":11,` + goal))
+  goal = Goal { ..purchase, within: :minutes(1) }
+  save_campaign("{name}-measured", Campaign { ..boots, priority: 11 }, goal)
   expect trial_of(name, [shopper(name)]).status() == 200
   expect outcome_for(shopper(name)) == "selected"
   Customer { people: [marketer(), sender()] }

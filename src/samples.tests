@@ -1,12 +1,38 @@
-// Short ways to write the values that the tests of pure functions need.
-import ./audience { Step }
+// Short ways to write the values that tests need.
+import ./audience { Step, Wait }
 import ./campaign { Campaign, Entry, Policy }
 import ./event { Event }
+import ./goal { Goal }
 import ./holdout { Percent }
 import ./limits { Limit, Limits }
 
 pub const open_policy = Policy { limits: [], holdout_percent: 0 }
 pub const daily = Limit { contacts: 1, per: :days(1) }
+pub const weekly = Limit { contacts: 1, per: :days(7) }
+pub const once_a_minute = Limit { contacts: 1, per: :minutes(1) }
+pub const no_purchase = Wait { action: "purchase", within: :days(3) }
+pub const purchase = Goal { action: "purchase", within: :days(7) }
+
+// The audience from SPEC.md, to be contacted at most once a week.
+pub const boots = Campaign {
+  active: true,
+  priority: 10,
+  audience: [
+    Step { action: "view", attributes: Map.of_pairs([("category", "boots")]), times: 2 },
+    Step { action: "cart", then_no: [no_purchase] },
+  ],
+  limits: [weekly],
+  holdout_percent: 0,
+}
+
+// A campaign for everyone who has filled a cart, however often they're contacted.
+pub const for_carts = Campaign {
+  active: true,
+  priority: 1,
+  audience: [Step { action: "cart" }],
+  limits: [],
+  holdout_percent: 0,
+}
 
 // A campaign for everyone who has viewed anything.
 pub fn for_viewers(

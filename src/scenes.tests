@@ -1,10 +1,13 @@
 // Helpers for the tests that run the real server on a simulated network, disk and clock.
-import json
+import format
+import json { Json }
 import time
 import server/scenarios { Reply, TestClient, as_user }
 import ./batch { Batch, Shopper }
+import ./campaign { Campaign, Policy }
+import ./goal { Goal }
 import ./main
-import ./samples { dated_history }
+import ./samples { boots, dated_history }
 
 const marketer_token = "marketer-token-for-tests"
 const sender_token = "sender-token-for-tests"
@@ -38,14 +41,27 @@ pub fn second_sender() -> TestClient {
   as_user("texter").with_header("authorization", "Bearer {second_sender_token}")
 }
 
-// The audience from SPEC.md, to be contacted at most once a week.
-pub const boots = `{"active":true,"priority":10,"holdout_percent":0,`
-  + `"limits":[{"contacts":1,"per":{"days":7}}],"audience":[`
-  + `{"action":"view","attributes":{"category":"boots"},"times":2},`
-  + `{"action":"cart","then_no":[{"action":"purchase","within":{"days":3}}]}]}`
+data CampaignBody is Json { campaign: format.Flat<Campaign>, goal: Goal? }
 
-pub fn save_campaign(id: Str, body: Str) {
-  expect marketer().put("/campaigns/{id}", body).text_at("id") == id
+pub fn put_campaign(id: Str, campaign: Campaign, goal: Goal? = none) -> Reply {
+  body = CampaignBody { campaign: format.Flat(campaign), goal }
+  marketer().put("/campaigns/{id}", json.encode(body))
+}
+
+pub fn save_campaign(id: Str, campaign: Campaign, goal: Goal? = none) {
+  expect put_campaign(id, campaign, goal).text_at("id") == id
+}
+
+pub fn save_policy(policy: Policy) {
+  expect marketer().put("/policy", json.encode(policy)).status() == 200
+}
+
+// Runs a scene on a server that has this campaign, under the id "boots".
+pub fn with_boots(campaign: Campaign = boots, goal: Goal? = none, scene: fn()) {
+  with_server(() => {
+    save_campaign("boots", campaign, goal)
+    scene()
+  })
 }
 
 // Matches the boots campaign.

@@ -1,14 +1,15 @@
 // Compares the whole server with a model of NOTES.md, which checks what no claim reaches: that the
 // routes hand the proved code the right data and times. The model counts in whole hours.
-import format
-import json { Json }
+import json
 import random
 import server/scenarios { Reply, power_loss, start, wait }
 import ./audience { Step, Wait }
 import ./campaign { Campaign, Policy }
 import ./goal { Goal }
 import ./limits { Limit }
-import ./scenes { marketer, sender, shopper, start_time, submit, with_server }
+import ./scenes {
+  marketer, put_campaign, save_policy, sender, shopper, start_time, submit, with_server,
+}
 
 const shopper_ids: List<Text> = ["an", "ann", "bo"]
 const offer_ids: List<Text> = ["boots", "hats", "sale"]
@@ -32,8 +33,6 @@ data Offer {
   terms: Terms,
   goal_hours: Int?,
 }
-
-data OfferBody is Json { campaign: format.Flat<Campaign>, goal: Goal? }
 
 // A shopper who did one thing, at hour 0, and who orders at some hour. Every goal is an order.
 data Visit { shopper: Text, action: Text, opted_out: Bool, order_hour: Int }
@@ -214,24 +213,23 @@ fn Terms.percent(self) -> Int {
 }
 
 fn Model.save_policy(edit self, terms: Terms) {
-  policy = Policy { limits: terms.limits(), holdout_percent: terms.percent() }
-  expect marketer().put("/policy", json.encode(policy)).status() == 200
+  save_policy(Policy { limits: terms.limits(), holdout_percent: terms.percent() })
   @policy = terms
 }
 
 fn Model.save_offer(edit self, offer: Offer) {
   no_purchase = Wait { action: "purchase", within: :hours(wait_hours) }
   step = Step { action: offer.action, then_no: if offer.has_wait { [no_purchase] } else { [] } }
-  campaign = format.Flat(Campaign {
+  campaign = Campaign {
     active: offer.is_active,
     priority: offer.priority,
     audience: [step],
     limits: offer.terms.limits(),
     holdout_percent: offer.terms.percent(),
-  })
+  }
 
   goal = offer.goal_hours.map(hours => Goal { action: "order", within: :hours(hours) })
-  reply = marketer().put("/campaigns/{offer.id}", json.encode(OfferBody { campaign, goal }))
+  reply = put_campaign(offer.id, campaign, goal)
   is_fixed = @members.any(member => member.offer == offer.id)
     or @touches.any(touch => touch.offer == offer.id)
   if is_fixed and @last_saved[offer.id].goal_hours != offer.goal_hours {

@@ -1,7 +1,6 @@
 // Each test breaks a rule on purpose, so that it's noticed if the rule is weakened.
 import error
-import ./goal { Goal }
-import ./samples { for_viewers, hour }
+import ./samples { for_viewers, hour, purchase }
 
 // Whether the rules allow a change that contacts Ann and also does this. Bo was contacted earlier,
 // and that batch's reply is kept. Cy has opted out, Di is on a break, and Ed's is just over.
@@ -102,7 +101,6 @@ test "opting out again sets the end, and keeps the date unless the break was ove
 
 test "the contacts that an earlier version saved fix their campaigns' goals" {
   var state = State {}
-  purchase = Goal { action: "purchase", within: :days(7) }
   for id in ["boots", "late"] {
     state.contacts.insert((id, hour(1), "old"), Sent { campaign: id })
   }

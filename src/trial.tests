@@ -2,18 +2,18 @@ import server/scenarios
 import ./audience { Wait }
 import ./batch { Shopper }
 import ./campaign { Campaign }
+import ./samples { boots, for_carts, no_purchase }
 import ./scenes {
-  boots, january, january_shopper, left_cart, marketer, outcome_for, save_campaign, shopper, submit,
-  trial_of, with_server,
+  january, january_shopper, marketer, left_cart, outcome_for, save_campaign, shopper, submit,
+  trial_of, with_boots, with_server,
 }
 
-const for_callers =
-  `{"active":true,"priority":99,"holdout_percent":0,"limits":[],"audience":[{"action":"call"}]}`
+const for_callers = Campaign { ..for_carts, priority: 99, audience: [Step { action: "call" }] }
 
 test "a trial counts whom each condition removes, and agrees with the decisions" with scenarios {
   with_server(() => {
     // This holds out Di, Gus and Hal.
-    save_campaign("boots", boots.replace(`percent":0`, `percent":30`))
+    save_campaign("boots", Campaign { ..boots, holdout_percent: 30 })
     save_campaign("callers", for_callers)
     expect outcome_for(shopper("bo")) == "selected"
     shoppers = [
@@ -51,8 +51,7 @@ test "a trial counts whom each condition removes, and agrees with the decisions"
 }
 
 test "a trial saves no contact and no opt-out" with scenarios {
-  with_server(() => {
-    save_campaign("boots", boots)
+  with_boots(() => {
     expect trial_of("boots", [shopper("ann"), shopper("bo", opted_out: true)]).int_at("selected")
       == 1
     expect submit([shopper("ann"), shopper("bo")]).int_at("selected") == 2
@@ -62,7 +61,7 @@ test "a trial saves no contact and no opt-out" with scenarios {
 test "a campaign can be tried before it's active, and stored opt-outs count" with scenarios {
   with_server(() => {
     expect trial_of("boots", []).status() == 404
-    save_campaign("boots", boots.replace("true", "false"))
+    save_campaign("boots", Campaign { ..boots, active: false })
     expect marketer().put("/shoppers/bo/opt-out", "").status() == 204
     reply = trial_of("boots", [shopper("ann"), shopper("bo")])
     expect reply.int_at("selected") == 1 and reply.int_at("opted_out") == 1
@@ -71,8 +70,7 @@ test "a campaign can be tried before it's active, and stored opt-outs count" wit
 
 fn save_waits(waits: List<Wait>) {
   audience = [Step { action: "cart", then_no: waits }]
-  body = Campaign { active: true, priority: 1, audience, limits: [], holdout_percent: 0 }
-  save_campaign("boots", json.encode(body))
+  save_campaign("boots", Campaign { ..for_carts, audience })
 }
 
 // A batch's outcomes, and each wait's `removed` and `waiting` in a trial.
@@ -86,7 +84,6 @@ fn stopped_by_waits(shoppers: [Shopper], as_of: Moment) -> (List<Text>, List<(In
 }
 
 const no_visit = Wait { action: "store_visit", within: :days(3) }
-const no_purchase = Wait { action: "purchase", within: :days(3) }
 
 test "a shopper is waiting only if all of a step's waits are unbroken, in either order"
     with scenarios {

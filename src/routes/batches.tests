@@ -5,24 +5,20 @@ import server/rules
 import server/saved_state_disk
 import server/scenarios { Reply, count_files_containing, day, kill, move_clock, start, wait }
 import server/store
+import ../campaign { Campaign, Policy }
+import ../limits { Limit }
+import ../samples { boots, weekly }
 import ../scenes {
-  batch_of, boots, contact_count, last_contact, left_cart, marketer, outcome_for, save_campaign,
-  second_sender, sender, shopper, start_time, submit, trial_of, with_server,
+  batch_of, contact_count, last_contact, marketer, left_cart, outcome_for, save_campaign,
+  save_policy, second_sender, sender, shopper, start_time, submit, trial_of, with_boots,
 }
 
 const fresh_cart = "view/boots@-3 view/boots@-2 cart@-1"
 
-fn with_boots(scene: fn()) {
-  with_server(() => {
-    save_campaign("boots", boots)
-    scene()
-  })
-}
-
 test "each shopper gets a campaign with its events, or a reason" with scenarios {
   with_boots(() => {
     // Of these shoppers, only Bo is in this group.
-    expect marketer().put("/policy", `{"limits":[],"holdout_percent":25}`).status() == 200
+    save_policy(Policy { limits: [], holdout_percent: 25 })
     reply = submit([
       shopper("ann", "view/hats@-103 {left_cart}"),
       shopper("bo"),
@@ -41,8 +37,7 @@ test "each shopper gets a campaign with its events, or a reason" with scenarios 
 }
 
 test "an inactive campaign is given to nobody" with scenarios {
-  with_server(() => {
-    save_campaign("boots", boots.replace("true", "false"))
+  with_boots(Campaign { ..boots, active: false }, () => {
     expect outcome_for(shopper("ann")) == "no_match"
   })
 }
@@ -104,8 +99,7 @@ test "a contact counts for its period, even after a crash or a new copy of the c
 test "the retailer's limit holds across campaigns" with scenarios {
   with_boots(() => {
     for id in ["sale", "socks"] { save_campaign(id, boots) }
-    policy = `{"limits":[{"contacts":2,"per":{"days":30}}],"holdout_percent":0}`
-    expect marketer().put("/policy", policy).status() == 200
+    save_policy(Policy { limits: [Limit { contacts: 2, per: :days(30) }], holdout_percent: 0 })
     for id in ["boots", "sale"] {
       expect submit([shopper("ann")]).text_at("decisions.0.campaign") == id
     }
@@ -117,8 +111,7 @@ test "the retailer's limit holds across campaigns" with scenarios {
 
 test "the longest limit that there can be, which reaches back before 1970, counts a contact"
     with scenarios {
-  with_server(() => {
-    save_campaign("boots", boots.replace(`"days":7`, `"days":100000`))
+  with_boots(Campaign { ..boots, limits: [Limit { ..weekly, per: :days(100_000) }] }, () => {
     expect outcome_for(shopper("ann")) == "selected"
     move_clock(day * 400)
     expect outcome_for(shopper("ann")) == "contact_limit"
@@ -164,9 +157,7 @@ test "a retry gets the first reply for a day, and is then a new batch" with scen
 // refused.
 test "a key is free again at the very moment that its retries end" with scenarios {
   sim.set_max_delay(0ms)
-  with_server(() => {
-    save_campaign("boots", boots.replace(`"contacts":1`, `"contacts":9`))
-
+  with_boots(Campaign { ..boots, limits: [Limit { ..weekly, contacts: 9 }] }, () => {
     // Even simulated requests take time, and not always the same.
     scenarios.main_host().set_clock_speed(0)
     expect mondays_batch().status() == 200

@@ -1,13 +1,35 @@
 import server/scenarios { kill, start }
-import ../scenes { boots, marketer, save_campaign, sender, with_server }
+import ../samples { boots }
+import ../scenes { marketer, put_campaign, save_campaign, sender, with_boots, with_server }
 
 const policy = `{"limits":[{"contacts":2,"per":{"days":7}}],"holdout_percent":5}`
+
+// The sample campaign as a marketer would write it, without the fields that have defaults.
+const boots_json = `{"active":true,"priority":10,"holdout_percent":0,`
+  + `"limits":[{"contacts":1,"per":{"days":7}}],"audience":[`
+  + `{"action":"view","attributes":{"category":"boots"},"times":2},`
+  + `{"action":"cart","then_no":[{"action":"purchase","within":{"days":3}}]}]}`
+
+expect json.decode_strict<Campaign>(boots_json) == boots
+
+// Gives a field such as "audience.0.times" this JSON, or leaves it out if that's none. It's for the
+// bodies that a Campaign can't express.
+fn with_field(body: Str, field: Str, value: Str?) -> Text {
+  var tree = json.decode<json.Tree>(body)
+  path = field.split('.').list()
+  match value {
+    some(given) => expect tree.put_at(path, json.decode<json.Tree>(given))
+    none => expect tree.remove_at(path) is not none
+  }
+
+  tree.json()
+}
 
 test "campaigns and the policy outlast a crash" with scenarios {
   with_server(() => {
     expect marketer().get("/policy").body == `{"limits":[],"holdout_percent":0}`
     expect marketer().put("/policy", policy).status() == 200
-    saved = marketer().put("/campaigns/boots", boots)
+    saved = marketer().put("/campaigns/boots", boots_json)
     expect saved.status() == 201
     expect saved.int_at("audience.1.then_no.0.within.days") == 3
 
@@ -19,9 +41,8 @@ test "campaigns and the policy outlast a crash" with scenarios {
 }
 
 test "a campaign can be replaced and removed" with scenarios {
-  with_server(() => {
-    save_campaign("boots", boots)
-    expect marketer().put("/campaigns/boots", boots.replace(":10,", ":20,")).status() == 200
+  with_boots(() => {
+    expect put_campaign("boots", Campaign { ..boots, priority: 20 }).status() == 200
     expect marketer().get("/campaigns").int_at("campaigns.0.priority") == 20
     expect marketer().delete("/campaigns/boots").status() == 204
     expect marketer().delete("/campaigns/boots").status() == 404
@@ -41,36 +62,34 @@ test "campaigns come in pages" with scenarios {
 }
 
 test "only a marketer changes campaigns and the policy" with scenarios {
-  with_server(() => {
-    save_campaign("boots", boots)
-    expect sender().put("/campaigns/boots", boots).status() == 403
+  with_boots(() => {
+    expect sender().put("/campaigns/boots", boots_json).status() == 403
     expect sender().delete("/campaigns/boots").status() == 403
     expect sender().put("/policy", policy).status() == 403
   })
 }
 
 // The field that's blamed when the boots campaign is sent with this mistake.
-fn blamed(right: Str, wrong: Str) -> Text {
-  reply = marketer().put("/campaigns/boots", boots.replace(right, wrong))
+fn blamed(field: Str, value: Str?, body: Str = boots_json) -> Text {
+  reply = marketer().put("/campaigns/boots", with_field(body, field, value))
   expect reply.status() == 400
   reply.text_at("field")
 }
 
 test "a mistake in a campaign is refused by name" with scenarios {
   with_server(() => {
-    expect blamed(`"times":2`, `"times":0`) == "audience[0].times"
-    expect blamed("then_no", "then_not") == "audience[1].then_not"
-    expect blamed(`,"within":{"days":3}`, "") == "audience[1].then_no[0].within"
-    expect blamed(`"days":7`, `"days":-7`) == "limits[0].per.days"
-    expect blamed(`"holdout_percent":0`, `"holdout_percent":101`) == "holdout_percent"
-    expect blamed(`"holdout_percent":0,`, "") == "holdout_percent"
+    expect blamed("audience.0.times", "0") == "audience[0].times"
+    expect blamed("audience.1.then_not", "[]") == "audience[1].then_not"
+    expect blamed("audience.1.then_no.0.within", none) == "audience[1].then_no[0].within"
+    expect blamed("limits.0.per.days", "-7") == "limits[0].per.days"
+    expect blamed("holdout_percent", "101") == "holdout_percent"
+    expect blamed("holdout_percent", none) == "holdout_percent"
   })
 }
 
 test "a fetched campaign can be put back, but only under its own id" with scenarios {
-  with_server(() => {
-    save_campaign("boots", boots)
-    edited = marketer().get("/campaigns/boots").body.replace(`"priority":10`, `"priority":7`)
+  with_boots(() => {
+    edited = with_field(marketer().get("/campaigns/boots").body, "priority", "7")
     expect marketer().put("/campaigns/boots", edited).status() == 200
     fetched = marketer().get("/campaigns/boots")
     expect fetched.int_at("priority") == 7 and fetched.body == edited
@@ -83,21 +102,21 @@ test "a fetched campaign can be put back, but only under its own id" with scenar
 
 test "a new campaign may have its id too, however the path escapes it" with scenarios {
   with_server(() => {
-    body = boots.replace(`"active"`, `"id":"a+b@c","active"`)
+    body = with_field(boots_json, "id", `"a+b@c"`)
     expect marketer().put("/campaigns/{each("a+b@c", "a%2Bb%40c")}", body).status() == 201
   })
 }
 
 test "any other id or unknown field is refused, and changes nothing" with scenarios {
-  with_server(() => {
-    save_campaign("boots", boots)
+  with_boots(() => {
     before = marketer().get("/campaigns").body
+    edited = with_field(boots_json, "priority", "7")
     for id in [`"hats"`, `"Boots"`, `"boots "`, `""`, "null", "7"] {
-      expect blamed(`"priority":10`, `"priority":7,"id":` + id) == "id"
+      expect blamed("id", id, edited) == "id"
     }
 
-    expect blamed(`"priority":10`, `"priority":7,"id":"boots","name":"Boots"`) == "name"
-    expect blamed(`"priority":10`, `"priority":7,"campaign":{}`) == "campaign"
+    expect blamed("name", `"Boots"`, with_field(edited, "id", `"boots"`)) == "name"
+    expect blamed("campaign", `{}`, edited) == "campaign"
     expect marketer().get("/campaigns").body == before
   })
 }
@@ -105,7 +124,7 @@ test "any other id or unknown field is refused, and changes nothing" with scenar
 test "a goal is shown for as long as the campaign has one" with scenarios {
   with_server(() => {
     goal = `{"action":"purchase","attributes":{"category":"hats"},"within":{"days":7}}`
-    save_campaign("boots", boots.replace(`"active"`, `"goal":` + goal + `,"active"`))
+    expect marketer().put("/campaigns/boots", with_field(boots_json, "goal", goal)).status() == 201
     expect sender().get("/campaigns/boots").json_at("goal") == goal
     expect sender().get("/campaigns").json_at("campaigns.0.goal") == goal
 
@@ -114,14 +133,12 @@ test "a goal is shown for as long as the campaign has one" with scenarios {
   })
 }
 
-fn blamed_in_goal(goal: Str) -> Text { blamed(`"active"`, `"goal":` + goal + `,"active"`) }
-
 test "a goal is checked like a wait" with scenarios {
   with_server(() => {
-    expect blamed_in_goal(`{"action":"purchase"}`) == "goal.within"
-    expect blamed_in_goal(`{"action":"","within":{"days":7}}`) == "goal.action"
-    expect blamed_in_goal(`{"action":"purchase","within":{"days":0}}`) == "goal.within.days"
-    expect blamed_in_goal(`{"action":"purchase","within":{"days":7},"times":2}`) == "goal.times"
-    expect blamed_in_goal("null") == "goal"
+    expect blamed("goal", `{"action":"purchase"}`) == "goal.within"
+    expect blamed("goal", `{"action":"","within":{"days":7}}`) == "goal.action"
+    expect blamed("goal", `{"action":"purchase","within":{"days":0}}`) == "goal.within.days"
+    expect blamed("goal", `{"action":"purchase","within":{"days":7},"times":2}`) == "goal.times"
+    expect blamed("goal", "null") == "goal"
   })
 }

@@ -3,30 +3,26 @@ import sim
 import tasks
 import server/scenarios { Reply, anonymous, day, kill, move_clock, start }
 import ../batch { Shopper }
-import ../event { Event }
+import ../campaign { Campaign, Policy }
+import ../event { Attributes, Event }
+import ../goal { Goal }
+import ../holdout { Percent }
+import ../limits { Limit }
 import ../report { Line }
+import ../samples { for_carts, purchase }
 import ../scenes {
-  batch_of, last_contact, marketer, outcome_for, save_campaign, sender, shopper, submit, trial_of,
-  with_cart, with_server,
+  batch_of, last_contact, marketer, outcome_for, put_campaign, save_campaign, save_policy, sender,
+  shopper, submit, trial_of, with_boots, with_cart,
 }
 
 with scenarios
 
-const usual_goal = `,"goal":{"action":"purchase","within":{"days":7}}`
+fn holding_out(percent: Percent) -> Campaign { Campaign { ..for_carts, holdout_percent: percent } }
 
-const boots = `{"active":true,"priority":2,"holdout_percent":0,"limits":[],`
-  + `"audience":[{"action":"cart"}]`
-  + usual_goal
-  + `}`
-
-fn holding_out(percent: Int) -> Text { boots.replace(`percent":0`, `percent":` + "{percent}") }
-
-fn with_boots(body: Str, scene: fn()) {
+// Nothing is delayed in these scenes, so that a window's ends can be met exactly.
+fn with_goal(goal: Goal?, campaign: Campaign, scene: fn()) {
   sim.set_max_delay(0ms)
-  with_server(() => {
-    save_campaign("boots", body)
-    scene()
-  })
+  with_boots(campaign, goal, scene)
 }
 
 fn results_of(id: Str = "boots") -> Reply { marketer().get("/campaigns/{id}/results") }
@@ -49,12 +45,12 @@ fn enrollment_of(id: Str) -> Enrollment {
 }
 
 test "someone who was held out keeps their group and date when they're contacted" {
-  with_boots(holding_out(100), () => {
+  with_goal(purchase, holding_out(100), () => {
     expect outcome_for(with_cart("ann")) == "held_out"
     ann = enrollment_of("ann")
     expect ann.group is :held_out and ann.status is :pending
 
-    save_campaign("boots", boots)
+    save_campaign("boots", for_carts, purchase)
     move_clock(day)
     expect submit([with_cart("ann"), with_cart("bob")]).int_at("selected") == 2
     enrolled_at = last_contact("bob")
@@ -71,14 +67,15 @@ test "someone who was held out keeps their group and date when they're contacted
 }
 
 test "trials, retries and refused batches enroll nobody, and nor does a batch before the goal" {
-  with_boots(holding_out(100).replace(usual_goal, ""), () => {
+  with_goal(none, holding_out(100), () => {
     ann = with_cart("ann")
     expect submit([ann], key: "monday").int_at("excluded.held_out") == 1
     expect results_of().status() == 404 and results_of("hats").status() == 404
-    no_period = boots.replace(`,"within":{"days":7}`, "")
+    no_period = `{"active":true,"priority":1,"holdout_percent":0,"limits":[],`
+      + `"audience":[{"action":"cart"}],"goal":{"action":"purchase"}}`
     expect marketer().put("/campaigns/boots", no_period).status() == 400
 
-    save_campaign("boots", boots)
+    save_campaign("boots", for_carts, purchase)
     expect all_counts() == nobody
     ann_twice = batch_of([ann, with_cart("bob")]).replace("bob", "ann")
     expect sender().post("/decisions", ann_twice).status() == 400
@@ -93,43 +90,48 @@ test "trials, retries and refused batches enroll nobody, and nor does a batch be
 }
 
 test "someone in both holdout groups counts in the retailer's" {
-  with_boots(holding_out(100), () => {
-    expect marketer().put("/policy", `{"limits":[],"holdout_percent":100}`).status() == 200
+  with_goal(purchase, holding_out(100), () => {
+    save_policy(Policy { limits: [], holdout_percent: 100 })
     expect outcome_for(with_cart("ann")) == "held_out"
     expect all_counts() == [(0, 0, 0), (0, 0, 0), (1, 0, 0)]
   })
 }
 
-fn put_boots(body: Str) -> Reply { marketer().put("/campaigns/boots", body) }
+const promoted = Campaign { ..for_carts, priority: 3 }
+const hats: Attributes = Map.of_pairs([("category", "hats")])
 
 test "a goal is fixed once anyone is enrolled, even if the campaign is removed" {
-  with_boots(boots, () => {
-    (one_day, two_days) = (boots.replace(":7", ":1"), boots.replace(":7", ":2"))
-    expect put_boots(one_day).status() == 200
+  with_goal(purchase, for_carts, () => {
+    one_day = Goal { ..purchase, within: :days(1) }
+    two_days = Goal { ..purchase, within: :days(2) }
+    expect put_campaign("boots", for_carts, one_day).status() == 200
     expect outcome_for(with_cart("ann")) == "selected"
     ann = enrollment_of("ann")
 
     before = marketer().get("/campaigns/boots").body
-    for other in [
-      two_days.replace(`"priority":2`, `"priority":3`),
-      boots.replace(usual_goal, ""),
-      one_day.replace("purchase", "visit"),
-      one_day.replace(`"within"`, `"attributes":{"category":"hats"},"within"`),
-    ] {
-      refused = put_boots(other)
-      expect refused.status() == 409 and refused.text_at("error") == "goal_fixed"
+    others: List<(Campaign, Goal?)> = [
+      (promoted, two_days),
+      (for_carts, none),
+      (for_carts, Goal { ..one_day, action: "visit" }),
+      (for_carts, Goal { ..one_day, attributes: hats }),
+    ]
+
+    for (campaign, goal) in others {
+      expect is_goal_fixed(put_campaign("boots", campaign, goal))
       expect marketer().get("/campaigns/boots").body == before
     }
 
-    expect put_boots(boots.replace(`"days":7`, `"hours":24`)).status() == 200
+    expect put_campaign("boots", for_carts, Goal { ..purchase, within: :hours(24) }).status() == 200
     fetched = marketer().get("/campaigns/boots")
     expect fetched.int_at("goal.within.hours") == 24
-    expect put_boots(fetched.body.replace("true", "false")).status() == 200
+    var paused = json.decode<json.Tree>(fetched.body)
+    expect paused.put("active", :bool(false))
+    expect marketer().put("/campaigns/boots", paused.json()).status() == 200
 
     expect marketer().delete("/campaigns/boots").status() == 204
-    expect put_boots(two_days).status() == 409
+    expect put_campaign("boots", for_carts, two_days).status() == 409
     expect marketer().get("/campaigns/boots").status() == 404
-    expect put_boots(one_day).status() == 201
+    expect put_campaign("boots", for_carts, one_day).status() == 201
     expect enrollment_of("ann") == ann
   })
 }
@@ -138,40 +140,38 @@ fn is_goal_fixed(reply: Reply) -> Bool {
   reply.status() == 409 and reply.text_at("error") == "goal_fixed"
 }
 
-const without_goal = boots.replace(usual_goal, "")
-
 test "a campaign that has contacted anyone can't gain a goal, even if it's removed" {
-  with_boots(without_goal, () => {
+  with_goal(none, for_carts, () => {
     expect outcome_for(with_cart("ann")) == "selected"
-    expect is_goal_fixed(put_boots(boots.replace(`"priority":2`, `"priority":3`)))
-    expect marketer().get("/campaigns/boots").int_at("priority") == 2
+    expect is_goal_fixed(put_campaign("boots", promoted, purchase))
+    expect marketer().get("/campaigns/boots").int_at("priority") == for_carts.priority
     expect results_of().status() == 404
-    expect put_boots(without_goal.replace(`"priority":2`, `"priority":3`)).status() == 200
+    expect put_campaign("boots", promoted).status() == 200
 
     expect marketer().delete("/campaigns/boots").status() == 204
     kill()
     start([])
-    expect is_goal_fixed(put_boots(boots))
-    expect put_boots(without_goal).status() == 201
-    expect marketer().put("/campaigns/boots2", boots).status() == 201
+    expect is_goal_fixed(put_campaign("boots", for_carts, purchase))
+    expect put_campaign("boots", for_carts).status() == 201
+    expect put_campaign("boots2", for_carts, purchase).status() == 201
   })
 }
 
 test "a goal may come and go while shoppers are only held out or tried" {
-  holds_all = holding_out(100).replace(usual_goal, "")
-  with_boots(holds_all, () => {
+  with_goal(none, holding_out(100), () => {
     expect outcome_for(with_cart("ann")) == "held_out"
     expect trial_of("boots", [with_cart("ann")]).status() == 200
-    for body in [holding_out(100), holds_all] { expect put_boots(body).status() == 200 }
+    for goal in [some(purchase), none] {
+      expect put_campaign("boots", holding_out(100), goal).status() == 200
+    }
   })
 }
 
 test "a goal that overlaps a campaign's first contact enrolls that shopper, or is refused" {
-  with_server(() => {
-    save_campaign("boots", without_goal)
+  with_boots(for_carts, () => {
     replies = simulate(only: [], () => {
       tasks.map_index(2, index => if index == 0 {
-        put_boots(boots)
+        put_campaign("boots", for_carts, purchase)
       } else {
         submit([with_cart("ann")])
       })
@@ -187,15 +187,16 @@ test "a goal that overlaps a campaign's first contact enrolls that shopper, or i
 }
 
 test "a fixed goal's attributes may come in another order" {
-  with_boots(boots.replace(`"within"`, `"attributes":{"a":"1","b":"2"},"within"`), () => {
+  goal = Goal { ..purchase, attributes: Map.of_pairs([("a", "1"), ("b", "2")]) }
+  with_goal(goal, for_carts, () => {
     expect outcome_for(with_cart("ann")) == "selected"
-    reordered = boots.replace(`"within"`, `"attributes":{"b":"2","a":"1"},"within"`)
-    expect put_boots(reordered).status() == 200
+    reordered = Goal { ..purchase, attributes: Map.of_pairs([("b", "2"), ("a", "1")]) }
+    expect put_campaign("boots", for_carts, reordered).status() == 200
   })
 }
 
 test "a campaign that's removed with nobody enrolled has no results" {
-  with_boots(boots, () => {
+  with_goal(purchase, for_carts, () => {
     expect marketer().delete("/campaigns/boots").status() == 204
     expect results_of().status() == 404
   })
@@ -208,7 +209,7 @@ fn buyer(id: Str, times: [Moment], category: Str = "boots") -> Shopper {
 }
 
 test "a window leaves out its start and includes its end, and is settled once" {
-  with_boots(boots, () => {
+  with_goal(purchase, for_carts, () => {
     ids: List<Text> = ["ann", "bob", "cy", "di", "ed"]
     expect submit(ids.map(id => with_cart(id))).int_at("selected") == 5
     began = enrollment_of("ann").enrolled_at
@@ -234,11 +235,10 @@ test "a window leaves out its start and includes its end, and is settled once" {
 }
 
 test "a shopper is settled though they opted out, and their campaigns are gone or inactive" {
-  with_boots(boots.replace("[]", `[{"contacts":1,"per":{"days":30}}]`), () => {
-    news = boots
-      .replace(`"priority":2`, `"priority":1`)
-      .replace(`"within":{"days":7}`, `"attributes":{"category":"hats"},"within":{"days":2}`)
-    save_campaign("news", news)
+  monthly = Campaign { ..for_carts, priority: 2, limits: [Limit { contacts: 1, per: :days(30) }] }
+  with_goal(purchase, monthly, () => {
+    buys_hats = Goal { ..purchase, attributes: hats, within: :days(2) }
+    save_campaign("news", for_carts, buys_hats)
     for id in ["boots", "news"] {
       expect submit([with_cart("ann"), with_cart("bob")]).text_at("decisions.1.campaign") == id
       move_clock(day)
@@ -246,7 +246,7 @@ test "a shopper is settled though they opted out, and their campaigns are gone o
 
     expect marketer().put("/shoppers/ann/opt-out", "").status() == 204
     expect marketer().delete("/campaigns/boots").status() == 204
-    save_campaign("news", news.replace("true", "false"))
+    save_campaign("news", Campaign { ..for_carts, active: false }, buys_hats)
     move_clock(day * 5)
     bought_at = enrollment_of("ann").enrolled_at + day * 2
     reply = submit([buyer("ann", [bought_at], "hats"), buyer("bob", [bought_at], "boots")])
@@ -257,7 +257,7 @@ test "a shopper is settled though they opted out, and their campaigns are gone o
 }
 
 test "trials, retries and refused batches settle nobody" {
-  with_boots(boots.replace("days", "hours"), () => {
+  with_goal(Goal { ..purchase, within: :hours(7) }, for_carts, () => {
     ann = with_cart("ann")
     first = submit([ann], key: "monday")
     move_clock(8h)
@@ -273,8 +273,8 @@ fn lift() -> Text { results_of().json_at("lift_per_10000") }
 
 test "a full batch is enrolled and settled, and its lift outlasts a crash" {
   set_time_limit(120s)
-  with_boots(holding_out(10), () => {
-    expect marketer().put("/policy", `{"limits":[],"holdout_percent":5}`).status() == 200
+  with_goal(purchase, holding_out(10), () => {
+    save_policy(Policy { limits: [], holdout_percent: 5 })
     carts = List.filled_by(10_000, number => with_cart("s{number}"))
     expect trial_of("boots", carts).status() == 200
     expect all_counts() == nobody and lift() == "null"
@@ -303,10 +303,10 @@ test "a full batch is enrolled and settled, and its lift outlasts a crash" {
 }
 
 test "there's no lift until both groups have someone settled" {
-  with_boots(holding_out(100), () => {
+  with_goal(purchase, holding_out(100), () => {
     var shoppers = List.filled_by(32, number => with_cart("s{number}"))
     expect submit(shoppers).int_at("excluded.held_out") == 32
-    save_campaign("boots", boots)
+    save_campaign("boots", for_carts, purchase)
     move_clock(day)
     expect outcome_for(with_cart("ann")) == "selected"
 
@@ -323,8 +323,7 @@ test "there's no lift until both groups have someone settled" {
 
 test "whatever fails, a shopper is enrolled once and settled once" {
   set_time_limit(120s)
-  with_server(() => {
-    save_campaign("boots", boots)
+  with_boots(for_carts, purchase, () => {
     is_settling = each(false, true)
     if is_settling {
       expect outcome_for(with_cart("ann")) == "selected"
@@ -338,8 +337,7 @@ test "whatever fails, a shopper is enrolled once and settled once" {
 }
 
 test "batches and retries that overlap count a shopper once" {
-  with_server(() => {
-    save_campaign("boots", holding_out(100))
+  with_boots(holding_out(100), purchase, () => {
     expect outcome_for(with_cart("ann")) == "held_out"
     move_clock(day * 8)
     both = [with_cart("ann"), with_cart("bob")]
@@ -351,7 +349,7 @@ test "batches and retries that overlap count a shopper once" {
 }
 
 test "a clock that's set back reopens no window, and ends none early" {
-  with_boots(boots, () => {
+  with_goal(purchase, for_carts, () => {
     expect outcome_for(with_cart("ann")) == "selected"
     move_clock(day * 400)
     expect submit([with_cart("ann"), with_cart("bob")]).status() == 200
@@ -365,8 +363,8 @@ test "a clock that's set back reopens no window, and ends none early" {
 test "goals change no reply to a batch or a trial" {
   var replies = List<Text>()
   shoppers = List.filled_by(20, number => shopper("s{number}", "cart@-1 purchase@{number * 20}"))
-  for body in [holding_out(50).replace(usual_goal, ""), holding_out(50)] {
-    with_boots(body, () => {
+  for goal in [none, some(purchase)] {
+    with_goal(goal, holding_out(50), () => {
       // With a goal, the first batch enrolls, the second settles, and the last does neither.
       for _ in 0..3 {
         trial = trial_of("boots", shoppers)
@@ -374,7 +372,7 @@ test "goals change no reply to a batch or a trial" {
         move_clock(day * 8)
       }
 
-      if body.contains(usual_goal) { expect lift() != "null" }
+      if goal is not none { expect lift() != "null" }
     })
   }
 

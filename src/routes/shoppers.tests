@@ -1,5 +1,8 @@
 import server/scenarios { day, move_clock, power_loss, start }
-import ../scenes { boots, marketer, outcome_for, save_campaign, sender, with_server }
+import ../campaign { Campaign }
+import ../limits { Limit }
+import ../samples { boots, weekly }
+import ../scenes { marketer, outcome_for, save_campaign, sender, with_boots, with_server }
 
 with scenarios
 
@@ -16,8 +19,7 @@ test "an opt-out is saved once, and outlasts a power failure" {
 }
 
 test "only the campaign system lifts an opt-out" {
-  with_server(() => {
-    save_campaign("boots", boots)
+  with_boots(() => {
     id = each("ann", "crm:ann+shop=1@example.com")
     expect marketer().put("/shoppers/{id}/opt-out", "").status() == 204
     expect marketer().delete("/shoppers/{id}/opt-out").status() == 403
@@ -45,8 +47,7 @@ test "a shopper's record has their contacts, latest first, and their first opt-o
 }
 
 test "a shopper's contacts come in pages" {
-  with_server(() => {
-    save_campaign("boots", boots.replace(`"contacts":1`, `"contacts":101`))
+  with_boots(Campaign { ..boots, limits: [Limit { ..weekly, contacts: 101 }] }, () => {
     for _ in 0..101 { expect outcome_for(scenes.shopper("ann")) == "selected" }
     first = sender().get("/shoppers/ann")
     last = sender().get("/shoppers/ann?from={first.text_at("next")}")
