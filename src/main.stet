@@ -15,6 +15,7 @@ import ./audience
 import ./replies
 import ./routes/batches
 import ./routes/campaigns
+import ./routes/opt_outs
 import ./routes/results
 import ./routes/shoppers
 import ./state { database }
@@ -26,6 +27,7 @@ claim before audience.find(_, _, _) inside batches.search, saved_state.Database.
 fn add_routes(edit router: http.Router<Text>) {
   batches.add_routes(edit router)
   campaigns.add_routes(edit router)
+  opt_outs.add_routes(edit router)
   results.add_routes(edit router)
   shoppers.add_routes(edit router)
   router.health("/healthz", () => true)

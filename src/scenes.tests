@@ -29,6 +29,11 @@ pub fn with_server(scene: fn()) {
   scenarios.run(main.main, settings: [marketers, senders], scene)
 }
 
+pub fn fill_disk() {
+  scenarios.wait(1m)  // The store sets some space aside.
+  scenarios.main_host().edit_disk(disk => disk.free_bytes = 0)
+}
+
 pub fn marketer() -> TestClient {
   as_user("mia").with_header("authorization", "Bearer {marketer_token}")
 }

@@ -9,8 +9,8 @@ import ../campaign { Campaign, Policy }
 import ../limits { Limit }
 import ../samples { boots, weekly }
 import ../scenes {
-  batch_of, contact_count, last_contact, marketer, left_cart, outcome_for, save_campaign,
-  save_policy, second_sender, sender, shopper, start_time, submit, trial_of, with_boots,
+  batch_of, contact_count, fill_disk, last_contact, left_cart, marketer, outcome_for, save_campaign,
+  save_policy, second_sender, shopper, start_time, submit, trial_of, with_boots,
 }
 
 const fresh_cart = "view/boots@-3 view/boots@-2 cart@-1"
@@ -69,14 +69,6 @@ test "a batch and a trial both end a wait by the server's clock, to the second" 
     move_clock(wait_ends + offset - last_contact("ann"))
     expect trial_of("boots", [bo]).int_at("selected") == selected
     expect submit([bo]).int_at("selected") == selected
-  })
-}
-
-test "an opt-out is remembered, however it came" with scenarios {
-  with_boots(() => {
-    expect outcome_for(shopper("ann", opted_out: true)) == "opted_out"
-    expect marketer().put("/shoppers/bo/opt-out", "").status() == 204
-    expect submit([shopper("ann"), shopper("bo")]).int_at("excluded.opted_out") == 2
   })
 }
 
@@ -170,16 +162,11 @@ test "a key is free again at the very moment that its retries end" with scenario
   })
 }
 
-test "a write with an empty key is refused, and a batch with no key keeps no reply" with scenarios {
+test "a batch with an empty key is refused, and one with no key keeps no reply" with scenarios {
   with_boots(() => {
     // A test's client leaves out an empty header. HTTP trims this one, so it arrives empty.
-    mailer = sender().with_header("idempotency-key", " ")
-    for refused in [
-      mailer.post("/decisions", batch_of([shopper("ann")])),
-      mailer.put("/shoppers/ann/opt-out", ""),
-    ] {
-      expect refused.status() == 400 and refused.text_at("error") == "odd_key"
-    }
+    refused = submit([shopper("ann")], key: " ")
+    expect refused.status() == 400 and refused.text_at("error") == "odd_key"
 
     expect contact_count("ann") == 0
     for id in ["ann", "bo"] { expect outcome_for(shopper(id)) == "selected" }
@@ -259,15 +246,13 @@ test "a reply outlasts a crash, and is erased once no retry can get it" with sce
   })
 }
 
-test "a full disk refuses a new batch, but not a retry or an opt-out" with scenarios {
+test "a full disk refuses a new batch, but not a retry" with scenarios {
   with_boots(() => {
     first = mondays_batch()
-    wait(1m)  // The store sets some space aside.
-    scenarios.main_host().edit_disk(disk => disk.free_bytes = 0)
+    fill_disk()
     expect submit([shopper("bo")], key: "tuesday").status() == 507
     wait(1m)
     expect mondays_batch().body == first.body
-    expect marketer().put("/shoppers/bo/opt-out", "").status() == 204
   })
 }
 

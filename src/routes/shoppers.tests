@@ -1,33 +1,10 @@
-import server/scenarios { day, move_clock, power_loss, start }
+import server/scenarios { day, move_clock }
 import ../campaign { Campaign }
 import ../limits { Limit }
 import ../samples { boots, weekly }
-import ../scenes { marketer, outcome_for, save_campaign, sender, with_boots, with_server }
+import ../scenes { marketer, outcome_for, save_campaign, sender, shopper, with_boots, with_server }
 
 with scenarios
-
-test "an opt-out is saved once, and outlasts a power failure" {
-  with_server(() => {
-    expect marketer().put("/shoppers/ann/opt-out", "").status() == 204
-    since = marketer().get("/shoppers/ann").text_at("opted_out_since")
-    move_clock(1h)
-    expect sender().put("/shoppers/ann/opt-out", "").status() == 204
-    power_loss()
-    start([])
-    expect marketer().get("/shoppers/ann").text_at("opted_out_since") == since
-  })
-}
-
-test "only the campaign system lifts an opt-out" {
-  with_boots(() => {
-    id = each("ann", "crm:ann+shop=1@example.com")
-    expect marketer().put("/shoppers/{id}/opt-out", "").status() == 204
-    expect marketer().delete("/shoppers/{id}/opt-out").status() == 403
-    expect outcome_for(scenes.shopper(id)) == "opted_out"
-    expect sender().delete("/shoppers/{id}/opt-out").status() == 204
-    expect outcome_for(scenes.shopper(id)) == "selected"
-  })
-}
 
 test "a shopper's record has their contacts, latest first, and their first opt-out" {
   with_server(() => {
@@ -35,7 +12,7 @@ test "a shopper's record has their contacts, latest first, and their first opt-o
       == `{"opted_out_since":null,"opted_out_until":null,"contacts":[],"next":null}`
     save_campaign("boots", boots)
     for opted_out in [false, false, true, true] {
-      _ = outcome_for(scenes.shopper("ann", opted_out: opted_out))
+      _ = outcome_for(shopper("ann", opted_out: opted_out))
       move_clock(day * 8)
     }
 
@@ -48,7 +25,7 @@ test "a shopper's record has their contacts, latest first, and their first opt-o
 
 test "a shopper's contacts come in pages" {
   with_boots(Campaign { ..boots, limits: [Limit { ..weekly, contacts: 101 }] }, () => {
-    for _ in 0..101 { expect outcome_for(scenes.shopper("ann")) == "selected" }
+    for _ in 0..101 { expect outcome_for(shopper("ann")) == "selected" }
     first = sender().get("/shoppers/ann")
     last = sender().get("/shoppers/ann?from={first.text_at("next")}")
     expect first.int_at("contacts.size") == 100

@@ -1,21 +1,71 @@
-// Breaks, through the whole server. Times count from T, which is an hour after the server starts.
 import json { Json }
 import sim
 import tasks
 import server/scenarios {
   Reply, TestClient, anonymous, day, kill, main_host, move_clock, power_loss, start, wait,
 }
-import ./batch { Shopper }
-import ./campaign { Campaign }
-import ./limits { Limit }
-import ./samples { for_carts, purchase }
-import ./scenes {
-  contact_count, last_contact, marketer, outcome_for, save_campaign, sender, start_time, submit,
-  trial_of, with_boots, with_cart, with_server,
+import ../batch { Shopper }
+import ../campaign { Campaign }
+import ../limits { Limit }
+import ../samples { for_carts, purchase }
+import ../scenes {
+  contact_count, fill_disk, last_contact, marketer, outcome_for, save_campaign, sender, shopper,
+  start_time, submit, trial_of, with_boots, with_cart, with_server,
 }
 
 with scenarios
 
+test "an opt-out is saved once, and outlasts a power failure" {
+  with_server(() => {
+    expect marketer().put("/shoppers/ann/opt-out", "").status() == 204
+    since = marketer().get("/shoppers/ann").text_at("opted_out_since")
+    move_clock(1h)
+    expect sender().put("/shoppers/ann/opt-out", "").status() == 204
+    power_loss()
+    start([])
+    expect marketer().get("/shoppers/ann").text_at("opted_out_since") == since
+  })
+}
+
+test "only the campaign system lifts an opt-out" {
+  with_boots(() => {
+    id = each("ann", "crm:ann+shop=1@example.com")
+    expect marketer().put("/shoppers/{id}/opt-out", "").status() == 204
+    expect marketer().delete("/shoppers/{id}/opt-out").status() == 403
+    expect outcome_for(shopper(id)) == "opted_out"
+    expect sender().delete("/shoppers/{id}/opt-out").status() == 204
+    expect outcome_for(shopper(id)) == "selected"
+  })
+}
+
+test "an opt-out is remembered, however it came" {
+  with_boots(() => {
+    expect outcome_for(shopper("ann", opted_out: true)) == "opted_out"
+    expect marketer().put("/shoppers/bo/opt-out", "").status() == 204
+    expect submit([shopper("ann"), shopper("bo")]).int_at("excluded.opted_out") == 2
+  })
+}
+
+test "an opt-out with an empty key is refused" {
+  with_boots(() => {
+    // A test's client leaves out an empty header. HTTP trims this one, so it arrives empty.
+    refused = sender().with_header("idempotency-key", " ").put("/shoppers/ann/opt-out", "")
+    expect refused.status() == 400 and refused.text_at("error") == "odd_key"
+    expect outcome_for(shopper("ann")) == "selected"
+  })
+}
+
+test "a disk that's too full for a batch still takes an opt-out" {
+  with_boots(() => {
+    expect submit([shopper("ann")], key: "monday").status() == 200
+    fill_disk()
+    expect submit([shopper("bo")], key: "tuesday").status() == 507
+    wait(1m)
+    expect marketer().put("/shoppers/bo/opt-out", "").status() == 204
+  })
+}
+
+// The tests of breaks count time from T, which is an hour after the server starts.
 fn at(offset: Duration) -> Moment { start_time + 1h + offset }
 
 // The clock moves by whole milliseconds, and keeps its fraction of one.
@@ -159,7 +209,7 @@ test "a break changes no contact, limit or enrollment" {
 
     set_clock(began + day)
     take_break(sender(), began + day * 10)
-    ann = scenes.shopper("ann", "cart@-23 purchase@49")
+    ann = shopper("ann", "cart@-23 purchase@49")
     set_clock(began + day * 7)
     expect outcome_for(ann) == "opted_out"
     expect sender().get("/campaigns/boots/results/ann").text_at("status") == "converted"
