@@ -4,24 +4,14 @@
 It first does that a minute after it starts, and ends any read that's still going 10 s later.
 """
 import concurrent.futures
-import os
-import pathlib
-import sys
-import tempfile
 import time
 
-sys.path.append(str(pathlib.Path(__file__).resolve().parent.parent / "test"))
-from service import MARKETER, MAX_CAMPAIGNS, MAX_SHOPPERS, SENDER, call, encode
-from service import opt_outs_meanwhile, server
+from harness import MARKETER, MAX_CAMPAIGNS, MAX_SHOPPERS, SENDER, call, encode
+from harness import new_server, opt_outs_meanwhile, store
 
 NO_PURCHASE = dict(action="purchase", within={"hours": 1})
 TWO_VIEWS, ONE_MORE = dict(action="view", times=2), dict(action="view", then_no=[NO_PURCHASE])
 VIEWS = [dict(id=str(day), action="view", at=f"2026-12-{day:02}T00:00:00Z") for day in range(1, 26)]
-
-
-def store(id, audience, active=True):
-    body = dict(active=active, priority=0, holdout_percent=0, limits=[], audience=audience)
-    call(MARKETER, "PUT", f"/campaigns/{id}", encode(body), 201)
 
 
 def browsers(numbers):
@@ -66,12 +56,10 @@ def an_overtaken_batch(batch, search_at):
 
 
 for send in (a_batch, a_trial, an_overtaken_batch):
-    with tempfile.TemporaryDirectory() as folder:
-        os.environ["DATA"] = folder
-        with server():
-            started = time.monotonic()
-            for number in range(MAX_CAMPAIGNS):
-                store(f"c{number}", [TWO_VIEWS, ONE_MORE, dict(action="cart")])
-            call(SENDER, "POST", "/decisions", browsers([1]), key="first")
-            with opt_outs_meanwhile(longest_wait=1):
-                send(browsers(range(MAX_SHOPPERS)), search_at=started + 57)
+    with new_server():
+        started = time.monotonic()
+        for number in range(MAX_CAMPAIGNS):
+            store(f"c{number}", [TWO_VIEWS, ONE_MORE, dict(action="cart")])
+        call(SENDER, "POST", "/decisions", browsers([1]), key="first")
+        with opt_outs_meanwhile(longest_wait=1):
+            send(browsers(range(MAX_SHOPPERS)), search_at=started + 57)

@@ -1,24 +1,18 @@
 #!/usr/bin/env python3
 """Full batches that enroll and settle all of their shoppers. The shortest window is a minute."""
 import datetime
-import os
-import pathlib
 import statistics
-import sys
-import tempfile
 import time
 
-sys.path.append(str(pathlib.Path(__file__).resolve().parent.parent / "test"))
-from service import MARKETER, MAX_SHOPPERS, SENDER, about_as_long_as, call, encode, event
-from service import opt_outs_meanwhile, server, timed_call
+from harness import MARKETER, MAX_SHOPPERS, SENDER, about_as_long_as, call, encode, event
+from harness import new_server, opt_outs_meanwhile, store, timed_call
 
 CART = event(0, "cart")
 
 
-def store(id, priority=0):
+def store_with_goal(id, priority=0):
     goal = dict(action="purchase", within={"minutes": 1})
-    body = dict(active=True, priority=priority, holdout_percent=10, limits=[], goal=goal)
-    call(MARKETER, "PUT", f"/campaigns/{id}", encode(body | {"audience": [{"action": "cart"}]}), 201)
+    store(id, [dict(action="cart")], priority=priority, holdout_percent=10, goal=goal)
 
 
 def send(ids, events=(CART,), **fields):
@@ -37,7 +31,7 @@ def times_to_show():
 
 
 def a_million_shoppers():
-    store("boots")
+    store_with_goal("boots")
     send(f"few-{number}" for number in range(10))
     for_ten = times_to_show()
 
@@ -68,7 +62,7 @@ def many_enrollments_each():
     campaigns = [f"c{number}".ljust(128, "-") for number in range(300)]
     with opt_outs_meanwhile(longest_wait=10):
         for priority, id in enumerate(campaigns):
-            store(id, priority)
+            store_with_goal(id, priority)
             enrolling = send(ids, as_of=CART["at"])
         time.sleep(60)
         settling = send(ids)
@@ -78,7 +72,5 @@ def many_enrollments_each():
 
 
 for run in (a_million_shoppers, many_enrollments_each):
-    with tempfile.TemporaryDirectory() as folder:
-        os.environ["DATA"] = folder
-        with server():
-            run()
+    with new_server():
+        run()

@@ -2,29 +2,26 @@
 """Data from earlier versions still opens, and keeps its meaning."""
 import contextlib
 import os
-import pathlib
 import subprocess
-import sys
 import tempfile
 
-PROJECT = pathlib.Path(__file__).resolve().parent.parent
-sys.path.append(str(PROJECT / "test"))
-from service import MAX_SHOPPERS, SENDER, about_as_long_as, call, left_cart, server, store_boots
-from service import MARKETER, campaign, encode, timed_call
+from harness import MARKETER, MAX_SHOPPERS, PROJECT, SENDER, about_as_long_as, call, campaign
+from harness import encode, left_cart, new_data, server, store_boots, timed_call
 
 PROGRAM = os.environ["PROGRAM"]
 GOAL = dict(action="purchase", within={"days": 7})
 
 
 @contextlib.contextmanager
-def earlier_server(version, folder):
-    """Runs that version on new data in the folder, which `server` then opens."""
-    subprocess.run(["git", "clone", "--quiet", PROJECT, folder], check=True)
-    subprocess.run(["git", "checkout", "--quiet", version], cwd=folder, check=True)
-    subprocess.run(["stet", "build"], cwd=folder, check=True)
-    os.environ.update(PROGRAM=f"{folder}/tmp/main", DATA=f"{folder}/data")
-    with server():
-        yield
+def earlier_server(version):
+    """Builds and runs that version, whose data `server` then opens."""
+    with tempfile.TemporaryDirectory() as folder:
+        subprocess.run(["git", "clone", "--quiet", PROJECT, folder], check=True)
+        subprocess.run(["git", "checkout", "--quiet", version], cwd=folder, check=True)
+        subprocess.run(["stet", "build"], cwd=folder, check=True)
+        os.environ["PROGRAM"] = f"{folder}/tmp/main"
+        with server():
+            yield
     os.environ["PROGRAM"] = PROGRAM
 
 
@@ -39,9 +36,9 @@ def put(id, status, **fields):
     assert status != 409 or reply["error"] == "goal_fixed"
 
 
-def replies_in_one_row(folder):
+def replies_in_one_row():
     """They slow no batch, and the data can take goals."""
-    with earlier_server("35cb8f7", folder):
+    with earlier_server("35cb8f7"):
         store_boots()
         call(SENDER, "PUT", "/shoppers/b2-0/opt-out", status=204)
         first, seconds = send(1, "first")
@@ -66,9 +63,9 @@ def replies_in_one_row(folder):
         call(SENDER, "GET", "/campaigns/boots2/results/b1-0", status=404)
 
 
-def goals_added_late(folder):
+def goals_added_late():
     """A contact fixes its campaign's goal, or its lack of one, as that version left it."""
-    with earlier_server("b91a665", folder):
+    with earlier_server("b91a665"):
         for priority, id in enumerate(["boots", "removed", "late", "skewed"]):
             put(id, 201, priority=priority)
             report = call(SENDER, "POST", "/decisions", left_cart(["ann"]))
@@ -103,5 +100,5 @@ def goals_added_late(folder):
 
 
 for upgrade in (replies_in_one_row, goals_added_late):
-    with tempfile.TemporaryDirectory() as folder:
-        upgrade(folder)
+    with new_data():
+        upgrade()
