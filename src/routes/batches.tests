@@ -162,6 +162,24 @@ test "a key is free again at the very moment that its retries end" with scenario
   })
 }
 
+test "a retry that's under way as its day ends gets the first reply, or is a new batch"
+    with scenarios {
+  with_boots(() => {
+    scenarios.main_host().set_clock_speed(0)
+    first = mondays_batch()
+    move_clock(day - 1ms)
+    _ = simulate(only: [], () => tasks.map_index(2, index => {
+      if index == 0 {
+        retry = mondays_batch()
+        expect retry.body == first.body or retry.text_at("decisions.0.outcome") == "contact_limit"
+      } else {
+        wait(Sim.below(40) * 100us)
+        move_clock(1ms)
+      }
+    }))
+  })
+}
+
 test "a batch with an empty key is refused, and one with no key keeps no reply" with scenarios {
   with_boots(() => {
     // A test's client leaves out an empty header. HTTP trims this one, so it arrives empty.
