@@ -18,11 +18,12 @@ import ./routes/campaigns
 import ./routes/opt_outs
 import ./routes/results
 import ./routes/shoppers
+import ./slow_work
 import ./state { database }
 
 // A search can take a minute, so it's never part of a read, which a compaction would end after 10
 // seconds. It's a computation of its own, or else the last step of a batch that's twice overtaken.
-claim before audience.find(_, _, _) inside batches.search, saved_state.Database.write { true }
+claim before audience.find(_, _, _) inside slow_work.search, saved_state.Database.write { true }
 
 fn add_routes(edit router: http.Router<Text>) {
   batches.add_routes(edit router)

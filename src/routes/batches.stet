@@ -5,15 +5,14 @@ import semaphore
 import tasks
 import server/http { Request, Response, SignedIn }
 import server/jobs
-import server/marks
 import server/saved_state { Tx }
-import server/store
 import server/verbs { Verbs }
 import ../access { Sender }
 import ../batch { Batch }
 import ../dispatch { Plan }
 import ../id { Id }
 import ../replies { ReplyId }
+import ../slow_work
 import ../state { State, database }
 import ../survey { Survey }
 import ../trial { Trial }
@@ -22,11 +21,15 @@ import ../trial { Trial }
 // again, and an opt-out would wait for all of their searches.
 pub locked port Revisions = semaphore.Semaphore
 
-const max_memory = 1 << 30
-
 pub fn add_routes(edit router: http.Router<Text>) {
   // A body is read in one stretch, which `cpu` limits. The slowest takes about 300 ms.
-  options = http.Options { max_body: 16 << 20, memory: max_memory, cpu: 2s, time_limit: 60s }
+  options = http.Options {
+    max_body: 16 << 20,
+    memory: slow_work.max_memory,
+    cpu: 2s,
+    time_limit: 60s,
+  }
+
   router.with(options, group => {
     group.write("POST /decisions", decide)
     group.read("POST /campaigns/:id/trial", try_campaign)
@@ -80,33 +83,9 @@ fn decide_once(sender: Sender, request: Request, batch: Batch, id: ReplyId?) -> 
 // Searches from a fresh survey, unless the batch is a retry that's owed its reply.
 fn plan_with(batch: Batch, id: ReplyId?, plan: pure fn(Survey) -> Plan fails error.Error) -> Plan? {
   now = Clock.now()
-  survey = try read_until_done(state => survey_unless_owed(state, batch, id, now))
-  search(() => plan(survey))
+  survey = try slow_work.read_until_done(state => survey_unless_owed(state, batch, id, now))
+  slow_work.search(() => plan(survey))
 }
-
-// Even a survey's read can be lost, while it waits its turn behind other batches. This starts it
-// again, where `database.read` would end the request.
-fn read_until_done<T: Copy + Owned>(read: pure fn(State) -> T allowing marks.Rows) -> T {
-  loop {
-    return store.read_state(database.state(), read) catch e {
-      if not is_lost_read(e) { fail e }
-      if tasks.sleep(100ms) is not :woke { fail out_of_time() }
-      continue
-    }
-  }
-}
-
-// Takes turns with this core's other requests, until the route's time limit. `request.compute`
-// would keep a small batch waiting behind a crowd of slow ones.
-fn search<T: Copy + Owned>(run: pure fn() -> T fails error.Error) -> T {
-  limits = tasks.Limits { memory: max_memory }
-  tasks.isolated_yielding(limits, forever, run) catch tasks.StopReport(stop) {
-    if stop.reason is :canceled | :shutdown { fail out_of_time() }
-    fail error.new(500, "a search was stopped: {stop.reason}")
-  }
-}
-
-fn out_of_time() -> error.Error { error.unavailable("a batch ran out of time") }
 
 // Saves the batch, or gives a retry its first reply. Unless it may search, it returns none if it
 // would have to, or if it lost a read.
@@ -135,19 +114,15 @@ fn save(
     tx.mark_response_secret()
     http.json(200, body)
   }) catch e {
-    if e.client_code() == "put_off" or (is_lost_read(e) and not may_search) { return none }
+    if e.client_code() == "put_off" or (slow_work.is_lost_read(e) and not may_search) {
+      return none
+    }
+
     if e.client_code() != "already_done" { fail e }
     kept = id else panic("a retry has a key")
     body = database.read(request, state => state.replies.get(kept)) else fail e
     http.json(200, body).as_repeat()
   }
-}
-
-// After a large merge or a compaction, the store drops its old files from under a read or a change
-// that goes a second without reading. That's worth another try, unlike a change that took too long,
-// and only the reason tells them apart.
-fn is_lost_read(e: error.Error) -> Bool {
-  e.had_no_effect() and "{e.reason}".starts_with("saved rows weren't read in time")
 }
 
 // Failing with this ends a write, and leaves the request free to make another.
@@ -168,6 +143,6 @@ fn reply_id(sender: Sender, request: Request) -> ReplyId? {
 
 fn try_campaign(_: SignedIn<Text>, id: Id, batch: Batch) -> Trial {
   now = Clock.now()
-  survey = read_until_done(state => Survey(state, batch, now, on_trial: id))
-  search(() => dispatch.run_trial(survey, id, batch))
+  survey = slow_work.read_until_done(state => Survey(state, batch, now, on_trial: id))
+  slow_work.search(() => dispatch.run_trial(survey, id, batch))
 }
