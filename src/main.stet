@@ -20,9 +20,11 @@ import ./routes/results
 import ./routes/shoppers
 import ./slow_work
 import ./state { database }
+import ./submission
 
 // A search can take a minute, so it's never part of a read, which a compaction would end after 10
-// seconds. It's a computation of its own, or else the last step of a batch that's twice overtaken.
+// seconds. It's a computation of its own, or else part of the write for a batch that's twice
+// overtaken.
 claim before audience.find(_, _, _) inside slow_work.search, saved_state.Database.write { true }
 
 fn add_routes(edit router: http.Router<Text>) {
@@ -58,7 +60,7 @@ fn main() {
 
     state.note_old_contacts()
 
-    with batches.Revisions = semaphore.Semaphore.new(1) {
+    with submission.Revisions = semaphore.Semaphore.new(1) {
       cores.each(config.core_count(port), _ => {
         http.serve(
           host,

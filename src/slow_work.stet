@@ -18,9 +18,11 @@ pub fn is_lost_read(e: error.Error) -> Bool {
 
 // Even a survey's read can be lost, while it waits its turn behind other batches. This starts it
 // again, where `database.read` would end the request.
-pub fn read_until_done<T: Copy + Owned>(read: pure fn(State) -> T allowing marks.Rows) -> T {
+pub fn read_until_done<T: Copy + Owned, E: Copy>(
+  read: pure fn(State) -> T fails E | error.Error allowing marks.Rows,
+) -> T {
   loop {
-    return store.read_state(database.state(), read) catch e {
+    return store.read_state(database.state(), read) catch error.Error(e) {
       if not is_lost_read(e) { fail e }
       if tasks.sleep(100ms) is not :woke { fail out_of_time() }
       continue
