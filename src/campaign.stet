@@ -24,7 +24,11 @@ pub type Lineup {
   pub readonly policy: Policy,
   pub readonly entries: List<Entry>,
   pub readonly longest_limit: Duration,
+  ranks: Map<Text, Size>,  // by id
 }
+  claim every rank, entry in @entries { @ranks.get(entry.id) == rank }
+  claim every id, rank in @ranks { @entries.get(rank)?.id == id }
+
   // No limit counts a contact that's older than `longest_limit`.
   claim every limit in @policy.limits { limit.per.length() <= @longest_limit }
   claim every entry in @entries {
@@ -47,11 +51,21 @@ pub type Lineup {
   }
 
 pub fn Lineup.new(take policy: Policy, take entries: List<Entry>) -> Lineup {
+  proved require entries.all_distinct(entry => entry.id)
   claim is_permutation(result.entries, old entries)
 
   entries.sort_by(entry => entry.id[..])
   entries.sort_by(entry => -i128(entry.campaign.priority))
   all_limits = policy.limits + entries.flat_map(entry => entry.campaign.limits)
   longest_limit = all_limits.map(limit => limit.per.length()).max() else 0s
-  Lineup { policy, entries, longest_limit }
+  var ranks = Map<Text, Size>()
+  for rank, entry in entries { ranks[entry.id] = rank }
+  Lineup { policy, entries, longest_limit, ranks }
+}
+
+pub fn Lineup.rank_of(self, id: Text) -> Size? {
+  claim if result is some(rank) { @entries.get(rank)?.id == id }
+  claim every rank, entry in @entries { (entry.id == id) == (result == rank) }
+
+  @ranks.get(id)
 }

@@ -1,4 +1,5 @@
 import ./audience { Step, Wait }
+import ./room { Contact }
 import ./samples { daily, for_viewers, history, hour, open_policy }
 
 // What's decided for Ann, who viewed something and was sent these campaigns an hour ago.
@@ -10,9 +11,9 @@ fn outcome(
 ) -> Text {
   events = history("view@9")
   contacts = sent.map(id => Contact { campaign: id, at: hour(9) })
-  room = Room.ledger(Ledger { contacts, now: hour(10) })
-  ann = Candidate { id: "ann", opted_out, events, room, as_of: hour(10) }
   lineup = Lineup(policy, entries)
+  room = Room(lineup, contacts, hour(10))
+  ann = Candidate { id: "ann", opted_out, events, room, as_of: hour(10) }
   decision = decide(lineup, ann).decision
   match decision {
     :selected(rank, _) => lineup.entries[rank].id

@@ -285,7 +285,7 @@ pub fn run_trial(survey: Survey, id: Text, batch: Batch) -> Trial {
 
   as_of = batch.complete_until(survey.now)
   lineup = survey.lineup
-  rank = error.found(lineup.entries.find_where(entry => entry.id == id))
+  rank = error.found(lineup.rank_of(id))
   spec tried = lineup.entries[rank].campaign.value
   var fates = List<Fate>()
   for done, shopper in batch.shoppers {

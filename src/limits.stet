@@ -14,17 +14,3 @@ pub type Limits = List<Limit> where it.size <= 10
 pub fn have_room(limits: [Limit], contacts: [Moment], now: Moment) -> Bool {
   limits.all(limit => contacts.count(at => now - at < limit.per.length()) < limit.contacts)
 }
-
-// A contact that had room overfills no stretch of time that it falls in, wherever that begins.
-pub proof fn no_stretch_is_overfilled(
-  limits: [Limit],
-  limit: Limit,
-  contacts: [Moment],
-  now: Moment,
-  start: Moment,
-) {
-  require have_room(limits, contacts, now), limits.has(limit)
-  require 0s <= now - start < limit.per.length()
-
-  claim (contacts + [now]).count(at => 0s <= at - start < limit.per.length()) <= limit.contacts
-}

@@ -7,13 +7,14 @@ import server/store
 import ./access
 import ./batch { Shopper }
 import ./campaign { Campaign, Entry, Lineup, Policy }
-import ./choice { Candidate, Contact, Ledger, Room }
+import ./choice { Candidate }
 import ./holdout
 import ./limits { Limit }
 import ./period { Period }
 import ./promises
 import ./replies { Replies }
 import ./results { Results }
+import ./room { Contact, Room }
 
 // A break is an opt-out that has an end. Its row stays after that, so no job has to be on time.
 pub data OptOut { since: Moment, until: Moment? = none }
@@ -95,7 +96,7 @@ pub spec fn State.has_noted_all_contacts(self) -> Bool {
 }
 
 // The lineup has the policy, and just the campaigns that are active or on trial.
-pub spec fn State.has_lineup(self, lineup: Lineup, on_trial: Str?) -> Bool {
+pub spec fn State.is_lineup_accurate(self, lineup: Lineup, on_trial: Str?) -> Bool {
   lineup.policy == @policy
     and every entry in lineup.entries {
       @campaigns.row(entry.id) is some(stored)
@@ -108,10 +109,13 @@ pub spec fn State.has_lineup(self, lineup: Lineup, on_trial: Str?) -> Bool {
 }
 
 pub fn State.lineup(self, on_trial: Str? = none) -> Lineup {
-  claim @has_lineup(result, on_trial)
+  claim @is_lineup_accurate(result, on_trial)
 
-  entries = @campaigns.all().to_list().map(((id, campaign)) => Entry { id, campaign })
-  Lineup(@policy, entries.filter(entry => entry.campaign.active or entry.id == on_trial))
+  entries = @campaigns.all().to_list().filter_map(((id, campaign)) => {
+    if campaign.active or id == on_trial { Entry { id, campaign } } else { none }
+  })
+
+  Lineup(@policy, entries)
 }
 
 // How many of all the saved contacts a limit counts: the shopper's in the period up to now, by this
@@ -138,15 +142,20 @@ spec fn is_counted(
 }
 
 // The room is just what the saved contacts leave this shopper.
-pub spec fn State.has_room(self, room: Room, shopper: Text, lineup: Lineup, now: Moment) -> Bool {
+pub spec fn State.is_room_accurate(
+  self,
+  room: Room,
+  shopper: Text,
+  lineup: Lineup,
+  now: Moment,
+) -> Bool {
   every rank, entry in lineup.entries {
-    room.is_open(lineup, rank)
-      == promises.has_room(self, shopper, entry.id, entry.campaign.value, now)
+    room.is_open(rank) == promises.has_room(self, shopper, entry.id, entry.campaign.value, now)
   }
 }
 
 // The candidate is this shopper, with their opt-out and their room as the data has them now.
-pub spec fn State.has_candidate(
+pub spec fn State.is_candidate_accurate(
   self,
   candidate: Candidate,
   shopper: Shopper,
@@ -156,7 +165,7 @@ pub spec fn State.has_candidate(
   candidate.id == shopper.id
     and identical(candidate.events, shopper.events[..])
     and candidate.opted_out == (shopper.opted_out or @is_opted_out(shopper.id, now))
-    and @has_room(candidate.room, shopper.id, lineup, now)
+    and @is_room_accurate(candidate.room, shopper.id, lineup, now)
 }
 
 // Joins what was submitted about a shopper with what's remembered of them.
@@ -168,7 +177,7 @@ pub fn State.candidate(
   now: Moment,
 ) -> Candidate {
   proved require lineup.policy == @policy
-  claim @has_candidate(result, shopper, lineup, now) and result.as_of == as_of
+  claim @is_candidate_accurate(result, shopper, lineup, now) and result.as_of == as_of
 
   Candidate {
     id: shopper.id,
@@ -181,7 +190,7 @@ pub fn State.candidate(
 
 pub fn State.room_for(self, shopper: Text, lineup: Lineup, now: Moment) -> Room {
   proved require lineup.policy == @policy
-  claim @has_room(result, shopper, lineup, now)
+  claim @is_room_accurate(result, shopper, lineup, now)
 
   rows = @contacts_since(shopper, now - lineup.longest_limit)
   prove every period: Period {
@@ -197,16 +206,16 @@ pub fn State.room_for(self, shopper: Text, lineup: Lineup, now: Moment) -> Room 
   }
 
   contacts = rows.map((((_, at, _), sent)) => Contact { campaign: sent.campaign, at })
-  ledger = Ledger { contacts, now }
   prove every period: Period {
     every only: Text? {
       if period.length() <= lineup.longest_limit {
-        ledger.count_within(period, only) == count_within(@contacts, shopper, period, only, now)
+        room.count_listed(contacts, period, only, now)
+          == count_within(@contacts, shopper, period, only, now)
       }
     }
   }
 
-  :ledger(ledger)
+  Room(lineup, contacts, now)
 }
 
 fn State.contacts_since(self, shopper: Text, since: Moment) -> List<(ContactKey, Sent)> {

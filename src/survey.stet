@@ -2,7 +2,8 @@
 // hand, a search can take its whole minute without keeping a read of the store open.
 import ./batch { Batch, Shopper }
 import ./campaign { Lineup }
-import ./choice { Candidate, Room }
+import ./choice { Candidate }
+import ./room { Room }
 import ./state { State }
 
 data Standing { opted_out: Bool, room: Room }
@@ -14,7 +15,7 @@ pub type Survey {
 }
 
 pub spec fn Survey.is_of(self, state: State, batch: Batch, on_trial: Str?) -> Bool {
-  state.has_lineup(@lineup, on_trial)
+  state.is_lineup_accurate(@lineup, on_trial)
     and @standings.size == batch.shoppers.size
     and every index, shopper in batch.shoppers {
       @standings[index].is_of(state, shopper.id, @lineup, @now)
@@ -22,32 +23,25 @@ pub spec fn Survey.is_of(self, state: State, batch: Batch, on_trial: Str?) -> Bo
 }
 
 spec fn Standing.is_of(self, state: State, shopper: Text, lineup: Lineup, now: Moment) -> Bool {
-  @opted_out == state.is_opted_out(shopper, now) and state.has_room(@room, shopper, lineup, now)
+  @opted_out == state.is_opted_out(shopper, now)
+    and state.is_room_accurate(@room, shopper, lineup, now)
 }
 
 pub fn Survey.new(state: State, batch: Batch, now: Moment, on_trial: Str? = none) -> Survey {
   claim result.is_of(state, batch, on_trial) and result.now == now
 
   lineup = state.lineup(on_trial)
-  ranks: List<Size> = List.filled_by(lineup.entries.size, rank => rank)
-  standings = batch.shoppers.map(shopper => Standing(state, shopper.id, lineup, ranks, now))
+  standings = batch.shoppers.map(shopper => Standing(state, shopper.id, lineup, now))
   Survey { lineup, now, standings }
 }
 
-fn Standing.new(
-  state: State,
-  shopper: Text,
-  lineup: Lineup,
-  ranks: [Size],
-  now: Moment,
-) -> Standing {
+fn Standing.new(state: State, shopper: Text, lineup: Lineup, now: Moment) -> Standing {
   proved require lineup.policy == state.policy
-  proved require ranks.size == lineup.entries.size and every index, rank in ranks { rank == index }
   claim result.is_of(state, shopper, lineup, now)
 
   Standing {
     opted_out: state.is_opted_out(shopper, now),
-    room: :by_rank(state.room_for(shopper, lineup, now).allows_each(lineup, ranks)),
+    room: state.room_for(shopper, lineup, now),
   }
 }
 
@@ -60,7 +54,9 @@ pub fn Survey.candidate(self, batch: Batch, index: Size, as_of: Moment) -> Candi
   claim result.as_of == as_of
   claim every state: State {
     every on_trial: Text? {
-      if @is_of(state, batch, on_trial) { state.has_candidate(result, shopper, @lineup, @now) }
+      if @is_of(state, batch, on_trial) {
+        state.is_candidate_accurate(result, shopper, @lineup, @now)
+      }
     }
   }
 

@@ -28,7 +28,7 @@ pub spec fn heading_in(lineup: Lineup, rank: Size, candidate: Candidate) -> Head
   entry = try lineup.entries.get(rank)
   if candidate.opted_out { return :opted_out }
   if not candidate.is_in_audience(entry) { return :removed }
-  if not candidate.room.is_open(lineup, rank) { return :contact_limit }
+  if not candidate.room.is_open(rank) { return :contact_limit }
   if not candidate.passes_over(lineup, rank) { return :outranked }
   if choice.is_held_out(candidate.id, lineup.policy, entry) { :held_out } else { :selected }
 }

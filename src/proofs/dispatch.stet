@@ -24,7 +24,8 @@ proof fn decision_makes_right_line(
   candidate: Candidate,
   now: Moment,
 ) {
-  require state.has_lineup(lineup, none), state.has_candidate(candidate, shopper, lineup, now)
+  require state.is_lineup_accurate(lineup, none),
+    state.is_candidate_accurate(candidate, shopper, lineup, now)
 
   claim if choice.is_right(decision, lineup, candidate) {
     makes_right_line(decision, state, shopper, lineup, candidate.as_of, now)
@@ -89,7 +90,8 @@ proof fn heading_is_right(
   candidate: Candidate,
   now: Moment,
 ) {
-  require state.has_lineup(lineup, id), state.has_candidate(candidate, shopper, lineup, now)
+  require state.is_lineup_accurate(lineup, id),
+    state.is_candidate_accurate(candidate, shopper, lineup, now)
   require rank < lineup.entries.size, lineup.entries[rank].id == id
   require every better in lineup.entries[..rank] { better.id != id }
 
