@@ -43,6 +43,33 @@ pub fn Plan.new(survey: Survey, batch: Batch) -> Plan {
   Plan { lineup: survey.lineup, as_of, drafts }
 }
 
+// The planned decision for the batch's shopper at this position, or none if the data has overtaken
+// it, so that they have to be searched again. A change of lineup overtakes every decision.
+// Comparing lineups is slow, so the caller does that once for the whole batch.
+fn Plan.decision_if_it_stands(
+  self,
+  index: Size,
+  candidate: Candidate,
+  lineup: Lineup,
+  is_same_lineup: Bool,
+) -> Decision? {
+  proved require is_same_lineup == (lineup == @lineup)
+  claim if result is some(:selected(rank, _)) { candidate.may_be_sent(lineup, rank) }
+  claim if result is some(decision) and @drafts.get(index) is some(draft) {
+    if draft.is_for(@lineup, candidate.id, candidate.events, candidate.as_of) {
+      draft.is_for(lineup, candidate.id, candidate.events, candidate.as_of)
+        and choice.is_right(decision, lineup, candidate)
+    }
+  }
+
+  if not is_same_lineup { return none }
+  draft = @drafts[index]
+  proof choice.draft_suits_equal_lineup(
+    draft, @lineup, lineup, candidate.id, candidate.events, candidate.as_of,
+  )
+  choice.confirm(draft, lineup, candidate)
+}
+
 // Searches again for the shoppers whose decisions the data has overtaken.
 pub fn Plan.revised(self, survey: Survey, batch: Batch) -> Plan {
   claim result.as_of == @as_of
@@ -53,15 +80,8 @@ pub fn Plan.revised(self, survey: Survey, batch: Batch) -> Plan {
   var drafts = List<Draft>()
   for index in 0..batch.shoppers.size {
     candidate = survey.candidate(batch, index, @as_of)
-    draft = @drafts[index]
-    if is_same_lineup and choice.confirm(draft, lineup, candidate) is not none {
-      proof choice.draft_suits_equal_lineup(
-        draft, @lineup, lineup, candidate.id, candidate.events, candidate.as_of,
-      )
-      drafts.push(draft)
-    } else {
-      drafts.push(choice.decide(lineup, candidate))
-    }
+    stands = @decision_if_it_stands(index, candidate, lineup, is_same_lineup) is not none
+    drafts.push(if stands { @drafts[index] } else { choice.decide(lineup, candidate) })
   }
 
   Plan { lineup, as_of: @as_of, drafts }
@@ -102,16 +122,7 @@ fn Plan.confirm(self, state: State, batch: Batch, now: Moment, may_search: Bool)
     }
 
     candidate = state.candidate(shopper, lineup, @as_of, now)
-    confirmed = if is_same_lineup {
-      draft = @drafts[index]
-      proof choice.draft_suits_equal_lineup(
-        draft, @lineup, lineup, candidate.id, candidate.events, candidate.as_of,
-      )
-      choice.confirm(draft, lineup, candidate)
-    } else {
-      none
-    }
-
+    confirmed = @decision_if_it_stands(index, candidate, lineup, is_same_lineup)
     if confirmed is none and not may_search { fail Overtaken {} }
     decision = confirmed else choice.decide(lineup, candidate).decision
     proof decision_makes_right_line(decision, state, shopper, lineup, candidate, now)
