@@ -1,5 +1,5 @@
 import ./audience { Step, Wait }
-import ./room { Contact }
+import ./contact { Contact }
 import ./samples { daily, for_viewers, history, hour, open_policy }
 
 // What's decided for Ann, who viewed something and was sent these campaigns an hour ago.

@@ -5,13 +5,11 @@ import error
 import ./batch { Batch, Shopper }
 import ./campaign { Lineup }
 import ./choice { Candidate, Decision, Draft }
+import ./contact { ContactKey, ContactRow, Contacts, count_saved, is_kept, one_more_keeps_limit }
 import ./limits { Limit }
 import ./promises
 import ./report { Line, Report }
-import ./state {
-  ContactKey, Contacts, OptOut, OptOuts, Sent, State, count_within, is_kept, keeps_limits,
-  one_more_keeps_limit,
-}
+import ./state { OptOut, OptOuts, State, keeps_limits }
 import ./survey { Survey }
 import ./trial { Fate, Heading, Trial }
 
@@ -264,7 +262,7 @@ fn save_contacts(edit contacts: Contacts, lines: [Line], batch_id: Text, now: Mo
       == (old contacts).count_in(:all) + lines[..done].count(saved => saved.campaign is not none)
 
     if line.campaign is some(campaign) {
-      contacts.insert((line.shopper, now, batch_id), Sent { campaign })
+      contacts.insert((line.shopper, now, batch_id), ContactRow { campaign })
     }
   }
 }

@@ -36,8 +36,8 @@ test "an opt-out that arrives during a batch counts" {
 }
 
 test "a contact that's made during a batch counts" {
-  sent = Sent { campaign: "high" }
-  expect after(state => state.contacts.insert(("ann", hour(2), "other"), sent)) == "low"
+  row = ContactRow { campaign: "high" }
+  expect after(state => state.contacts.insert(("ann", hour(2), "other"), row)) == "low"
 }
 
 test "a marketer's change during a batch counts" {
@@ -52,7 +52,7 @@ test "a marketer's change during a batch counts" {
 
 // A daily limit counts this contact when the plan is made, but not when it's committed.
 fn contact_yesterday(edit state: State) {
-  state.contacts.insert(("ann", hour(3 - 24), "other"), Sent { campaign: "high" })
+  state.contacts.insert(("ann", hour(3 - 24), "other"), ContactRow { campaign: "high" })
 }
 
 test "a limit that lapses during a batch no longer counts" {
@@ -76,7 +76,7 @@ test "a shopper isn't held out if another batch uses up their limit first" {
       hold_out_of_high(edit state)
       state.policy.limits = [daily]
     },
-    state => state.contacts.insert(("ann", hour(2), "other"), Sent { campaign: "low" }),
+    state => state.contacts.insert(("ann", hour(2), "other"), ContactRow { campaign: "low" }),
   ) == "contact_limit"
 }
 

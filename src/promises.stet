@@ -4,9 +4,10 @@
 import ./audience { Trail }
 import ./batch { Shopper }
 import ./campaign { Campaign, Policy }
+import ./contact { count_saved }
 import ./holdout
 import ./report { Line }
-import ./state { State, count_within }
+import ./state { State }
 import ./trial { Heading }
 
 // The line is this shopper's, and any campaign in it may be sent to them.
@@ -99,10 +100,10 @@ pub spec fn has_room(
   now: Moment,
 ) -> Bool {
   every limit in state.policy.limits {
-    count_within(state.contacts, shopper, limit.per, none, now) < limit.contacts
+    count_saved(state.contacts, shopper, limit.per, none, now) < limit.contacts
   }
     and every limit in campaign.limits {
-      count_within(state.contacts, shopper, limit.per, id, now) < limit.contacts
+      count_saved(state.contacts, shopper, limit.per, id, now) < limit.contacts
     }
 }
 

@@ -1,10 +1,9 @@
 // Which campaigns have room for one more contact with a shopper, under their own limits and the
 // policy's.
 import ./campaign { Entry, Lineup, Policy }
+import ./contact { Contact, count_listed }
 import ./limits
 import ./period { Period }
-
-pub data Contact { campaign: Text, at: Moment }
 
 // This keeps just the answers, since a whole batch's contacts may not fit in memory.
 pub type Room { by_rank: List<Bool> }
@@ -64,11 +63,4 @@ spec fn is_below_limits(contacts: [Contact], policy: Policy, entry: Entry, now: 
     and every limit in entry.campaign.limits {
       count_listed(contacts, limit.per, entry.id, now) < limit.contacts
     }
-}
-
-// The contacts in the period up to now, by this campaign, or by any if it's none.
-pub spec fn count_listed(contacts: [Contact], period: Period, only: Text?, now: Moment) -> Int {
-  contacts.count(
-    contact => now - contact.at < period.length() and (only is none or only == contact.campaign)
-  )
 }

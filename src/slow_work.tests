@@ -2,6 +2,7 @@ import system
 import server/rules
 import server/saved_state
 import server/saved_state_disk
+import ./contact { ContactKey }
 
 // This would fail if the store reworded its error. No scene can lose a read in just one change.
 test "a read that the store gave up on is told from a change that took too long"
@@ -10,7 +11,7 @@ test "a read that the store gave up on is told from a change that took too long"
   opened.fail_reads("ann")
   with saved_state.Store = edit opened {
     var failures = List<error.Error>()
-    key: state.ContactKey = ("ann", Moment.epoch(), "batch")
+    key: ContactKey = ("ann", Moment.epoch(), "batch")
     _ = store.read_state(database.state(), state => state.contacts.has(key)) catch e {
       failures.push(e)
     }
@@ -40,6 +41,6 @@ test "a survey's read that the store gave up on is started again, until its time
 
 // This reads the disk only until Ann opts out.
 fn knows_ann() -> Bool {
-  key: state.ContactKey = ("ann", Moment.epoch(), "batch")
+  key: ContactKey = ("ann", Moment.epoch(), "batch")
   read_until_done(data => data.opt_outs.has("ann") or data.contacts.has(key))
 }

@@ -1,6 +1,4 @@
 // The stored data, and the rules that every change to it has to pass.
-part proofs/state
-
 import server/rules
 import server/saved_state { Tx }
 import server/store
@@ -8,13 +6,12 @@ import ./access
 import ./batch { Shopper }
 import ./campaign { Campaign, Entry, Lineup, Policy }
 import ./choice { Candidate }
+import ./contact { ContactKey, Contacts, is_kept }
 import ./holdout
-import ./limits { Limit }
-import ./period { Period }
 import ./promises
 import ./replies { Replies }
 import ./results { Results }
-import ./room { Contact, Room }
+import ./room { Room }
 
 // A break is an opt-out that has an end. Its row stays after that, so no job has to be on time.
 pub data OptOut { since: Moment, until: Moment? = none }
@@ -30,19 +27,13 @@ pub fn OptOut.outlasts(self, end: Moment?) -> Bool {
   @holds_at(end else return false)
 }
 
-pub data Sent { campaign: Text }
-
 pub type OptOuts = store.Table<Text, OptOut>
-pub type ContactKey = (Text, Moment, Text)
-pub type Contacts = store.Table<ContactKey, Sent, store.OnDisk>
 
 pub type State {
   pub policy: Policy = Policy { limits: [], holdout_percent: 0 },
   pub campaigns: store.Table<Text, Frozen<Campaign>> = store.Table(),  // by id
-  pub opt_outs: store.Table<Text, OptOut> = store.Table(),             // by shopper
-
-  // By shopper, time and batch. This only grows, so it's on disk.
-  pub contacts: store.Table<(Text, Moment, Text), Sent, store.OnDisk> = store.Table(),
+  pub opt_outs: OptOuts = store.Table(),                               // by shopper
+  pub contacts: Contacts = store.Table(),
   pub replies: Replies = Replies(),
   pub results: Results = Results(),
   pub has_been_compacted: Bool = false,
@@ -78,8 +69,8 @@ fn State.note_all_contacts(edit self) {
   var campaigns = Set<Text>()
   for row in @contacts.all() {
     invariant every key: ContactKey {
-      if @contacts.row(key) is some(sent) {
-        campaigns.has(sent.campaign) or _rest.rows_left().has(key)
+      if @contacts.row(key) is some(saved) {
+        campaigns.has(saved.campaign) or _rest.rows_left().has(key)
       }
     }
 
@@ -91,7 +82,7 @@ fn State.note_all_contacts(edit self) {
 
 pub spec fn State.has_noted_all_contacts(self) -> Bool {
   every key: ContactKey {
-    if @contacts.row(key) is some(sent) { @results.has_contacted(sent.campaign) }
+    if @contacts.row(key) is some(saved) { @results.has_contacted(saved.campaign) }
   }
 }
 
@@ -116,29 +107,6 @@ pub fn State.lineup(self, on_trial: Str? = none) -> Lineup {
   })
 
   Lineup(@policy, entries)
-}
-
-// How many of all the saved contacts a limit counts: the shopper's in the period up to now, by this
-// campaign, or by any if it's none.
-pub spec fn count_within(
-  contacts: Contacts,
-  shopper: Text,
-  period: Period,
-  only: Text?,
-  now: Moment,
-) -> Int {
-  contacts.entries().count(row => is_counted(row, shopper, period, only, now))
-}
-
-spec fn is_counted(
-  row: (ContactKey, Sent),
-  shopper: Text,
-  period: Period,
-  only: Text?,
-  now: Moment,
-) -> Bool {
-  ((id, at, _), sent) = row
-  id == shopper and now - at < period.length() and (only is none or only == sent.campaign)
 }
 
 // The room is just what the saved contacts leave this shopper.
@@ -192,53 +160,7 @@ pub fn State.room_for(self, shopper: Text, lineup: Lineup, now: Moment) -> Room 
   proved require lineup.policy == @policy
   claim @is_room_accurate(result, shopper, lineup, now)
 
-  rows = @contacts_since(shopper, now - lineup.longest_limit)
-  prove every period: Period {
-    every only: Text? {
-      if period.length() <= lineup.longest_limit {
-        rows.count(row => is_counted(row, shopper, period, only, now))
-          == count_within(@contacts, shopper, period, only, now)
-      }
-    }
-  } by {
-    count_of_subset(rows, @contacts.entries(), row => is_counted(row, shopper, period, only, now))
-    count_of_subset(@contacts.entries(), rows, row => is_counted(row, shopper, period, only, now))
-  }
-
-  contacts = rows.map((((_, at, _), sent)) => Contact { campaign: sent.campaign, at })
-  prove every period: Period {
-    every only: Text? {
-      if period.length() <= lineup.longest_limit {
-        room.count_listed(contacts, period, only, now)
-          == count_within(@contacts, shopper, period, only, now)
-      }
-    }
-  }
-
-  Room(lineup, contacts, now)
-}
-
-fn State.contacts_since(self, shopper: Text, since: Moment) -> List<(ContactKey, Sent)> {
-  claim result.all_distinct(row => row.0)
-  claim every (key, sent) in result { key.0 == shopper and @contacts.row(key) == sent }
-  claim every row in @contacts.entries() {
-    if row.0.0 == shopper and row.0.1 >= since { result.has(row) }
-  }
-
-  // This walks back from the latest, since a proof doesn't know which keys `from` would keep.
-  var rows = List<(ContactKey, Sent)>()
-  for row in @contacts.all().under(shopper).reversed() {
-    invariant every (key, _) in rows { not _rest.rows_left().has(key) }
-    invariant every saved in @contacts.entries() {
-      if saved.0.0 == shopper { rows.has(saved) or _rest.rows_left().has(saved.0) }
-    }
-
-    key = row.key()
-    if key.1 < since { break }
-    rows.push((key, row.value()))
-  }
-
-  rows
+  Room(lineup, contact.recent(@contacts, shopper, lineup.longest_limit, now), now)
 }
 
 // The shopper's opt-out, unless it's a break that's over.
@@ -272,35 +194,16 @@ pub fn State.opt_out(edit self, shopper: Text, now: Moment, until: Moment? = non
 // Each new contact is dated now, and breaks none of the policy's limits or its campaign's.
 pub spec fn keeps_limits(before: Contacts, after: State, now: Moment) -> Bool {
   every key: ContactKey {
-    if before.row(key) is none and after.contacts.row(key) is some(sent) {
-      key.1 == now
-        and after.campaigns.row(sent.campaign) is some(campaign)
-        and every limit in after.policy.limits { is_kept(limit, after.contacts, key.0, none, now) }
-        and every limit in campaign.limits {
-          is_kept(limit, after.contacts, key.0, sent.campaign, now)
+    if before.row(key) is none and after.contacts.row(key) is some(saved) {
+      (shopper, at, _) = key
+      at == now
+        and after.campaigns.row(saved.campaign) is some(campaign)
+        and every limit in after.policy.limits {
+          is_kept(limit, after.contacts, shopper, none, now)
         }
-    }
-  }
-}
-
-// No stretch of time that includes `now` has too many of the shopper's contacts, wherever it
-// begins.
-pub spec fn is_kept(
-  limit: Limit,
-  contacts: Contacts,
-  shopper: Text,
-  only: Text?,
-  now: Moment,
-) -> Bool {
-  opaque
-
-  every start: Moment {
-    if 0s <= now - start < limit.per.length() {
-      contacts.entries().count((((id, at, _), sent)) => {
-        id == shopper
-          and 0s <= at - start < limit.per.length()
-          and (only is none or only == sent.campaign)
-      }) <= limit.contacts
+        and every limit in campaign.limits {
+          is_kept(limit, after.contacts, shopper, saved.campaign, now)
+        }
     }
   }
 }
@@ -308,7 +211,9 @@ pub spec fn is_kept(
 // Each campaign that has a contact has the goal that it had before, or still has none.
 spec fn keeps_goals(before: Results, after: State) -> Bool {
   every key: ContactKey {
-    if after.contacts.row(key) is some(sent) { after.results.has_same_goal(before, sent.campaign) }
+    if after.contacts.row(key) is some(saved) {
+      after.results.has_same_goal(before, saved.campaign)
+    }
   }
 }
 
@@ -361,11 +266,11 @@ pub State is saved_state.Stored {
     proved require kept_for_good
 
     spares_holdouts = contacts.all_changes(before.contacts, ((shopper, _, _), _, added) => {
-      sent = added else return true
+      saved = added else return true
       percent =
-        campaigns.read(sent.campaign, campaign => campaign.holdout_percent) else return false
+        campaigns.read(saved.campaign, campaign => campaign.holdout_percent) else return false
       not holdout.is_member(holdout.retailer_group, policy.holdout_percent, shopper)
-        and not holdout.is_member(sent.campaign, percent, shopper)
+        and not holdout.is_member(saved.campaign, percent, shopper)
     })
 
     kept_holdouts = tx.keeps_rule("nobody in a holdout group is contacted", spares_holdouts)

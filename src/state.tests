@@ -1,5 +1,6 @@
 // Each test breaks a rule on purpose, so that it's noticed if the rule is weakened.
 import error
+import ./contact { ContactRow }
 import ./samples { for_viewers, hour, purchase }
 
 // Whether the rules allow a change that contacts Ann and also does this. Bo was contacted earlier,
@@ -7,14 +8,14 @@ import ./samples { for_viewers, hour, purchase }
 fn allows(also: fn(edit State), role: Int = access.sender_role) -> Bool {
   var before = State {}
   for id in ["sale", "other"] { before.campaigns.put(id, for_viewers(id, 1).campaign) }
-  before.contacts.insert(("bo", hour(1), "first"), Sent { campaign: "sale" })
+  before.contacts.insert(("bo", hour(1), "first"), ContactRow { campaign: "sale" })
   before.replies.keep(replies.id_of("mailer", "first"), "Bo was selected", hour(1))
   before.opt_out("cy", hour(1))
   before.opt_out("di", hour(1), until: hour(5))
   before.opt_out("ed", hour(1), until: hour(2))
 
   var after = copy before, tx = saved_state.fake_tx("mailer", hour(2), role)
-  after.contacts.insert(("ann", hour(2), "second"), Sent { campaign: "sale" })
+  after.contacts.insert(("ann", hour(2), "second"), ContactRow { campaign: "sale" })
   also(edit after)
   saved_state.run_rules(before, after, edit tx)
   tx.broken_rule is none
@@ -23,7 +24,7 @@ fn allows(also: fn(edit State), role: Int = access.sender_role) -> Bool {
 test "a contact is never changed or forgotten" {
   expect allows(_ => {})
   expect not allows(state => state.contacts.remove(("bo", hour(1), "first")))
-  expect not allows(state => state.contacts.put(("bo", hour(1), "first"), Sent {
+  expect not allows(state => state.contacts.put(("bo", hour(1), "first"), ContactRow {
     campaign: "other",
   }))
 }
@@ -33,7 +34,7 @@ test "nobody who opted out is contacted" {
   expect not allows(state => state.opt_out("ann", hour(2)))
   expect not allows(state => {
     state.opt_outs.remove("cy")
-    state.contacts.insert(("cy", hour(2), "second"), Sent { campaign: "sale" })
+    state.contacts.insert(("cy", hour(2), "second"), ContactRow { campaign: "sale" })
   })
 }
 
@@ -42,7 +43,7 @@ test "nobody is contacted during their break" {
   expect not allows(state => state.opt_out("ann", hour(1), until: hour(2) + 1us))
   expect not allows(state => {
     state.opt_out("di", hour(1), until: hour(2))
-    state.contacts.insert(("di", hour(2), "second"), Sent { campaign: "sale" })
+    state.contacts.insert(("di", hour(2), "second"), ContactRow { campaign: "sale" })
   })
 }
 
@@ -102,7 +103,7 @@ test "opting out again sets the end, and keeps the date unless the break was ove
 test "the contacts that an earlier version saved fix their campaigns' goals" {
   var state = State {}
   for id in ["boots", "late"] {
-    state.contacts.insert((id, hour(1), "old"), Sent { campaign: id })
+    state.contacts.insert((id, hour(1), "old"), ContactRow { campaign: id })
   }
 
   state.results.set_goal("late", purchase)

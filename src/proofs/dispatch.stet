@@ -67,17 +67,17 @@ proof fn new_contacts_keep_limits(
 
   claim keeps_limits(before.contacts, after, now)
 
-  prove every (key, sent) in after.contacts.entries() {
+  prove every ((shopper, at, batch), row) in after.contacts.entries() {
     every limit: Limit {
       every only: Text? {
-        if before.contacts.row(key) is none
-            and count_within(before.contacts, key.0, limit.per, only, now) < limit.contacts {
-          is_kept(limit, after.contacts, key.0, only, now)
+        if before.contacts.row((shopper, at, batch)) is none
+            and count_saved(before.contacts, shopper, limit.per, only, now) < limit.contacts {
+          is_kept(limit, after.contacts, shopper, only, now)
         }
       }
     }
   } by {
-    one_more_keeps_limit(limit, before.contacts, after.contacts, (key, sent), only)
+    one_more_keeps_limit(limit, before.contacts, after.contacts, shopper, at, batch, row, only)
   }
 }
 

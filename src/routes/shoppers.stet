@@ -2,18 +2,18 @@
 import json { Json }
 import server/http { Request, SignedIn }
 import server/verbs { Verbs }
+import ../contact { Contact }
 import ../id { Id }
 import ../state { database }
 
 pub fn add_routes(edit router: http.Router<Text>) { router.read("GET /shoppers/:shopper", show) }
 
 data Position is http.Query { from: Text = "" }
-data ContactReply is Json { campaign: Text, at: Moment }
 
 data ShopperReply {
   opted_out_since: Moment?,
   opted_out_until: Moment?,
-  contacts: List<ContactReply>,
+  contacts: List<Contact>,
   next: Text?,
 }
 
@@ -23,11 +23,7 @@ fn show(_: SignedIn<Text>, request: Request, shopper: Id, position: Position) ->
   now = Clock.now()
   database.read(request, state => {
     latest_first = state.contacts.all().under(shopper).reversed()
-    page = latest_first.page(position.from, 100, ((_, at, _), sent) => some(ContactReply {
-      campaign: sent.campaign,
-      at,
-    }))
-
+    page = latest_first.page(position.from, 100, (key, row) => some(Contact(key, row)))
     current = state.opt_out_at(shopper, now)
     ShopperReply {
       opted_out_since: current?.since,
