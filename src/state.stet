@@ -1,4 +1,6 @@
 // The stored data, and the rules that every change to it has to pass.
+part state/opt_outs
+
 import server/rules
 import server/saved_state { Tx }
 import server/store
@@ -13,26 +15,10 @@ import ./replies { Replies }
 import ./results { Results }
 import ./room { Room }
 
-// A break is an opt-out that has an end. Its row stays after that, so no job has to be on time.
-pub data OptOut { since: Moment, until: Moment? = none }
-
-pub fn OptOut.holds_at(self, now: Moment) -> Bool { now < (@until else return true) }
-
-// Whether giving it this end would lift it for some of the time that it now covers.
-pub fn OptOut.outlasts(self, end: Moment?) -> Bool {
-  claim every at: Moment {
-    if @holds_at(at) and not result { OptOut { ..self, until: end }.holds_at(at) }
-  }
-
-  @holds_at(end else return false)
-}
-
-pub type OptOuts = store.Table<Text, OptOut>
-
 pub type State {
   pub policy: Policy = Policy { limits: [], holdout_percent: 0 },
   pub campaigns: store.Table<Text, Frozen<Campaign>> = store.Table(),  // by id
-  pub opt_outs: OptOuts = store.Table(),                               // by shopper
+  pub opt_outs: OptOuts = store.Table(),
   pub contacts: Contacts = store.Table(),
   pub replies: Replies = Replies(),
   pub results: Results = Results(),
@@ -161,34 +147,6 @@ pub fn State.room_for(self, shopper: Text, lineup: Lineup, now: Moment) -> Room 
   claim @is_room_accurate(result, shopper, lineup, now)
 
   Room(lineup, contact.recent(@contacts, shopper, lineup.longest_limit, now), now)
-}
-
-// The shopper's opt-out, unless it's a break that's over.
-pub fn State.opt_out_at(self, shopper: Text, now: Moment) -> OptOut? {
-  saved = try @opt_outs.get(shopper)
-  if saved.holds_at(now) { saved } else { none }
-}
-
-pub fn State.is_opted_out(self, shopper: Text, now: Moment) -> Bool {
-  @opt_out_at(shopper, now) is not none
-}
-
-// With no end it's for good, even during a break. Opting out again keeps the first date.
-pub fn State.opt_out(edit self, shopper: Text, now: Moment, until: Moment? = none) {
-  claim every at: Moment {
-    @is_opted_out(shopper, at) == not (until is some(end) and end <= at)
-  }
-
-  claim @opt_outs.row(shopper)?.since == ((old self).opt_out_at(shopper, now)?.since else now)
-  claim every other: Text {
-    other == shopper or @opt_outs.row(other) == (old self).opt_outs.row(other)
-  }
-
-  claim identical(self, State { ..old self, opt_outs: @opt_outs })
-
-  current = @opt_out_at(shopper, now)
-  wanted = OptOut { since: current?.since else now, until }
-  if current != wanted { @opt_outs.put(shopper, wanted) }
 }
 
 // Each new contact is dated now, and breaks none of the policy's limits or its campaign's.

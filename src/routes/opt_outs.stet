@@ -4,7 +4,7 @@ import server/http { Request, Response, SignedIn }
 import server/verbs { Verbs }
 import ../access { Sender }
 import ../id { Id }
-import ../state { database }
+import ../state { OptOutRefusal, database }
 
 pub fn add_routes(edit router: http.Router<Text>) {
   router.write("PUT /shoppers/:shopper/opt-out", opt_out)
@@ -17,25 +17,23 @@ Term is http.Query { null_is_none = false }
 
 fn opt_out(caller: SignedIn<Text>, request: Request, shopper: Id, term: Term) -> Response {
   database.write(request, caller, (state, tx) => {
-    if term.until is some(end) and end <= tx.now {
-      fail error.with_field(error.bad_request("must be later than now"), "until")
-    }
-
-    if state.opt_outs.get(shopper) is some(saved) and saved.outlasts(term.until) {
-      if saved.until is none {
-        fail error.conflict("This shopper has opted out for good.", code: "opted_out_for_good")
-      }
-
-      // An end that's a moment away would do all that DELETE does.
-      if tx.role != access.sender_role {
-        fail error.forbidden("Only the campaign system can make an opt-out end sooner.")
-      }
+    if state.opt_out_refusal(shopper, term.until, tx.role, tx.now) is some(refusal) {
+      fail error_for(refusal)
     }
 
     tx.allow_when_full()
     state.opt_out(shopper, tx.now, term.until)
     http.empty(204)
   })
+}
+
+fn error_for(refusal: OptOutRefusal) -> error.Error {
+  match refusal {
+    :end_has_passed => error.with_field(error.bad_request("must be later than now"), "until")
+    :already_for_good =>
+      error.conflict("This shopper has opted out for good.", code: "opted_out_for_good")
+    :would_end_sooner => error.forbidden("Only the campaign system can make an opt-out end sooner.")
+  }
 }
 
 // Consent comes from the campaign system, so a marketer can't do this.
