@@ -21,6 +21,7 @@ import ./routes/shoppers
 import ./slow_work
 import ./state { database }
 import ./submission
+import ./upgrades
 
 // A search can take a minute, so it's never part of a read, which a compaction would end after 10
 // seconds. It's a computation of its own, or else part of the write for a batch that's twice
@@ -54,11 +55,11 @@ fn main() {
   // Check the settings first, since opening the data may upgrade it, and that can't be undone.
   http_config.validate(host)
   with saved_state.Store = saved_state_disk.open(database, store_options) {
-    state.compact_once() catch e {
+    upgrades.compact_once() catch e {
       Log.line("couldn't compact the data, so it may be slow: {e}")
     }
 
-    state.note_old_contacts()
+    upgrades.note_old_contacts()
 
     with submission.Revisions = semaphore.Semaphore.new(1) {
       cores.each(config.core_count(port), _ => {

@@ -1,7 +1,6 @@
 // The stored data, and the rules that every change to it has to pass.
 part state/opt_outs
 
-import server/rules
 import server/saved_state { Tx }
 import server/store
 import ./access
@@ -29,42 +28,6 @@ pub type State {
 pub State is store.Tables
 
 pub const database = saved_state.Database<State>.new()
-
-// Data from before replies.stet may have whole replies in its journal, where they slow every batch.
-// They do no harm in the store's files, so this moves them there.
-pub fn compact_once() {
-  if database.state().has_been_compacted { return }
-  database.erase_removed_data()
-  database.change(rules.no_caller(), (state, _) => state.has_been_compacted = true)
-}
-
-// Earlier versions saved contacts without telling `results`. Until this has run, the goals of their
-// campaigns aren't fixed.
-pub fn note_old_contacts() {
-  if database.state().has_noted_old_contacts { return }
-  database.change(rules.no_caller(), (state, tx) => {
-    tx.allow_when_full()
-    state.note_all_contacts()
-    state.has_noted_old_contacts = true
-  })
-}
-
-fn State.note_all_contacts(edit self) {
-  claim @has_noted_all_contacts()
-
-  var campaigns = Set<Text>()
-  for row in @contacts.all() {
-    invariant every key: ContactKey {
-      if @contacts.row(key) is some(saved) {
-        campaigns.has(saved.campaign) or _rest.rows_left().has(key)
-      }
-    }
-
-    campaigns.add(row.value().campaign)
-  }
-
-  @results.note_contacts(campaigns.keys())
-}
 
 pub spec fn State.has_noted_all_contacts(self) -> Bool {
   every key: ContactKey {

@@ -1,7 +1,6 @@
 // Each test breaks a rule on purpose, so that it's noticed if the rule is weakened.
-import error
 import ./contact { ContactRow }
-import ./samples { for_viewers, hour, purchase }
+import ./samples { for_viewers, hour }
 
 // Whether the rules allow a change that contacts Ann and also does this. Bo was contacted earlier,
 // and that batch's reply is kept. Cy has opted out, Di is on a break, and Ed's is just over.
@@ -98,21 +97,4 @@ test "opting out again sets the end, and keeps the date unless the break was ove
   state.opt_out("ann", now, until)
   expect state.opt_out_at("ann", now) == OptOut { since, until }
   expect state.is_opted_out("ann", hour(6)) == (until is none)
-}
-
-test "the contacts that an earlier version saved fix their campaigns' goals" {
-  var state = State {}
-  for id in ["boots", "late"] {
-    state.contacts.insert((id, hour(1), "old"), ContactRow { campaign: id })
-  }
-
-  state.results.set_goal("late", purchase)
-  state.note_all_contacts()
-
-  expect state.results.set_goal("boots", purchase) fails error.Error { status: 409, .. }
-  expect state.results.set_goal("late", none) fails error.Error { status: 409, .. }
-  state.results.drop_goal_unless_fixed("late")
-  state.results.set_goal("unused", purchase)
-  expect ["boots", "late", "unused"].map(id => state.results.goal_of(id) is none)
-    == [true, false, false]
 }
