@@ -237,7 +237,7 @@ If an earlier one still held, `opted_out_since` stays the same. Nothing else cha
 **Proved of results:** the lift follows from the counts, rounded just once, with halves away from zero.
 Goals and enrollments don't change who gets which campaign, who is held out, or a trial's totals (13).
 
-**Proved of every route and job,** including any that's added later (`State.rules` in src/state.stet):
+**Proved of every route and job,** including any that's added later (`State.rules` in src/state/rules.stet):
 - No contact is saved for someone who is then opted out, on a break or held out, and none is changed or
   removed.
 - An opt-out that's for good is never given an end or a new date. It can only be removed (15).
