@@ -101,7 +101,8 @@ pub fn Replies.preserves(self, before: Replies, now: Moment) -> Bool {
   @parts.all_changes(before.parts, ((id, _), _, _) => not before.owes(id, now))
 }
 
-// Each part that was saved will be owed for a whole day.
+// Each part that was saved will be owed for a whole day. Rule 9 promises that, so this says 24h
+// and not `retry_period`. A shorter period then breaks the rule, instead of weakening it too.
 pub fn Replies.saves_for_a_day(self, before: Replies, now: Moment) -> Bool {
   @parts.all_new_values(
     before.parts,

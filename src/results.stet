@@ -25,7 +25,8 @@ const campaigns_per_page = 128
 
 fn page_key(shopper: Text, number: Number) -> PageKey { (shopper, number / campaigns_per_page) }
 
-data Contacted {}
+// The row of a table that only lists its keys.
+data Noted {}
 
 pub type Results {
   // By campaign. A goal may be too large for a row on disk, or for a batch to save again.
@@ -34,11 +35,11 @@ pub type Results {
   comparisons: store.Table<Number, Comparison> = store.Table(),
   pages: store.Table<PageKey, Page, store.OnDisk> = store.Table(),
 
-  // The campaigns that have a contact, since contacts themselves can only be found by shopper.
-  contacted: store.Table<Text, Contacted> = store.Table(),
+  // Contacts themselves can only be found by shopper.
+  campaigns_with_contacts: store.Table<Text, Noted> = store.Table(),
 }
 
-pub Results is store.Tables
+pub Results is store.Tables { campaigns_with_contacts as "contacted" }
 
 pub fn Results.new() -> Results { Results {} }
 
@@ -49,7 +50,7 @@ pub fn Results.goal_of(self, campaign: Text) -> Goal? {
 // A goal that came after a contact would enroll those who were held out, but not those whom the
 // contact had put at a limit.
 fn Results.is_goal_fixed(self, campaign: Text) -> Bool {
-  @contacted.has(campaign) or @numbers.has(campaign)
+  @campaigns_with_contacts.has(campaign) or @numbers.has(campaign)
 }
 
 pub fn Results.set_goal(edit self, campaign: Text, wanted: Goal?) {
@@ -76,13 +77,15 @@ pub fn Results.drop_goal_unless_fixed(edit self, campaign: Text) {
 }
 
 pub fn Results.note_contacts(edit self, campaigns: [Text]) {
-  claim identical(self, Results { ..old self, contacted: @contacted })
+  claim identical(self, Results { ..old self, campaigns_with_contacts: @campaigns_with_contacts })
   claim every campaign: Text {
-    @has_contacted(campaign) == ((old self).has_contacted(campaign) or campaigns.has(campaign))
+    @has_contact(campaign) == ((old self).has_contact(campaign) or campaigns.has(campaign))
   }
 
   for campaign in campaigns {
-    if not @contacted.has(campaign) { @contacted.insert(campaign, Contacted {}) }
+    if not @campaigns_with_contacts.has(campaign) {
+      @campaigns_with_contacts.insert(campaign, Noted {})
+    }
   }
 }
 
@@ -126,8 +129,8 @@ pub fn Results.record(
   }
 
   claim every campaign: Text {
-    @has_contacted(campaign)
-      == ((old self).has_contacted(campaign) or lines.any(line => line.campaign == campaign))
+    @has_contact(campaign)
+      == ((old self).has_contact(campaign) or lines.any(line => line.campaign == campaign))
   }
 
   @note_contacts(lines.filter_map(line => line.campaign))

@@ -12,8 +12,8 @@ pub spec fn Results.enrolled(self, shopper: Text, campaign: Text) -> Enrollment?
   page.enrollments.get(number)
 }
 
-pub spec fn Results.has_contacted(self, campaign: Text) -> Bool {
-  @contacted.row(campaign) is not none
+pub spec fn Results.has_contact(self, campaign: Text) -> Bool {
+  @campaigns_with_contacts.row(campaign) is not none
 }
 
 // How many shoppers are enrolled in the campaign with this group and status. A shopper has just one
@@ -72,13 +72,14 @@ pub spec fn Results.preserves(self, before: Results, now: Moment) -> Bool {
         (some(was), some(kept)) => kept.group == was.group
           and kept.enrolled_at == was.enrolled_at
           and (was.status is :pending or kept.status == was.status)
-          and @keeps_goal(before, campaign)
+          and @still_has_goal(before, campaign)
       }
     }
   }
 }
 
-spec fn Results.keeps_goal(self, before: Results, campaign: Text) -> Bool {
+// The campaign had a goal before, and has one that means the same now.
+spec fn Results.still_has_goal(self, before: Results, campaign: Text) -> Bool {
   before.goal(campaign) is some(was)
     and @goal(campaign) is some(kept)
     and kept.action == was.action
@@ -86,8 +87,9 @@ spec fn Results.keeps_goal(self, before: Results, campaign: Text) -> Bool {
     and kept.within.length() == was.within.length()
 }
 
-pub spec fn Results.has_same_goal(self, before: Results, campaign: Text) -> Bool {
-  @keeps_goal(before, campaign) or (before.goal(campaign) is none and @goal(campaign) is none)
+// It still has its goal, or still has none.
+pub spec fn Results.is_goal_unchanged(self, before: Results, campaign: Text) -> Bool {
+  @still_has_goal(before, campaign) or (before.goal(campaign) is none and @goal(campaign) is none)
 }
 
 // A new server starts like this, and so does data from before there were goals.

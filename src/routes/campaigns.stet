@@ -9,6 +9,7 @@ import ../campaign { Campaign, Policy }
 import ../goal { Goal }
 import ../id { Id }
 import ../state { State, database }
+import ./paging { Position, page_size }
 
 pub fn add_routes(edit router: http.Router<Text>) {
   router.read("GET /campaigns", list)
@@ -31,8 +32,6 @@ CampaignPage is Json { writes_null = true }
 data CampaignBody { id: Text?, campaign: format.Flat<Campaign>, goal: Goal? }
 CampaignBody is Json { null_is_none = false }
 
-data Position is http.Query { from: Text = "" }
-
 fn CampaignReply.new(state: State, id: Text, take campaign: Campaign) -> CampaignReply {
   CampaignReply { id, campaign: format.Flat(campaign), goal: state.results.goal_of(id) }
 }
@@ -40,7 +39,7 @@ fn CampaignReply.new(state: State, id: Text, take campaign: Campaign) -> Campaig
 fn list(_: SignedIn<Text>, request: Request, position: Position) -> CampaignPage {
   database.read(request, state => {
     page = state.campaigns.all()
-      .page(position.from, 100, (id, row) => some(CampaignReply(state, id, row.value)))
+      .page(position.from, page_size, (id, row) => some(CampaignReply(state, id, row.value)))
     CampaignPage { campaigns: page.items, next: page.next }
   })
 }

@@ -5,10 +5,9 @@ import server/verbs { Verbs }
 import ../contact { Contact }
 import ../id { Id }
 import ../state { database }
+import ./paging { Position, page_size }
 
 pub fn add_routes(edit router: http.Router<Text>) { router.read("GET /shoppers/:shopper", show) }
-
-data Position is http.Query { from: Text = "" }
 
 data ShopperReply {
   opted_out_since: Moment?,
@@ -23,7 +22,7 @@ fn show(_: SignedIn<Text>, request: Request, shopper: Id, position: Position) ->
   now = Clock.now()
   database.read(request, state => {
     latest_first = state.contacts.all().under(shopper).reversed()
-    page = latest_first.page(position.from, 100, (key, row) => some(Contact(key, row)))
+    page = latest_first.page(position.from, page_size, (key, row) => some(Contact(key, row)))
     current = state.opt_out_at(shopper, now)
     ShopperReply {
       opted_out_since: current?.since,

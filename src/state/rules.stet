@@ -59,7 +59,7 @@ pub State is saved_state.Stored {
       proved require if before.results.is_valid() { results.is_valid() }
       proved require if before.results.is_valid() { results.preserves(before.results, tx.now) }
       proved require if before.has_noted_all_contacts() {
-        after.has_noted_all_contacts() and keeps_goals(before.results, after)
+        after.has_noted_all_contacts() and contacts_fix_goals(before.results, after)
       }
     }
   }
@@ -126,15 +126,15 @@ pub spec fn keeps_limits(before: Contacts, after: State, now: Moment) -> Bool {
 // `results` knows of every campaign that has a contact.
 pub spec fn State.has_noted_all_contacts(self) -> Bool {
   every key: ContactKey {
-    if @contacts.row(key) is some(saved) { @results.has_contacted(saved.campaign) }
+    if @contacts.row(key) is some(saved) { @results.has_contact(saved.campaign) }
   }
 }
 
 // Each campaign that has a contact has the goal that it had before, or still has none.
-spec fn keeps_goals(before: Results, after: State) -> Bool {
+spec fn contacts_fix_goals(before: Results, after: State) -> Bool {
   every key: ContactKey {
     if after.contacts.row(key) is some(saved) {
-      after.results.has_same_goal(before, saved.campaign)
+      after.results.is_goal_unchanged(before, saved.campaign)
     }
   }
 }
