@@ -56,10 +56,14 @@ pub fn Lineup.new(take policy: Policy, take entries: List<Entry>) -> Lineup {
 
   entries.sort_by(entry => entry.id[..])
   entries.sort_by(entry => -i128(entry.campaign.priority))
-  all_limits = policy.limits + entries.flat_map(entry => entry.campaign.limits)
-  longest_limit = all_limits.map(limit => limit.per.length()).max() else 0s
+  var longest_limit = policy.limits.map(limit => limit.per.length()).max() else 0s
   var ranks = Map<Text, Size>()
-  for rank, entry in entries { ranks[entry.id] = rank }
+  ranks.reserve(entries.size)
+  for rank, entry in entries {
+    ranks[entry.id] = rank
+    for limit in entry.campaign.limits { longest_limit = max(longest_limit, limit.per.length()) }
+  }
+
   Lineup { policy, entries, longest_limit, ranks }
 }
 
