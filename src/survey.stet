@@ -1,6 +1,6 @@
 // What the search of a batch needs from the stored data, as it stood at one moment. With this in
 // hand, a search can take its whole minute without keeping a read of the store open.
-import ./batch { Batch, Shopper }
+import ./batch { Batch }
 import ./campaign { Lineup }
 import ./choice { Candidate }
 import ./room { Room }

@@ -1,5 +1,5 @@
 import server/scenarios { kill, start }
-import ../samples { boots }
+import ../samples { boots, purchase }
 import ../scenes { marketer, put_campaign, save_campaign, sender, with_boots, with_server }
 
 const policy = `{"limits":[{"contacts":2,"per":{"days":7}}],"holdout_percent":5}`
@@ -135,6 +135,9 @@ test "a goal is shown for as long as the campaign has one" with scenarios {
 
 test "a goal is checked like a wait" with scenarios {
   with_server(() => {
+    plainest = with_field(boots_json, "goal", `{"action":"purchase","within":{"days":7}}`)
+    expect marketer().put("/campaigns/boots", plainest).json_at("goal") == json.encode(purchase)
+
     expect blamed("goal", `{"action":"purchase"}`) == "goal.within"
     expect blamed("goal", `{"action":"","within":{"days":7}}`) == "goal.action"
     expect blamed("goal", `{"action":"purchase","within":{"days":0}}`) == "goal.within.days"
