@@ -237,13 +237,14 @@ been measured.
 | The same with random ids | 0.2 s at first, and up to 1 s among 5 million shoppers |
 | 16 MB against 1,000 campaigns like the example's | 1 to 3 s |
 | Shoppers who each have 200 contacts within the longest limit's period | 2 to 3 s |
-| The same with 1,000 contacts each | 7 s, and opt-outs waited up to 4 s |
-| The same with 2,000 contacts each | 15 s, and opt-outs waited up to 7 s |
+| The same with 1,000 contacts each | 7 to 8 s, and opt-outs waited up to 4 s |
+| The same with 2,000 contacts each | 13 to 15 s, and opt-outs waited up to 7 s |
 | Shoppers at a limit of 100 contacts, who each match 1,000 campaigns | 5 to 10 s |
 | 100 batches that enroll a million shoppers, and 100 that settle them | Up to 0.7 s |
 | Shoppers who are each enrolled for the 300th time | 2 to 3 s |
-| Shoppers who are each enrolled for the 600th time | 4 s |
-| Shoppers who each have 300 enrollments to settle at once | 4 to 5 s |
+| Shoppers who are each enrolled for the 600th time | 3 to 4 s |
+| Shoppers who each have 300 enrollments to settle at once | 3 to 5 s |
+| Shoppers who each have 600 enrollments to settle at once | 6 to 7 s, and opt-outs waited up to 6 s |
 | Shoppers who each have 700 enrollments to settle at once | 8 s, and an opt-out waited 7 s |
 
 In the runs of 500, the server used up to 200 MB of memory and 1 GB of disk, and no opt-out waited more than
